@@ -2,6 +2,8 @@
 
 import ./formats { Format, fits, max_width }
 
+part proofs/operations
+
 // The low bits of a modular operation's result depend only on the low bits of its operands, so
 // wraparound passes through it and can still cancel. Every other operation uses its operands whole.
 pub table Operation | mnemonic: Str | operand_count: Int | is_modular: Bool {
