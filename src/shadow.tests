@@ -1,0 +1,63 @@
+const signed8 = Format { sign: :signed, width: 8 }
+const unsigned8 = Format { sign: :unsigned, width: 8 }
+const signed16 = Format { sign: :signed, width: 16 }
+
+fn at(step: Size) -> Overflow { Overflow { step, site: step, samples_read: 0 } }
+
+// 200 in an s8, which the machine has as -56.
+fn wrapped_at(step: Size) -> Value { Value.of(200).read_as(signed8, at(step)) }
+
+// Half of that, which the machine has as -28 and not as 100.
+fn damaged_at(step: Size) -> Value {
+  compute(:shift_right, signed8, wrapped_at(step), Value.of(1), at(step + 1))
+}
+
+fn Value.blamed(self) -> Int? { @cause()?.first.step }
+
+test "wraparound cancels in a modular operation" {
+  difference = compute(:subtract, signed8, wrapped_at(1), Value.of(90), at(2))
+  expect difference == Value.of(110)
+}
+
+test "wraparound that's used is damage" {
+  half = damaged_at(1)
+  expect (half.actual, half.exact, half.blamed()) == (-28, 100, 1)
+  expect wrapped_at(1).read_as(signed16, at(2)).damage is not none
+}
+
+test "the same bits can be right as unsigned and wrong as signed" {
+  expect wrapped_at(1).read_as(unsigned8, at(2)).blamed() is none
+  expect wrapped_at(1).read_as(signed8, at(2)).blamed() == 1
+}
+
+test "an earlier wrap that cancels isn't blamed for later damage" {
+  sum = compute(:add, signed8, wrapped_at(1), damaged_at(2), at(4))
+  expect sum.blamed() == 1
+
+  difference = compute(:subtract, signed8, sum, Value.of(200), at(5))
+  expect difference.blamed() == 2
+  expect difference.cause() is some(cause) and not cause.sites.has(1)
+}
+
+test "an operand that isn't chosen isn't blamed" {
+  low = compute(:subtract, signed16, damaged_at(1), Value.of(1000), at(3))
+  high = damaged_at(4)
+  expect compute(:maximum, signed16, low, high, at(6)).blamed() == 4
+  expect compute(:maximum, signed16, high, low, at(6)).blamed() == 4
+  expect compute(:minimum, signed16, high, low, at(6)).blamed() == 1
+  expect select(Value.of(0), low, high).blamed() == 4
+}
+
+test "a wrong condition is blamed only if it changes the choice" {
+  is_negative = compute(:less, signed8, wrapped_at(1), Value.of(0), at(2))
+  choice = select(is_negative, Value.of(5), Value.of(6))
+  expect (choice.actual, choice.exact, choice.blamed()) == (5, 6, 1)
+  expect select(is_negative, Value.of(5), Value.of(5)) == Value.of(5)
+  expect select(wrapped_at(1), Value.of(5), Value.of(6)) == Value.of(5)
+}
+
+test "a wrapped shift count is damage" {
+  count = Value.of(5).read_as(Format { sign: :unsigned, width: 2 }, at(1))
+  shifted = compute(:shift_left, signed8, Value.of(1), count, at(2))
+  expect (shifted.actual, shifted.exact, shifted.blamed()) == (2, 32, 1)
+}
