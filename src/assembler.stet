@@ -1,0 +1,152 @@
+// Turns a routine's source into a Routine.
+
+import scan { Scanner }
+import ./formats { Format }
+import ./operations { Operation }
+import ./routines { Action, Instruction, Register, Routine }
+
+pub data Mistake { line: Int, message: Text }
+
+const name_bytes = ascii_set_where(c => c.is_letter() or c.is_digit() or c == '_')
+const number_bytes = ascii_set_where(c => c.is_letter() or c.is_digit() or c is '-' | '+')
+
+pub fn assemble(source: Str) -> Routine fails Mistake {
+  var assembler = Assembler {}
+  for index, line in source.lines() {
+    assembler.line = index + 1
+    (code, _) = line.cut('#')
+    if code.is_blank() { continue }
+
+    var words = scan.new(code)
+    assembler.statement(edit words) catch e { fail Mistake { line: index + 1, message: e.message } }
+  }
+
+  assembler.routine
+}
+
+// Reads a decimal number, or a hexadecimal one after 0x, that fits in an s64 or a u64.
+pub fn parse_number(word: [u8]) -> i128? {
+  is_negative = word.starts_with("-")
+  digits = if is_negative or word.starts_with("+") { word[1..] } else { word }
+  magnitude = try parse_magnitude(digits)
+  if is_negative { i128(try Int.of(-i128(magnitude))) } else { i128(magnitude) }
+}
+
+fn parse_magnitude(digits: [u8]) -> u64? {
+  hex = digits.strip_prefix("0x") else return digits.to_u64()
+  if hex.is_empty() { return none }
+  var number = u64(0)
+  for digit in hex {
+    number = (try number.checked_mul(16)) | u64(try digit.to_digit(16))
+  }
+
+  number
+}
+
+type Assembler {
+  routine: Routine = Routine {},
+  line: Int = 0,
+  registers: Map<Text, Register> = Map(),
+}
+
+fn Assembler.statement(edit self, edit words: Scanner) {
+  first = read_name(edit words)
+  if words.eat_token("=") {
+    @assignment(first, edit words)
+  } else {
+    match first {
+      "var" => @declare_variable(edit words)
+      "out" => {
+        format = read_format(edit words)
+        from = @operand(edit words)
+        @add_instruction(:output(from), format, words)
+      }
+      else => fail words.error("expected `=` after `{first}`")
+    }
+  }
+
+  if words.skip_to_token() is not none { fail words.error("unexpected `{words.rest.trim()}`") }
+}
+
+fn Assembler.declare_variable(edit self, edit words: Scanner) {
+  name = read_name(edit words)
+  if @registers.has(name) { fail words.error("`{name}` already has a value") }
+  words.expect_token("=")
+  register = @new_register(read_number(edit words))
+  @registers[name] = register
+}
+
+// The target is looked up after the operands, so that `x = add s8 x, 1` needs an earlier x.
+fn Assembler.assignment(edit self, name: Str, edit words: Scanner) {
+  mnemonic = read_name(edit words)
+  format = read_format(edit words)
+  action: Action = match mnemonic {
+    "in" => :input(@target(name))
+    "select" => {
+      condition = @operand(edit words)
+      if_nonzero = @next_operand(edit words)
+      if_zero = @next_operand(edit words)
+      :select(@target(name), condition, if_nonzero, if_zero)
+    }
+    else => {
+      operation = Operation.all.first_where(each => each.mnemonic == mnemonic)
+        else fail words.error("`{mnemonic}` isn't an operation")
+      a = @operand(edit words)
+      b = if operation.operand_count == 2 { @next_operand(edit words) } else { a }
+      :compute(@target(name), operation, a, b)
+    }
+  }
+
+  @add_instruction(action, format, words)
+}
+
+fn Assembler.add_instruction(edit self, action: Action, format: Format, words: Scanner) {
+  @routine.instructions.push(Instruction {
+    action,
+    format,
+    line: @line,
+    text: words.text.words().list().join(" "),
+  })
+}
+
+fn Assembler.new_register(edit self, initial: i128) -> Register {
+  @routine.registers.push(initial)
+  @routine.registers.size - 1
+}
+
+fn Assembler.target(edit self, name: Str) -> Register {
+  if @registers.get(name) is some(register) { return register }
+  register = @new_register(0)
+  @registers[name] = register
+  register
+}
+
+fn Assembler.operand(edit self, edit words: Scanner) -> Register {
+  if words.skip_to_token() is some('0'..='9' | '-' | '+') {
+    return @new_register(read_number(edit words))
+  }
+
+  name = read_name(edit words)
+  @registers.get(name) else fail words.error("`{name}` has no value yet")
+}
+
+fn Assembler.next_operand(edit self, edit words: Scanner) -> Register {
+  words.expect_token(",")
+  @operand(edit words)
+}
+
+fn read_name(edit words: Scanner) -> Text {
+  name = words.eat_word(name_bytes)
+  if name.is_empty() or name[0].is_digit() { fail words.error("expected a name") }
+  name
+}
+
+fn read_format(edit words: Scanner) -> Format {
+  Format.parse(words.eat_word(name_bytes))
+    else fail words.error("expected a format, from s1 to s64 or from u1 to u64")
+}
+
+fn read_number(edit words: Scanner) -> i128 {
+  parse_number(words.eat_word(number_bytes))
+    else fail words.error("expected an integer of up to 64 bits")
+}

@@ -1,0 +1,47 @@
+fn mistake(source: Str) -> Text {
+  _ = assemble(source) catch e { return "{e.line}: {e.message}" }
+  "none"
+}
+
+test "names and constants become registers" {
+  routine = assemble("var sum = -5\r\n\n  x = in s8  # a sample\nsum=add\ts16 x,0x10\nout u4 sum")
+  expect routine.registers == [-5, 0, 16]
+  expect routine.instructions.map(each => each.action)
+    == [:input(1), :compute(0, :add, 1, 2), :output(0)]
+  expect routine.instructions.map(each => "{each.line} {each.format}: {each.text}")
+    == ["3 s8: x = in s8", "4 s16: sum=add s16 x,0x10", "5 u4: out u4 sum"]
+}
+
+test "numbers run from the lowest s64 to the highest u64" {
+  expect parse_number("-9223372036854775808") == i128(Int.min_value())
+  expect parse_number(each("18446744073709551615", "0xFFFFffffFFFFffff")) == i128(u64.max_value())
+  expect parse_number("+7") == 7
+}
+
+test "other words aren't numbers" {
+  expect parse_number(
+    each(
+      "-9223372036854775809",
+      "18446744073709551616",
+      "0x10000000000000000",
+      "",
+      "-",
+      "--1",
+      "0x",
+      "0xg",
+      "1.5",
+    )
+  ) is none
+}
+
+test "a mistake is reported with its line" {
+  expect mistake("\nx = add s8 x, 1") == "2: `x` has no value yet"
+  expect mistake("x = frob s8 1") == "1: `frob` isn't an operation"
+  expect mistake("x = in s65") == "1: expected a format, from s1 to s64 or from u1 to u64"
+  expect mistake("x = add s8 1") == "1: expected `,`"
+  expect mistake("x = neg s8 1, 2") == "1: unexpected `, 2`"
+  expect mistake("add s8 1, 2") == "1: expected `=` after `add`"
+  expect mistake("3 = in s8") == "1: expected a name"
+  expect mistake("var x = y") == "1: expected an integer of up to 64 bits"
+  expect mistake("x = in s8\nvar x = 1") == "2: `x` already has a value"
+}
