@@ -36,7 +36,7 @@ pub type Sites { first_word: u64 = 0, later_words: List<u64> = [] }
 
 pub fn Sites.new() -> Sites { Sites {} }
 
-fn Sites.of(site: Site) -> Sites {
+pub fn Sites.of(site: Site) -> Sites {
   bit = u64(1) << (site % 64)
   if site < 64 { return Sites { first_word: bit } }
   Sites { later_words: List.filled(site / 64 - 1, u64(0)) + [bit] }

@@ -18,3 +18,5 @@ pub data Routine {
   instructions: List<Instruction> = [],
   registers: List<i128> = [],  // what each holds at the start
 }
+
+pub fn Routine.has_input(self) -> Bool { @instructions.any(each => each.action is :input(_)) }

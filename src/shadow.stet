@@ -61,6 +61,9 @@ pub fn Value.read_as(self, format: Format, here: Overflow) -> Value {
   }
 }
 
+// A trap has a cause if the exact routine wouldn't have met it, as when a divisor wraps to zero.
+pub data Trapped { trap: Trap, cause: Cause? = none }
+
 // Runs an operation on the machine and in the shadow.
 pub fn compute(
   operation: Operation,
@@ -68,7 +71,7 @@ pub fn compute(
   first: Value,
   second: Value,
   here: Overflow,
-) -> Value fails Trap {
+) -> Value fails Trapped {
   // Neither the machine nor the shadow affects the other.
   claim if succeeds { result.exact == operation.exact(first.exact, second.exact) }
   claim if succeeds {
@@ -78,8 +81,11 @@ pub fn compute(
 
   a = first.read_as(format, here)
   b = if operation.is_shift() { second } else { second.read_as(format, here) }
-  exact = operation.exact(a.exact, b.exact)
-  actual = operation.wrapped(format, a.actual, b.actual)
+  exact = operation.exact(a.exact, b.exact) catch trap { fail Trapped { trap } }
+  actual = operation.wrapped(format, a.actual, b.actual) catch trap {
+    fail Trapped { trap, cause: b.cause() }
+  }
+
   kept = format.wrap(exact)
   Value {
     actual,

@@ -1,0 +1,149 @@
+// Runs a routine on samples as they arrive, and profiles each instruction.
+
+import ./causes { Overflow, Site }
+import ./formats { Format }
+import ./operations { Operation }
+import ./profiles { Output, Profile }
+import ./routines { Register, Routine }
+import ./shadow { Trapped, Value }
+
+pub type Machine {
+  registers: List<Value>,
+  steps: Int = 0,
+  pub readonly site: Site = 0,  // the next instruction, or the one that trapped
+  pub readonly samples_read: Int = 0,
+  pub readonly trapped: Trapped? = none,
+  pub readonly profile: Profile,
+}
+
+pub fn Machine.new(routine: Routine) -> Machine {
+  Machine {
+    registers: routine.registers.map(number => Value.of(number)),
+    profile: Profile.new(routine.instructions.size),
+  }
+}
+
+// Runs the routine over and over until the samples are used up. The next call carries on from
+// there, so it makes no difference how the samples are divided among calls.
+pub fn Machine.feed(edit self, routine: Routine, samples: [i128], emit: fn(Output)) {
+  require routine.has_input()
+
+  var used = 0
+  while used < samples.size and @trapped is none {
+    used += @run_pass(routine, samples[used..], emit)
+  }
+}
+
+// Runs to the routine's end, a trap, or an `in` that has no sample. Returns how many it used.
+pub inline fn Machine.run_pass(
+  edit self,
+  routine: Routine,
+  samples: [i128],
+  emit: fn(Output),
+) -> Size {
+  var used: Size = 0
+  while @site < routine.instructions.size {
+    instruction = routine.instructions[@site]
+    format = instruction.format
+    match instruction.action {
+      :input(to) => {
+        sample = samples.get(used) else return used
+        used += 1
+        @samples_read += 1
+        @registers[to] = @convert(Value.of(sample), format)
+      }
+      :output(from) => emit(@output(from, format))
+      :compute(to, operation, a, b) => @compute(to, operation, format, a, b) catch trapped {
+        @stop(trapped)
+        return used
+      }
+      :select(to, condition, if_nonzero, if_zero) => {
+        chosen = shadow.select(@registers[condition], @registers[if_nonzero], @registers[if_zero])
+        @registers[to] = @convert(chosen, format)
+      }
+    }
+
+    @site += 1
+    @steps += 1
+  }
+
+  @site = 0
+  used
+}
+
+inline fn Machine.compute(
+  edit self,
+  to: Register,
+  operation: Operation,
+  format: Format,
+  a: Register,
+  b: Register,
+) {
+  first = @registers[a].exact
+  second = @registers[b].exact
+  var operands_fit = true
+  if not operation.is_modular {
+    operands_fit = @use_whole(first, format) & (operation.is_shift() or @use_whole(second, format))
+  }
+
+  // Usually nothing is wrong, and one calculation does for both the machine and the shadow.
+  if operands_fit and @registers[a].is_right() and @registers[b].is_right() {
+    exact = operation.exact(first, second) catch trap { fail Trapped { trap } }
+    if format.holds(exact) {
+      @profile.add_result(@site, exact)
+      @registers[to] = Value.of(exact)
+      return
+    }
+  }
+
+  value = shadow.compute(operation, format, @registers[a], @registers[b], @here())
+  @observe(value, overflowed: not (operands_fit and format.holds(value.exact)))
+  @registers[to] = value
+}
+
+// Records an operand that the format has to hold, and returns whether it does.
+inline fn Machine.use_whole(edit self, exact: i128, format: Format) -> Bool {
+  @profile.add_operand(@site, exact)
+  format.holds(exact)
+}
+
+fn Machine.output(edit self, from: Register, format: Format) -> Output {
+  claim result.actual == format.wrap((old @registers)[from].actual)
+  claim result.exact == (old @registers)[from].exact
+
+  // An output is counted as wrong if it differs from the exact one, and only then.
+  claim @profile.wrong_outputs == old @profile.wrong_outputs + Int(result.actual != result.exact)
+
+  value = @convert(@registers[from], format)
+  output = Output { site: @site, actual: value.actual, exact: value.exact }
+  @profile.add_output(output, value.cause())
+  output
+}
+
+// Reads a value in the format of an instruction that only moves it, and records that result.
+inline fn Machine.convert(edit self, source: Value, format: Format) -> Value {
+  holds = format.holds(source.exact)
+  value = if holds and source.is_right() {
+    Value.of(source.exact)
+  } else {
+    source.read_as(format, @here())
+  }
+
+  @observe(value, overflowed: not holds)
+  value
+}
+
+inline fn Machine.observe(edit self, value: Value, overflowed: Bool) {
+  @profile.add_result(@site, value.exact)
+  if overflowed { @profile.add_overflow(@site) }
+  if value.damage is some(cause) { @profile.add_corruption(cause) }
+}
+
+fn Machine.here(self) -> Overflow {
+  Overflow { step: @steps, site: @site, samples_read: @samples_read }
+}
+
+fn Machine.stop(edit self, take trapped: Trapped) {
+  if trapped.cause is some(cause) { @profile.blame(cause) }
+  @trapped = trapped
+}

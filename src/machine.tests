@@ -1,0 +1,61 @@
+import ./observed { Range }
+import ./profiles { Verdict }
+import ./runs { run }
+
+test "a sum that wraps and comes back is harmless" {
+  ran = run("x = in s8\nx = add s8 x, 100\nx = sub s8 x, 90\nout s8 x", [100, -3])
+  expect ran.actual() == [110, 7] and ran.exact() == [110, 7]
+  expect ran.verdicts() == [(2, :harmless)]
+  expect ran.machine.profile.tallies[1].results == Range { low: 97, high: 200 }
+  expect ran.machine.profile.tallies[1].overflows == 1
+}
+
+test "a sum that's halved while wrapped is damage" {
+  ran = run("x = in s8\nx = add s8 x, 100\nx = shr s8 x, 1\nout s8 x", [0, 100, 110])
+  expect ran.actual() == [50, -28, -23] and ran.exact() == [50, 100, 105]
+  expect ran.verdicts() == [(2, :damage), (3, :contributes)]
+  expect ran.machine.profile.tallies[2].needed() == Range { low: 50, high: 210 }
+  expect ran.machine.profile.traces() is [only]
+    and (only.count, only.output_number, only.overflow.samples_read) == (2, 2, 2)
+}
+
+test "a signed and an unsigned use of one value get their own verdicts" {
+  ran = run("x = in s8\nx = add s8 x, 100\nout u8 x\nout s8 x", [100])
+  expect ran.actual() == [200, -56]
+  expect ran.machine.profile.traces().map(each => each.example.site) == [3]
+}
+
+test "offset binary becomes signed without an overflow" {
+  ran = run("x = in u8\nx = sub s8 x, 128\nout s8 x", [0, 200, 255])
+  expect ran.actual() == [-128, 72, 127] and ran.verdicts() == []
+}
+
+test "an accumulator is traced to the overflow that didn't cancel" {
+  source = "var sum = 0\nx = in s8\nsum = add s8 sum, x\nx = in s8\nsum = add s8 sum, x\nout s8 sum"
+  ran = run(source, [100, 0, 100, -100, 0, 50, 1, 1])
+  expect ran.exact() == [100, 100, 150, 152]
+  expect ran.machine.profile.traces() is [only]
+    and (only.count, only.overflow.site, only.overflow.samples_read) == (2, 3, 6)
+}
+
+test "damage that a later instruction discards is masked" {
+  ran = run("x = in s8\nx = mov s16 x\nx = min s16 x, -100\nout s16 x", [200])
+  expect ran.actual() == [-100] and ran.verdicts() == [(1, :masked)]
+}
+
+test "a trap stops the run, and is blamed on an overflow only if one caused it" {
+  source = "x = in u8\nx = div u16 1000, x\nout u16 x"
+  wrapped = run(source, [10, 256, 5])
+  expect wrapped.actual() == [100] and wrapped.machine.site == 1
+  expect wrapped.machine.trapped?.trap == :zero_divisor and wrapped.verdicts() == [(1, :damage)]
+
+  zero = run(source, [0])
+  expect zero.machine.trapped?.trap == :zero_divisor and zero.verdicts() == []
+}
+
+test "verdicts stay apart in a long routine" {
+  harmless = "x = add s8 x, 100\nx = sub s8 x, 100\n".repeat(100)
+  ran = run("x = in s8\n{harmless}x = shl s8 x, 1\nout s16 x", [100])
+  expect ran.verdicts()
+    == List.filled_by(100, at => (2 * at + 2, Verdict.harmless)) + [(202, :damage)]
+}
