@@ -3,7 +3,7 @@
 import scan { Scanner }
 import ./formats { Format }
 import ./operations { Operation }
-import ./routines { Action, Instruction, Register, Routine }
+import ./routines { Action, Element, Instruction, Register, Routine }
 
 pub data Mistake { line: Int, message: Text }
 
@@ -47,6 +47,7 @@ type Assembler {
   routine: Routine = Routine {},
   line: Int = 0,
   registers: Map<Text, Register> = Map(),
+  arrays: Map<Text, Size> = Map(),
 }
 
 fn Assembler.statement(edit self, edit words: Scanner) {
@@ -56,6 +57,13 @@ fn Assembler.statement(edit self, edit words: Scanner) {
   } else {
     match first {
       "var" => @declare_variable(edit words)
+      "array" => @declare_array(edit words)
+      "store" => {
+        format = read_format(edit words)
+        to = @element(edit words)
+        from = @next_operand(edit words)
+        @add_instruction(:store(to, from), format, words)
+      }
       "out" => {
         format = read_format(edit words)
         from = @operand(edit words)
@@ -76,12 +84,33 @@ fn Assembler.declare_variable(edit self, edit words: Scanner) {
   @registers[name] = register
 }
 
+fn Assembler.declare_array(edit self, edit words: Scanner) {
+  name = read_name(edit words)
+  if @arrays.has(name) { fail words.error("there's already an array named `{name}`") }
+  var numbers = List<i128>()
+  if words.eat_token("[") {
+    numbers.grow_by(read_count(edit words), 0)
+    words.expect_token("]")
+  } else {
+    words.expect_token("=")
+    numbers.push(read_number(edit words))
+    while words.eat_token(",") { numbers.push(read_number(edit words)) }
+  }
+
+  @arrays[name] = @routine.arrays.size
+  @routine.arrays.push(numbers)
+}
+
 // The target is looked up after the operands, so that `x = add s8 x, 1` needs an earlier x.
 fn Assembler.assignment(edit self, name: Str, edit words: Scanner) {
   mnemonic = read_name(edit words)
   format = read_format(edit words)
   action: Action = match mnemonic {
     "in" => :input(@target(name))
+    "load" => {
+      from = @element(edit words)
+      :load(@target(name), from)
+    }
     "select" => {
       condition = @operand(edit words)
       if_nonzero = @next_operand(edit words)
@@ -135,6 +164,15 @@ fn Assembler.next_operand(edit self, edit words: Scanner) -> Register {
   @operand(edit words)
 }
 
+fn Assembler.element(edit self, edit words: Scanner) -> Element {
+  name = read_name(edit words)
+  array = @arrays.get(name) else fail words.error("there's no array named `{name}`")
+  words.expect_token("[")
+  index = @operand(edit words)
+  words.expect_token("]")
+  Element { array, index }
+}
+
 fn read_name(edit words: Scanner) -> Text {
   name = words.eat_word(name_bytes)
   if name.is_empty() or name[0].is_digit() { fail words.error("expected a name") }
@@ -149,4 +187,13 @@ fn read_format(edit words: Scanner) -> Format {
 fn read_number(edit words: Scanner) -> i128 {
   parse_number(words.eat_word(number_bytes))
     else fail words.error("expected an integer of up to 64 bits")
+}
+
+fn read_count(edit words: Scanner) -> Size {
+  count = read_number(edit words)
+  if not 1 <= count <= u32.max_value() {
+    fail words.error("expected a positive count of up to 32 bits")
+  }
+
+  Size(count)
 }

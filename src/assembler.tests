@@ -45,3 +45,11 @@ test "a mistake is reported with its line" {
   expect mistake("var x = y") == "1: expected an integer of up to 64 bits"
   expect mistake("x = in s8\nvar x = 1") == "2: `x` already has a value"
 }
+
+test "mistakes in arrays" {
+  expect mistake("x = load s8 a[0]") == "1: there's no array named `a`"
+  expect mistake("array a[2]\narray a = 1") == "2: there's already an array named `a`"
+  expect mistake(each("array a[0]", "array a[0x100000000]"))
+    == "1: expected a positive count of up to 32 bits"
+  expect mistake("array a = 1,") == "1: expected an integer of up to 64 bits"
+}

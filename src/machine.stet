@@ -4,11 +4,12 @@ import ./causes { Overflow, Site }
 import ./formats { Format }
 import ./operations { Operation }
 import ./profiles { Output, Profile }
-import ./routines { Register, Routine }
+import ./routines { Element, Register, Routine }
 import ./shadow { Trapped, Value }
 
 pub type Machine {
   registers: List<Value>,
+  arrays: List<List<Value>>,
   steps: Int = 0,
   pub readonly site: Site = 0,  // the next instruction, or the one that trapped
   pub readonly samples_read: Int = 0,
@@ -19,6 +20,7 @@ pub type Machine {
 pub fn Machine.new(routine: Routine) -> Machine {
   Machine {
     registers: routine.registers.map(number => Value.of(number)),
+    arrays: routine.arrays.map(array => array.map(number => Value.of(number))),
     profile: Profile.new(routine.instructions.size),
   }
 }
@@ -45,22 +47,26 @@ pub inline fn Machine.run_pass(
   while @site < routine.instructions.size {
     instruction = routine.instructions[@site]
     format = instruction.format
-    match instruction.action {
-      :input(to) => {
-        sample = samples.get(used) else return used
-        used += 1
-        @samples_read += 1
-        @registers[to] = @convert(Value.of(sample), format)
+    {
+      match instruction.action {
+        :input(to) => {
+          sample = samples.get(used) else return used
+          used += 1
+          @samples_read += 1
+          @registers[to] = @convert(Value.of(sample), format)
+        }
+        :output(from) => emit(@output(from, format))
+        :compute(to, operation, a, b) => @compute(to, operation, format, a, b)
+        :select(to, condition, if_nonzero, if_zero) => {
+          chosen = shadow.select(@registers[condition], @registers[if_nonzero], @registers[if_zero])
+          @registers[to] = @convert(chosen, format)
+        }
+        :load(to, from) => @registers[to] = @convert(@load(from), format)
+        :store(to, from) => @store(to, @convert(@registers[from], format))
       }
-      :output(from) => emit(@output(from, format))
-      :compute(to, operation, a, b) => @compute(to, operation, format, a, b) catch trapped {
-        @stop(trapped)
-        return used
-      }
-      :select(to, condition, if_nonzero, if_zero) => {
-        chosen = shadow.select(@registers[condition], @registers[if_nonzero], @registers[if_zero])
-        @registers[to] = @convert(chosen, format)
-      }
+    } catch trapped {
+      @stop(trapped)
+      return used
     }
 
     @site += 1
@@ -105,6 +111,34 @@ inline fn Machine.compute(
 inline fn Machine.use_whole(edit self, exact: i128, format: Format) -> Bool {
   @profile.add_operand(@site, exact)
   format.holds(exact)
+}
+
+inline fn Machine.load(self, from: Element) -> Value {
+  (actual, exact) = @positions(from)
+  array = @arrays[from.array]
+  if actual == exact { return array[exact] }
+  shadow.misrouted(array[actual], array[exact], @registers[from.index])
+}
+
+inline fn Machine.store(edit self, to: Element, take value: Value) {
+  (actual, exact) = @positions(to)
+  edit array = @arrays[to.array]
+  if actual == exact {
+    array[exact] = value
+  } else {
+    // A wrong index spoils the element that's overwritten, and the one that should have been.
+    array[actual] = shadow.misrouted(value, array[actual], @registers[to.index])
+    array[exact] = shadow.misrouted(array[exact], value, @registers[to.index])
+  }
+}
+
+// Where an element is for the machine, and where it is for the exact routine.
+inline fn Machine.positions(self, element: Element) -> (Size, Size) {
+  index = @registers[element.index]
+  size = @arrays[element.array].size
+  if not 0 <= index.exact < size { fail Trapped { trap: :bad_index } }
+  if not 0 <= index.actual < size { fail Trapped { trap: :bad_index, cause: index.cause() } }
+  (Size(index.actual), Size(index.exact))
 }
 
 fn Machine.output(edit self, from: Register, format: Format) -> Output {

@@ -59,3 +59,43 @@ test "verdicts stay apart in a long routine" {
   expect ran.verdicts()
     == List.filled_by(100, at => (2 * at + 2, Verdict.harmless)) + [(202, :damage)]
 }
+
+test "wraparound can cancel after a stay in memory" {
+  source = """
+    array saved[1]
+    x = in s8
+    store s8 saved[0], x
+    y = load s8 saved[0]
+    y = sub s8 y, 100
+    out s8 y
+    """
+  ran = run(source, [200])
+  expect ran.actual() == [100]
+  expect ran.verdicts() == [(2, :harmless), (3, :harmless), (4, :harmless)]
+}
+
+test "a wrapped index loads the wrong element" {
+  ran = run("array gain = 5, 6, 7, 6\ni = in u1\nx = load u8 gain[i]\nout u8 x", [2, 3])
+  expect ran.actual() == [5, 6] and ran.exact() == [7, 6] and ran.verdicts() == [(2, :damage)]
+}
+
+test "a store through a wrapped index spoils two elements" {
+  source = """
+    array cells = 1, 2, 3
+    i = in u1
+    store u8 cells[i], 9
+    x = load u8 cells[0]
+    out u8 x
+    x = load u8 cells[2]
+    out u8 x
+    """
+  ran = run(source, [2])
+  expect ran.actual() == [9, 3] and ran.exact() == [1, 9] and ran.verdicts() == [(2, :damage)]
+}
+
+test "an index outside its array traps" {
+  source = "array cells[4]\ni = in s2\nx = load u8 cells[i]"
+  expect run(source, [each(3, 4, -1)]).machine.trapped?.trap == :bad_index
+  expect run(source, [3]).verdicts() == [(2, :damage)]
+  expect run(source, [-1]).verdicts() == []
+}

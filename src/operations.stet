@@ -31,6 +31,7 @@ pub table Operation | mnemonic: Str | operand_count: Int | is_modular: Bool {
 pub table Trap   | message: Str {
   zero_divisor   | "division by zero"
   bad_shift      | "a shift count is outside 0..63"
+  bad_index      | "an index is outside its array"
   outgrew_shadow | "an exact value outgrew the 128-bit shadow"
 }
 
