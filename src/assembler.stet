@@ -3,7 +3,7 @@
 import scan { Scanner }
 import ./formats { Format }
 import ./operations { Operation }
-import ./routines { Action, Element, Instruction, Register, Routine }
+import ./routines { Action, Element, Instruction, Loop, Register, Routine }
 
 pub data Mistake { line: Int, message: Text }
 
@@ -19,6 +19,10 @@ pub fn assemble(source: Str) -> Routine fails Mistake {
 
     var words = scan.new(code)
     assembler.statement(edit words) catch e { fail Mistake { line: index + 1, message: e.message } }
+  }
+
+  if assembler.open_loops.last() is some(open) {
+    fail Mistake { line: open.line, message: "this `repeat` has no `end`" }
   }
 
   assembler.routine
@@ -43,11 +47,14 @@ fn parse_magnitude(digits: [u8]) -> u64? {
   number
 }
 
+type OpenLoop { repeat: Loop, counter_name: Text?, line: Int }
+
 type Assembler {
   routine: Routine = Routine {},
   line: Int = 0,
   registers: Map<Text, Register> = Map(),
   arrays: Map<Text, Size> = Map(),
+  open_loops: List<OpenLoop> = [],
 }
 
 fn Assembler.statement(edit self, edit words: Scanner) {
@@ -58,6 +65,8 @@ fn Assembler.statement(edit self, edit words: Scanner) {
     match first {
       "var" => @declare_variable(edit words)
       "array" => @declare_array(edit words)
+      "repeat" => @begin_loop(edit words)
+      "end" => @end_loop(words)
       "store" => {
         format = read_format(edit words)
         to = @element(edit words)
@@ -77,8 +86,7 @@ fn Assembler.statement(edit self, edit words: Scanner) {
 }
 
 fn Assembler.declare_variable(edit self, edit words: Scanner) {
-  name = read_name(edit words)
-  if @registers.has(name) { fail words.error("`{name}` already has a value") }
+  name = @read_new_name(edit words)
   words.expect_token("=")
   register = @new_register(read_number(edit words))
   @registers[name] = register
@@ -101,8 +109,40 @@ fn Assembler.declare_array(edit self, edit words: Scanner) {
   @routine.arrays.push(numbers)
 }
 
+fn Assembler.begin_loop(edit self, edit words: Scanner) {
+  count = read_count(edit words)
+  counter = @new_register(0)
+  counter_name = if words.eat_keyword("as", name_bytes) {
+    some(@read_new_name(edit words))
+  } else {
+    none
+  }
+
+  if counter_name is some(name) { @registers[name] = counter }
+  repeat = Loop { counter, count, start: @routine.instructions.size }
+  @open_loops.push(OpenLoop { repeat, counter_name, line: @line })
+}
+
+fn Assembler.end_loop(edit self, words: Scanner) {
+  open = @open_loops.pop() else fail words.error("this `end` has no `repeat`")
+  size = @routine.instructions.size
+  if open.repeat.start == size { fail words.error("the loop has no instructions") }
+  @routine.instructions[size - 1].ends.push(open.repeat)
+  if open.counter_name is some(name) { _ = @registers.swap_remove(name) }
+}
+
+fn Assembler.read_new_name(self, edit words: Scanner) -> Text {
+  name = read_name(edit words)
+  if @registers.has(name) { fail words.error("`{name}` already has a value") }
+  name
+}
+
 // The target is looked up after the operands, so that `x = add s8 x, 1` needs an earlier x.
 fn Assembler.assignment(edit self, name: Str, edit words: Scanner) {
+  if @open_loops.any(open => open.counter_name == name) {
+    fail words.error("`{name}` counts a loop, so it can't be assigned")
+  }
+
   mnemonic = read_name(edit words)
   format = read_format(edit words)
   action: Action = match mnemonic {

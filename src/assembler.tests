@@ -53,3 +53,12 @@ test "mistakes in arrays" {
     == "1: expected a positive count of up to 32 bits"
   expect mistake("array a = 1,") == "1: expected an integer of up to 64 bits"
 }
+
+test "mistakes in loops" {
+  expect mistake("repeat 2\nout s8 1") == "1: this `repeat` has no `end`"
+  expect mistake("end") == "1: this `end` has no `repeat`"
+  expect mistake("out s8 1\nrepeat 2\nend") == "3: the loop has no instructions"
+  expect mistake("repeat 2 as i\ni = in s8") == "2: `i` counts a loop, so it can't be assigned"
+  expect mistake("repeat 2 as i\nrepeat 2 as i") == "2: `i` already has a value"
+  expect mistake("repeat 2 as i\nout s8 i\nend\nout s8 i") == "4: `i` has no value yet"
+}

@@ -4,7 +4,7 @@ import ./causes { Overflow, Site }
 import ./formats { Format }
 import ./operations { Operation }
 import ./profiles { Output, Profile }
-import ./routines { Element, Register, Routine }
+import ./routines { Element, Loop, Register, Routine }
 import ./shadow { Trapped, Value }
 
 pub type Machine {
@@ -69,12 +69,27 @@ pub inline fn Machine.run_pass(
       return used
     }
 
-    @site += 1
+    @advance(instruction.ends)
     @steps += 1
   }
 
   @site = 0
   used
+}
+
+inline fn Machine.advance(edit self, ends: [Loop]) {
+  for repeat in ends {
+    next = @registers[repeat.counter].exact + 1
+    if next < repeat.count {
+      @registers[repeat.counter] = Value.of(next)
+      @site = repeat.start
+      return
+    }
+
+    @registers[repeat.counter] = Value.of(0)
+  }
+
+  @site += 1
 }
 
 inline fn Machine.compute(

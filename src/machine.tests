@@ -99,3 +99,29 @@ test "an index outside its array traps" {
   expect run(source, [3]).verdicts() == [(2, :damage)]
   expect run(source, [-1]).verdicts() == []
 }
+
+const nested_loops = """
+  repeat 2 as i
+    repeat 3 as j
+      x = in s8
+      x = add s8 x, j
+      x = shl s8 x, i
+      out s8 x
+    end
+  end
+  """
+
+test "nested loops count from zero on every pass" {
+  ran = run(nested_loops, List.filled(8, i128(1)))
+  expect ran.actual() == [1, 2, 3, 2, 4, 6, 1, 2]
+}
+
+test "it makes no difference how the samples are divided" (batches: List<List<i16>>) {
+  whole = run(nested_loops, batches.flat_map(batch => batch.map(sample => i128(sample))))
+  var machine = Machine.new(whole.routine), outputs = List<Output>()
+  for batch in batches {
+    machine.feed(whole.routine, batch.map(sample => i128(sample)), output => outputs.push(output))
+  }
+
+  expect outputs == whole.outputs and machine == whole.machine
+}

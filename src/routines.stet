@@ -1,5 +1,6 @@
 // A routine for the machine, with its names resolved. README.md describes the language.
 
+import ./causes { Site }
 import ./formats { Format }
 import ./operations { Operation }
 
@@ -16,7 +17,16 @@ pub type Action =
   | load(to: Register, from: Element)
   | store(to: Element, from: Register)
 
-pub data Instruction { action: Action, format: Format, line: Int, text: Text }
+// The counter is 0 whenever the loop isn't running, so entering a loop takes no instruction.
+pub data Loop { counter: Register, count: Size, start: Site }
+
+pub data Instruction {
+  action: Action,
+  format: Format,
+  line: Int,
+  text: Text,
+  ends: List<Loop> = [],  // the loops that it's last in, from the inside out
+}
 
 pub data Routine {
   instructions: List<Instruction> = [],
