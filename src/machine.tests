@@ -1,5 +1,8 @@
+import big { Integer }
+import random
+import ./model
 import ./observed { Range }
-import ./profiles { Verdict }
+import ./profiles { Tally, Verdict }
 import ./runs { run }
 
 test "a sum that wraps and comes back is harmless" {
@@ -124,4 +127,66 @@ test "it makes no difference how the samples are divided" (batches: List<List<i1
   }
 
   expect outputs == whole.outputs and machine == whole.machine
+}
+
+test "random routines match the model, run once with wrapping and once without" (seed: u64) {
+  var rng = random.new(seed)
+  lines = model.random_lines(edit rng)
+  samples = model.random_samples(edit rng)
+  var wrapping = model.run(lines, samples, is_wrapping: true)
+  var exact = model.run(lines, samples, is_wrapping: false)
+
+  // A trap in either one stops both.
+  wrapping.truncate(exact.size)
+  exact.truncate(wrapping.size)
+
+  ran = run(model.source(lines), samples)
+  profile = ran.machine.profile
+  expect ran.machine.steps == exact.size
+  expect ran.actual() == outputs_of(lines, wrapping) and ran.exact() == outputs_of(lines, exact)
+  for site, line in lines {
+    if ran.machine.trapped is none or site != ran.machine.site {
+      check_tally(profile.tallies[site], line, exact.filter(step => step.site == site))
+    }
+  }
+
+  wrong_outputs = ran.outputs.count(output => output.actual != output.exact)
+  expect profile.wrong_outputs == wrong_outputs
+  expect profile.traces().sum(each => each.count) == wrong_outputs
+  for each in profile.traces() {
+    blamed = exact[each.overflow.step]
+    expect (blamed.site, blamed.samples_read) == (each.overflow.site, each.overflow.samples_read)
+    expect overflows(lines[blamed.site], blamed)
+    expect ran.outputs[each.output_number - 1] == each.example
+  }
+
+  if wrong_outputs == 0 and ran.machine.trapped is none {
+    expect ran.verdicts().all(((_, verdict)) => verdict is :harmless | :masked)
+  }
+}
+
+fn outputs_of(lines: [model.Line], steps: [model.Step]) -> List<i128> {
+  steps.filter(step => lines[step.site].mnemonic == "out").map(step => step.result)
+}
+
+fn overflows(line: model.Line, step: model.Step) -> Bool {
+  (step.used + [step.result]).any(
+    number => line.wrap(Integer.from_i128(number)).to_i128() != number
+  )
+}
+
+fn check_tally(tally: Tally, line: model.Line, steps: [model.Step]) {
+  results = steps.map(step => step.result)
+  expect tally.results == range_of(results)
+  expect tally.needed() == range_of(results + steps.flat_map(step => step.used))
+  expect tally.overflows == steps.count(step => overflows(line, step))
+  for bit in 0..64 {
+    expect tally.bits.is_always_zero(bit) == results.all(number => (number >> bit) & 1 == 0)
+    expect tally.bits.is_always_one(bit) == results.all(number => (number >> bit) & 1 == 1)
+  }
+}
+
+fn range_of(numbers: [i128]) -> Range {
+  (some(low), some(high)) = (numbers.min(), numbers.max()) else return Range {}
+  Range { low, high }
 }
