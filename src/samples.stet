@@ -1,0 +1,100 @@
+// Decodes a stream of samples a piece at a time, so that a recording needn't fit in memory.
+
+import ./assembler { parse_number }
+import ./formats { Format, Sign, Width }
+
+pub table Raw | sign: Sign | width: Width | is_big_endian: Bool {
+  s8          | :signed    | 8            | false
+  u8          | :unsigned  | 8            | false
+  s16le       | :signed    | 16           | false
+  s16be       | :signed    | 16           | true
+  u16le       | :unsigned  | 16           | false
+  u16be       | :unsigned  | 16           | true
+  s32le       | :signed    | 32           | false
+  s32be       | :signed    | 32           | true
+  u32le       | :unsigned  | 32           | false
+  u32be       | :unsigned  | 32           | true
+}
+
+pub type BadSamples = not_a_number(line: Int) | cut_short
+
+pub BadSamples is Shown {
+  fn text(self) -> LogLine {
+    match self {
+      :not_a_number(line) => "line {line}: expected an integer of up to 64 bits"
+      :cut_short => "the last sample is cut short"
+    }
+  }
+}
+
+const word_ends = ascii_set(" \t\r\n,#")
+
+// With no `raw` encoding, the samples are text.
+pub type Decoder {
+  raw: Raw?,
+  partial: List<u8> = [],  // the start of a sample that the last piece didn't finish
+  line: Int = 1,
+  is_in_comment: Bool = false,
+}
+
+pub fn Decoder.new(raw: Raw?) -> Decoder { Decoder { raw } }
+
+pub fn Decoder.decode(edit self, piece: [u8]) -> List<i128> fails BadSamples {
+  if @raw is some(raw) { @decode_raw(raw, piece) } else { @decode_text(piece) }
+}
+
+// Returns the last sample, if the stream ended right after its digits.
+pub fn Decoder.finish(edit self) -> List<i128> fails BadSamples {
+  if @raw is none { return @decode_text("\n") }
+  if not @partial.is_empty() { fail :cut_short }
+  []
+}
+
+fn Decoder.decode_raw(edit self, raw: Raw, piece: [u8]) -> List<i128> {
+  format = Format { sign: raw.sign, width: raw.width }
+  size = raw.width / 8
+  @partial.extend(piece)
+  samples = List.filled_by(@partial.size / size, index => {
+    var bits = u64(0)
+    for at, byte in @partial[index * size..(index + 1) * size] {
+      bits |= u64(byte) << (8 * if raw.is_big_endian { size - 1 - at } else { at })
+    }
+
+    format.wrap(bits)
+  })
+
+  @partial.remove_range(0, samples.size * size)
+  samples
+}
+
+fn Decoder.decode_text(edit self, piece: [u8]) -> List<i128> fails BadSamples {
+  var samples = List<i128>(), rest = piece
+  while rest.find_in(word_ends) is some(end) {
+    if not @partial.is_empty() {
+      @partial.extend(rest[..end])
+      samples.push(@number(@partial))
+      @partial.clear()
+    } else if end > 0 and not @is_in_comment {
+      samples.push(@number(rest[..end]))
+    }
+
+    if rest[end] == '#' { @is_in_comment = true }
+    if rest[end] == '\n' {
+      @is_in_comment = false
+      @line += 1
+    }
+
+    rest = rest[end + 1..]
+  }
+
+  if not @is_in_comment { @partial.extend(rest) }
+
+  // A number can only be this long by leading zeros. Checking its start refuses a raw recording
+  // that has no separators before it fills the memory.
+  if @partial.size > 32 { _ = @number(@partial[..32]) }
+  samples
+}
+
+fn Decoder.number(self, word: [u8]) -> i128 fails BadSamples {
+  parse_number(word) else fail :not_a_number(@line)
+}

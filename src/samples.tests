@@ -1,0 +1,35 @@
+fn decode_all(raw: Raw?, stream: [u8], piece_size: Size) -> List<i128> {
+  var decoder = Decoder.new(raw), samples = List<i128>()
+  for piece in stream.chunks(piece_size) { samples.append(decoder.decode(piece)) }
+  samples + decoder.finish()
+}
+
+test "text has separators and comments, wherever it's cut" {
+  expect decode_all(none, "# volts, 3\r\n12, -34\t0x1f# 9 x\n\n+500", each(1..40))
+    == [12, -34, 31, 500]
+}
+
+test "a bad word is reported with its line" {
+  expect decode_all(none, "1\n# x\n2 3.5", each(1..12)) fails :not_a_number(3)
+}
+
+test "binary data isn't buffered as one endless word" {
+  var decoder = Decoder.new(none)
+  expect decoder.decode(List.filled(100, u8(0))) fails :not_a_number(1)
+}
+
+test "each raw encoding, wherever it's cut" {
+  stream: List<u8> = [0xfe, 0x01, 0x02, 0xff]
+  size: Size = each(1..5)
+  expect decode_all(:s8, stream, size) == [-2, 1, 2, -1]
+  expect decode_all(:u8, stream, size) == [254, 1, 2, 255]
+  expect decode_all(:s16le, stream, size) == [510, -254]
+  expect decode_all(:s16be, stream, size) == [-511, 767]
+  expect decode_all(:u16le, stream, size) == [0x01fe, 0xff02]
+  expect decode_all(:u16be, stream, size) == [0xfe01, 0x02ff]
+  expect decode_all(:s32le, stream, size) == [0xff0201fe - (1 << 32)]
+  expect decode_all(:s32be, stream, size) == [0xfe0102ff - (1 << 32)]
+  expect decode_all(:u32le, stream, size) == [0xff0201fe]
+  expect decode_all(:u32be, stream, size) == [0xfe0102ff]
+  expect decode_all(:s16le, stream[..3], size) fails :cut_short
+}
