@@ -13,6 +13,7 @@ pub type Machine {
   steps: Int = 0,
   pub readonly site: Site = 0,  // the next instruction, or the one that trapped
   pub readonly samples_read: Int = 0,
+  pub readonly is_mid_pass: Bool = false,
   pub readonly trapped: Trapped? = none,
   pub readonly profile: Profile,
 }
@@ -44,6 +45,7 @@ pub inline fn Machine.run_pass(
   emit: fn(Output),
 ) -> Size {
   var used: Size = 0
+  @is_mid_pass = true
   while @site < routine.instructions.size {
     instruction = routine.instructions[@site]
     format = instruction.format
@@ -74,6 +76,7 @@ pub inline fn Machine.run_pass(
   }
 
   @site = 0
+  @is_mid_pass = false
   used
 }
 
