@@ -1,0 +1,74 @@
+// These tests run the real main on a simulated machine.
+
+import server/scenarios { CommandResult, run_command }
+
+const mean =
+  "a = in s8\nb = in s8\nsum = add s8 a, b  # too narrow\nmean = shr s8 sum, 1\nout s16 mean\n"
+
+fn with_tool(scene: fn()) {
+  scenarios.run(
+    main,
+    autostart: false,
+    files: [
+      ("mean", mean),
+      ("count", "repeat 3 as i\nout u1 i\nend"),
+      ("invert", "x = in u8\nx = div u8 100, x\nout u8 x"),
+      ("typo", "x = in s8\nout s8 y"),
+      ("quiet", "10 20\n-4 -8"),
+    ],
+    scene,
+  )
+}
+
+test "the exit code says whether an output was wrong" with scenarios {
+  with_tool(() => {
+    right = run_command("profile mean quiet")
+    expect right.exit_code == 0 and right.stdout.starts_with("4 samples, 2 outputs, 0 wrong.\n\n")
+    wrong = run_command("profile mean", input: "100 100")
+    expect wrong.exit_code == 1 and wrong.stdout.contains("first overflow was at line 3")
+  })
+}
+
+test "run prints the machine's outputs beside the exact ones" with scenarios {
+  with_tool(() => {
+    expect run_command("run mean quiet") == CommandResult { stdout: "15 15\n-6 -6\n" }
+    expect run_command("run mean - --raw s8", input: "dd")
+      == CommandResult { exit_code: 1, stdout: "-28 100\n" }
+  })
+}
+
+test "a routine with no input runs once" with scenarios {
+  with_tool(() => {
+    expect run_command("run count") == CommandResult { exit_code: 1, stdout: "0 0\n1 1\n0 2\n" }
+  })
+}
+
+test "a trap keeps what came before it" with scenarios {
+  with_tool(() => {
+    expect run_command("run invert", input: "5 0 1") == CommandResult {
+      exit_code: 3,
+      stdout: "20 20\n",
+      stderr: "Stopped at line 2 (x = div u8 100, x) after 2 samples: division by zero.\n",
+    }
+
+    expect run_command("profile invert", input: "0").exit_code == 3
+  })
+}
+
+fn refusal(message: Str) -> CommandResult {
+  CommandResult { exit_code: 2, stderr: "rangeprof: {message}\n" }
+}
+
+test "bad input is refused with no report" with scenarios {
+  with_tool(() => {
+    expect run_command("profile typo quiet") == refusal("typo: line 2: `y` has no value yet")
+    expect run_command("profile mean", input: "1 2\nx")
+      == refusal("samples: line 2: expected an integer of up to 64 bits")
+    expect run_command("profile mean --raw s16le", input: "abc")
+      == refusal("samples: the last sample is cut short")
+    expect run_command("profile mean", input: "# empty") == refusal("there are no samples")
+    expect run_command("profile count quiet")
+      == refusal("samples were given, but the routine has no `in`")
+    expect run_command("profile mean gone") == refusal("\"gone\": no such file or folder")
+  })
+}
