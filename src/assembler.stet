@@ -169,11 +169,12 @@ fn Assembler.assignment(edit self, name: Str, edit words: Scanner) {
   @add_instruction(action, format, words)
 }
 
-fn Assembler.add_instruction(edit self, action: Action, format: Format, words: Scanner) {
+fn Assembler.add_instruction(edit self, action: Action, written: WrittenFormat, words: Scanner) {
   @routine.instructions.push(Instruction {
     action,
-    format,
+    format: written.format,
     line: @line,
+    format_columns: written.columns,
     text: words.text.words().list().join(" "),
   })
 }
@@ -219,9 +220,13 @@ fn read_name(edit words: Scanner) -> Text {
   name
 }
 
-fn read_format(edit words: Scanner) -> Format {
-  Format.parse(words.eat_word(name_bytes))
-    else fail words.error("expected a format, from s1 to s64 or from u1 to u64")
+type WrittenFormat { format: Format, columns: (Size, Size) }
+
+fn read_format(edit words: Scanner) -> WrittenFormat {
+  word = words.eat_word(name_bytes)
+  format =
+    Format.parse(word) else fail words.error("expected a format, from s1 to s64 or from u1 to u64")
+  WrittenFormat { format, columns: (words.offset() - word.size, words.offset()) }
 }
 
 fn read_number(edit words: Scanner) -> i128 {

@@ -5,6 +5,7 @@ import ./assembler { Mistake }
 import ./machine { Machine }
 import ./profiles { Output }
 import ./report
+import ./resize { Unsized }
 import ./routines { Routine }
 import ./samples { BadSamples, Decoder, Raw }
 
@@ -16,6 +17,7 @@ const exit_incomplete: u8 = 3
 type Command =
   | profile(Job)  // report ranges, widths and overflows
   | run(Job)      // print each output, and beside it the exact one
+  | resize(Job)   // print the routine with the suggested widths
 
 data Job {
   routine: cli.File,
@@ -34,10 +36,10 @@ table Mismatch | message: LogLine {
 fn main() -> u8 {
   command = cli.read<Command>("rangeprof") catch e { return cli.report(e) }
   job = match command {
-    :profile(job) | :run(job) => job
+    :profile(job) | :run(job) | :resize(job) => job
   }
 
-  perform(command, assembler.assemble(io.read_text(job.routine.path()))) catch e {
+  perform(command, io.read_text(job.routine.path())) catch e {
     message: LogLine = match e {
       Mistake(mistake) =>
         "{job.routine}: line {mistake.line}: {system.unquoted_line(mistake.message)}"
@@ -50,7 +52,8 @@ fn main() -> u8 {
   }
 }
 
-fn perform(command: Command, routine: Routine) -> u8 {
+fn perform(command: Command, source: Str) -> u8 {
+  routine = assembler.assemble(source)
   match command {
     :profile(job) => {
       machine = execute(routine, job, _ => {})
@@ -62,7 +65,23 @@ fn perform(command: Command, routine: Routine) -> u8 {
       if report.describe_trap(routine, machine) is some(trap) { io.print_error(trap) }
       exit_code(machine)
     }
+    :resize(job) => print_resized(source, routine, execute(routine, job, _ => {}))
   }
+}
+
+fn print_resized(source: Str, routine: Routine, machine: Machine) -> u8 {
+  // Widths from a run that stopped early might not hold the rest of the data.
+  if report.describe_trap(routine, machine) is some(trap) {
+    io.print_error(trap)
+    return exit_incomplete
+  }
+
+  resized = resize.rewrite(source, routine, machine.profile) catch Unsized { line, obstacle } {
+    return io.report(exit_incomplete, "rangeprof: can't resize line {line}: {obstacle.message}")
+  }
+
+  io.with_stdout(add => add(resized))
+  0
 }
 
 fn execute(routine: Routine, job: Job, emit: fn(Output)) -> Machine {

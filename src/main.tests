@@ -55,6 +55,17 @@ test "a trap keeps what came before it" with scenarios {
   })
 }
 
+test "resize prints a whole routine or nothing" with scenarios {
+  with_tool(() => {
+    expect run_command("resize invert", input: "5 20")
+      == CommandResult { stdout: "x = in u5\nx = div u7 100, x\nout u5 x" }
+    expect run_command("resize invert", input: "5 0")
+      is CommandResult { exit_code: 3, stdout: "", .. }
+    expect run_command("resize mean", input: "1")
+      == CommandResult { exit_code: 3, stderr: "rangeprof: can't resize line 2: it never ran\n" }
+  })
+}
+
 fn refusal(message: Str) -> CommandResult {
   CommandResult { exit_code: 2, stderr: "rangeprof: {message}\n" }
 }

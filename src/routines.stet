@@ -24,6 +24,7 @@ pub data Instruction {
   action: Action,
   format: Format,
   line: Int,
+  format_columns: (Size, Size),  // where the format starts and ends in its line
   text: Text,
   ends: List<Loop> = [],  // the loops that it's last in, from the inside out
 }

@@ -1,0 +1,42 @@
+import random
+import ./model
+import ./runs { run }
+
+fn resized(source: Str, samples: [i128]) -> Text {
+  ran = run(source, samples)
+  rewrite(source, ran.routine, ran.machine.profile)
+}
+
+test "only the formats change" {
+  expect resized("# s8 µV\r\n  s8 = in  s032 # s8\r\nout s8 s8", [-200])
+    == "# s8 µV\r\n  s8 = in  s9 # s8\r\nout s9 s8"
+}
+
+test "a sign changes only if it has to" {
+  expect resized("x = in u8", [3]) == "x = in u2"
+  expect resized("x = in s8", [3]) == "x = in s3"
+  expect resized("x = in u8", [-3]) == "x = in s3"
+  expect resized("x = in s8", [1 << 63]) == "x = in u64"
+}
+
+test "an instruction that can't be sized is named" {
+  expect resized("x = in s8\nx = in s8", [1]) fails Unsized { line: 2, obstacle: :never_ran }
+  expect resized("x = in s8", [-1, 1 << 63]) fails Unsized { line: 1, obstacle: :too_wide }
+}
+
+test "a resized routine gives exact outputs, with no overflow and no bit to spare" (seed: u64) {
+  var rng = random.new(seed)
+  source = model.source(model.random_lines(edit rng))
+  samples = model.random_samples(edit rng)
+  before = run(source, samples)
+  if before.machine.trapped is not none { return }
+  new_source = rewrite(
+    source, before.routine, before.machine.profile,
+  ) catch Unsized { obstacle: :too_wide, .. } {
+    return
+  }
+
+  after = run(new_source, samples)
+  expect after.actual() == before.exact() and after.verdicts() == []
+  expect resized(new_source, samples) == new_source
+}
