@@ -16,19 +16,12 @@ pub fn Cause.of(overflow: Overflow) -> Cause {
   Cause { first: overflow, sites: Sites.of(overflow.site) }
 }
 
-pub fn merge(take a: Cause?, b: Cause?) -> Cause? {
-  claim (result is none) == (a is none and b is none)
-  claim if result is some(merged) {
-    (a?.first == merged.first or b?.first == merged.first)
-      and (if a is some(cause) { merged.first.step <= cause.first.step })
-      and (if b is some(cause) { merged.first.step <= cause.first.step })
-  }
+pub fn Cause.merge(edit self, other: Cause) {
+  claim @first == old @first or @first == other.first
+  claim @first.step == min(old @first.step, other.first.step)
 
-  other = b else return a
-  var merged = take a else return other
-  if other.first.step < merged.first.step { merged.first = other.first }
-  merged.sites.add_all(other.sites)
-  merged
+  if other.first.step < @first.step { @first = other.first }
+  @sites.add_all(other.sites)
 }
 
 // A bit set whose first word is inline, so that a routine of up to 64 instructions never allocates.

@@ -121,7 +121,7 @@ inline fn Machine.compute(
   }
 
   value = shadow.compute(operation, format, @registers[a], @registers[b], @here())
-  @observe(value, overflowed: not (operands_fit and format.holds(value.exact)))
+  @observe(value, format, overflowed: not (operands_fit and format.holds(value.exact)))
   @registers[to] = value
 }
 
@@ -181,14 +181,14 @@ inline fn Machine.convert(edit self, source: Value, format: Format) -> Value {
     source.read_as(format, @here())
   }
 
-  @observe(value, overflowed: not holds)
+  @observe(value, format, overflowed: not holds)
   value
 }
 
-inline fn Machine.observe(edit self, value: Value, overflowed: Bool) {
+inline fn Machine.observe(edit self, value: Value, format: Format, overflowed: Bool) {
   @profile.add_result(@site, value.exact)
   if overflowed { @profile.add_overflow(@site) }
-  if value.damage is some(cause) { @profile.add_corruption(cause) }
+  value.each_corruption(format, cause => @profile.add_corruption(cause))
 }
 
 fn Machine.here(self) -> Overflow {

@@ -165,6 +165,34 @@ test "random routines match the model, run once with wrapping and once without" 
   }
 }
 
+test "if one instruction of a working routine is narrowed, no other is blamed" (seed: u64) {
+  var rng = random.new(seed)
+  var lines = model.random_lines(edit rng)
+    .filter(line => line.mnemonic is "in" | "mov" | "neg" | "add" | "sub" | "xor")
+    .map(line => model.Line { ..line, is_signed: true, width: 6 })
+
+  // Whatever has happened to a and b, (a + b + 20) - a - b is 20.
+  for (mnemonic, x, y) in [
+    ("add", "a", "b"),
+    ("add", "c", "20"),
+    ("sub", "c", "a"),
+    ("sub", "c", "b"),
+    ("out", "c", "c"),
+  ] {
+    lines.push(model.Line { ..lines[0], to: "c", mnemonic, x, y })
+  }
+
+  samples = model.random_samples(edit rng)
+  expect run(model.source(lines), samples).verdicts().all(((_, verdict)) => verdict is :harmless)
+
+  narrowed = rng.below(lines.size)
+  lines[narrowed].width = 4
+  profile = run(model.source(lines), samples).machine.profile
+  for site in 0..lines.size {
+    expect site == narrowed or profile.verdict(site) is none | some(:harmless)
+  }
+}
+
 fn outputs_of(lines: [model.Line], steps: [model.Step]) -> List<i128> {
   steps.filter(step => lines[step.site].mnemonic == "out").map(step => step.result)
 }

@@ -1,26 +1,46 @@
 // A machine value with its wider shadow, and the rules that tell wraparound from damage.
 
-import ./causes { Cause, Overflow, merge }
+import ./causes { Cause, Overflow }
 import ./formats { Format, fits }
 import ./operations { Operation, Trap }
 
-// The machine's number can differ from the exact one in two ways, and each has its own cause.
-// - `wrap`: the exact number has lost its high bits, which leaves `kept`. That can still cancel.
-// - `damage`: the machine doesn't even have `kept`, because a wrapped value has been used.
-pub type Value {
-  pub readonly actual: i128,
-  pub readonly exact: i128,
-  kept: i128,
-  wrap: Cause? = none,
-  pub readonly damage: Cause? = none,
+// The overflows of one format that have gone into a value. They lost only the bits above that
+// format, so they can still cancel. The format is none once an instruction has used the value
+// whole, since any bit may then be wrong.
+type Loss { format: Format?, cause: Cause }
+
+// Whether the loss can have changed the bits that a format keeps.
+fn Loss.reaches(self, format: Format) -> Bool {
+  own = @format else return true
+  own.width < format.width
 }
-  claim (@wrap is none) == (@kept == @exact)
-  claim (@damage is none) == (@actual == @kept)
+
+// Whether the loss is still to blame, now that `format` has `actual` in place of `exact`.
+fn Loss.persists(self, format: Format, actual: i128, exact: i128) -> Bool {
+  if @format is some(own) and not @reaches(format) {
+    // Wraparound has canceled once the exact number no longer needs the bits that were lost.
+    return not (own.holds(exact) or Format { ..own, sign: format.sign }.holds(exact))
+  }
+
+  actual != format.wrap(exact)
+}
+
+fn add_loss(edit losses: List<Loss>, format: Format?, cause: Cause) {
+  if edit losses.first_where(loss => loss.format == format) is some(same) {
+    same.cause.merge(cause)
+  } else {
+    losses.push(Loss { format, cause })
+  }
+}
+
+// A value has at most one loss for each format, however many overflows went into it.
+pub type Value { pub readonly actual: i128, pub readonly exact: i128, losses: List<Loss> = [] }
+  claim @losses.is_empty() == (@actual == @exact)
 
 pub inline fn Value.of(number: i128) -> Value {
   claim result.actual == number and result.exact == number
 
-  Value { actual: number, exact: number, kept: number }
+  Value { actual: number, exact: number }
 }
 
 pub inline fn Value.is_right(self) -> Bool { @actual == @exact }
@@ -29,7 +49,39 @@ pub fn Value.cause(self) -> Cause? {
   // Every wrong value is blamed on an overflow, and no right one is.
   claim (result is none) == (@actual == @exact)
 
-  if @is_right() { none } else { merge(@wrap, @damage) }
+  var merged = (try @losses.first()).cause
+  for loss in @losses[1..] { merged.merge(loss.cause) }
+  merged
+}
+
+// Visits the causes that have corrupted a value in this format, and not merely wrapped it.
+pub inline fn Value.each_corruption(self, format: Format, visit: fn(Cause)) {
+  for loss in @losses {
+    if loss.reaches(format) { visit(loss.cause) }
+  }
+}
+
+fn Value.pass_on(self, edit losses: List<Loss>, is_used_whole: Bool) {
+  for loss in @losses {
+    add_loss(edit losses, if is_used_whole { none } else { loss.format }, loss.cause)
+  }
+}
+
+// Makes an instruction's result. It keeps the losses that still matter, and adds its own overflow.
+fn settle(
+  format: Format,
+  actual: i128,
+  exact: i128,
+  take losses: List<Loss>,
+  here: Overflow,
+) -> Value {
+  claim result.actual == actual and result.exact == exact
+
+  if actual == exact { return Value.of(exact) }
+  losses.retain(loss => loss.persists(format, actual, exact))
+  if not format.holds(exact) { add_loss(edit losses, format, Cause.of(here)) }
+  if losses.is_empty() { panic("only an overflow can make a value wrong") }
+  Value { actual, exact, losses }
 }
 
 // Reads the value in an instruction's format. `here` is the overflow to blame if it doesn't fit.
@@ -38,27 +90,10 @@ pub fn Value.read_as(self, format: Format, here: Overflow) -> Value {
 
   // Each use is judged by its own sign, whatever format the value was made in.
   claim if format.wrap(@actual) == format.wrap(@exact) {
-    result.damage is none and result.is_right() == fits(@exact, format.sign, format.width)
+    result.is_right() == fits(@exact, format.sign, format.width)
   }
 
-  actual = format.wrap(@actual)
-  kept = format.wrap(@exact)
-
-  // Widening uses a wrapped value, since it makes up the high bits that were lost.
-  is_wrap_used = format.wrap(@kept) != kept
-  Value {
-    actual,
-    exact: @exact,
-    kept,
-    wrap: if kept == @exact { none } else { merge(Cause.of(here), @wrap) },
-    damage: if actual == kept {
-      none
-    } else if is_wrap_used {
-      merge(@damage, @wrap)
-    } else {
-      @damage
-    },
-  }
+  settle(format, format.wrap(@actual), @exact, @losses, here)
 }
 
 // A trap has a cause if the exact routine wouldn't have met it, as when a divisor wraps to zero.
@@ -86,32 +121,44 @@ pub fn compute(
     fail Trapped { trap, cause: b.cause() }
   }
 
-  kept = format.wrap(exact)
-  Value {
-    actual,
-    exact,
-    kept,
-    wrap: if kept == exact { none } else { merge(merge(Cause.of(here), a.wrap), b.wrap) },
-    damage: if actual == kept {
-      none
-    } else {
-      cause_of_damage(operation, a, b) else panic("only an operand can damage a result")
-    },
+  if errors_cancel(operation, first, second, exact) {
+    return settle(format, actual, exact, [], here)
   }
+
+  settle(format, actual, exact, inherited_losses(operation, a, b), here)
 }
 
-fn cause_of_damage(operation: Operation, a: Value, b: Value) -> Cause? {
-  // An operand that the machine and the shadow both pass over isn't to blame.
-  if operation is :minimum | :maximum {
-    a_is_lower = a.actual <= b.actual and a.exact <= b.exact
-    b_is_lower = b.actual <= a.actual and b.exact <= a.exact
-    if a_is_lower != b_is_lower {
-      return if a_is_lower == (operation is :minimum) { a.cause() } else { b.cause() }
-    }
+// Two wrapped operands can be off by amounts that cancel each other, as in a comb filter. If the
+// result is wrong all the same, that's the instruction's own overflow.
+fn errors_cancel(operation: Operation, a: Value, b: Value, exact: i128) -> Bool {
+  if not operation.is_modular { return false }
+  unwrapped = operation.exact(a.actual, b.actual) catch _ { return false }
+  unwrapped == exact
+}
+
+fn inherited_losses(operation: Operation, take a: Value, b: Value) -> List<Loss> {
+  if operation.is_modular {
+    var losses = take a.losses
+    b.pass_on(edit losses, is_used_whole: operation.is_shift())
+    return losses
   }
 
-  if not operation.is_modular { return merge(a.cause(), b.cause()) }
-  if operation.is_shift() { merge(b.cause(), a.damage) } else { merge(a.damage, b.damage) }
+  var losses = List<Loss>()
+  if not is_passed_over(operation, a, b) { a.pass_on(edit losses, is_used_whole: true) }
+  if not is_passed_over(operation, b, a) { b.pass_on(edit losses, is_used_whole: true) }
+  losses
+}
+
+// Whether the machine and the shadow both choose the other operand, so that this one isn't to
+// blame.
+fn is_passed_over(operation: Operation, operand: Value, other: Value) -> Bool {
+  is_lower = operand.actual <= other.actual and operand.exact <= other.exact
+  is_higher = operand.actual >= other.actual and operand.exact >= other.exact
+  match operation {
+    :minimum => is_higher and not is_lower
+    :maximum => is_lower and not is_higher
+    else => false
+  }
 }
 
 // The result when a wrong condition or index, `steering`, gives the machine one value where the
@@ -121,8 +168,10 @@ pub fn misrouted(taken: Value, wanted: Value, steering: Value) -> Value {
   claim result.actual == taken.actual and result.exact == wanted.exact
 
   if taken.actual == wanted.exact { return Value.of(wanted.exact) }
-  damage = if taken.actual == wanted.kept { none } else { merge(steering.cause(), taken.damage) }
-  Value { ..wanted, actual: taken.actual, damage }
+  var losses = wanted.losses
+  taken.pass_on(edit losses, is_used_whole: false)
+  steering.pass_on(edit losses, is_used_whole: true)
+  Value { actual: taken.actual, exact: wanted.exact, losses }
 }
 
 pub fn select(condition: Value, if_nonzero: Value, if_zero: Value) -> Value {

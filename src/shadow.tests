@@ -22,7 +22,7 @@ test "wraparound cancels in a modular operation" {
 test "wraparound that's used is damage" {
   half = damaged_at(1)
   expect (half.actual, half.exact, half.blamed()) == (-28, 100, 1)
-  expect wrapped_at(1).read_as(signed16, at(2)).damage is not none
+  expect wrapped_at(1).read_as(signed16, at(2)).losses is [loss] and loss.reaches(signed16)
 }
 
 test "the same bits can be right as unsigned and wrong as signed" {
@@ -60,4 +60,18 @@ test "a wrapped shift count is damage" {
   count = Value.of(5).read_as(Format { sign: :unsigned, width: 2 }, at(1))
   shifted = compute(:shift_left, signed8, Value.of(1), count, at(2))
   expect (shifted.actual, shifted.exact, shifted.blamed()) == (2, 32, 1)
+}
+
+test "wraps that cancel each other aren't blamed for a new overflow" {
+  high = Value.of(300).read_as(signed8, at(1))
+  low = Value.of(-130).read_as(signed8, at(2))
+  expect compute(:add, signed8, high, low, at(3)).blamed() == 3
+}
+
+test "a wide wrap that cancels isn't blamed for a narrower instruction's overflow" {
+  later = Value.of(32_900).read_as(signed16, at(1))
+  expect compute(:subtract, signed8, later, Value.of(32_700), at(2)).blamed() == 2
+
+  narrowed = later.read_as(signed8, at(2))
+  expect compute(:subtract, signed16, narrowed, Value.of(32_700), at(3)).blamed() == 2
 }
