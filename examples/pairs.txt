@@ -1,0 +1,4 @@
+# pairs of samples
+10 20
+90 70
+-4 8

@@ -1,0 +1,45 @@
+#!/bin/sh
+set -e
+# Runs the built program, $PROGRAM, on the example routines and a million samples of noise.
+examples=$(dirname "$0")/../examples
+
+# Runs the program, saves what it prints in the file out, and checks its exit code.
+expect_exit() {
+  expected=$1
+  shift
+  code=0
+  "$PROGRAM" "$@" > out || code=$?
+  [ "$code" = "$expected" ] || { echo "$*: exited with $code, and not $expected"; exit 1; }
+}
+
+expect_text() {
+  grep -qF -- "$1" out || { echo "expected '$1' in:"; cat out; exit 1; }
+}
+
+awk 'BEGIN {
+  state = 1
+  for (i = 0; i < 1048576; i++) { state = state * 16807 % 2147483647; print state % 256 - 128 }
+}' > noise
+
+expect_exit 1 profile "$examples/mean.fx" "$examples/pairs.txt"
+expect_text 'Output 4 is -48, and should be 80.'
+
+# The CIC filter's wraparound is harmless, and isn't blamed when a comb is too narrow.
+cat noise | expect_exit 0 profile "$examples/cic.fx"
+expect_text '1,048,576 samples, 65,536 outputs, 0 wrong.'
+[ "$(grep -c ' harmless$' out)" = 5 ]
+sed 's/^step = sub s16/step = sub s13/' "$examples/cic.fx" > narrow.fx
+expect_exit 1 profile narrow.fx noise
+expect_text 'Its first overflow was at line 14 '
+[ "$(grep -c ' harmless$' out)" = 4 ]
+
+# The power detector's total overflows. With the suggested widths, it gives the exact outputs.
+expect_exit 1 profile "$examples/power.fx" noise
+expect_text 'Its first overflow was at line 24 '
+expect_exit 1 run "$examples/power.fx" noise
+cut -d ' ' -f 2 out > exact
+[ "$(wc -l < exact)" -eq 4096 ]
+expect_exit 0 resize "$examples/power.fx" noise
+mv out resized.fx
+expect_exit 0 run resized.fx noise
+cut -d ' ' -f 1 out | cmp - exact
