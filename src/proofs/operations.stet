@@ -25,7 +25,6 @@ pub proof fn wraparound_cancels(format: Format, a: i128, b: i128, x: i128, y: i1
   if Operation.multiply.exact(a, b) returns exact {
     low_product_is_congruent(format, x, y)
     low_product = i128(u64.wrap(x) *% u64.wrap(y))
-    prove exact == a * b
     congruence_is_transitive(1 << format.width, exact, x * y, low_product)
     wraps_alike(format, exact, low_product)
   }
@@ -46,7 +45,6 @@ proof fn results_are_congruent(modulus: Int, a: Int, b: Int, x: Int, y: Int) {
 
 proof fn low_product_is_congruent(format: Format, a: i128, b: i128) {
   claim (i128(u64.wrap(a) *% u64.wrap(b)) - a * b) % (1 << format.width) == 0
-  prove (i128(u64.wrap(a) *% u64.wrap(b)) - a * b) % (1 << 64) == 0
 
   smaller_modulus(format, i128(u64.wrap(a) *% u64.wrap(b)) - a * b)
 }
