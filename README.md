@@ -58,7 +58,7 @@ from standard input if there's no file. For a binary recording, add `--raw` and 
 |-|-|
 | 0 | No output was wrong, or the routine was resized |
 | 1 | An output was wrong |
-| 2 | The command line, the routine or the samples couldn't be read |
+| 2 | The command line, the routine or the samples couldn't be read, or output couldn't be written |
 | 3 | A trap stopped the run, or `resize` couldn't size an instruction |
 
 Samples are streamed, so memory doesn't grow with a recording. Expect some 50 to 80 million

@@ -62,6 +62,7 @@ fn perform(command: Command, source: Str) -> u8 {
     }
     :run(job) => {
       machine = execute(routine, job, output => Console.print("{output.actual} {output.exact}"))
+      io.with_stdout(_ => {})  // This flushes the prints, and fails if any of them was lost.
       if report.describe_trap(routine, machine) is some(trap) { io.print_error(trap) }
       exit_code(machine)
     }

@@ -43,3 +43,11 @@ expect_exit 0 resize "$examples/power.fx" noise
 mv out resized.fx
 expect_exit 0 run resized.fx noise
 cut -d ' ' -f 1 out | cmp - exact
+
+# Lost output has its own exit code, so that it isn't taken for a finding.
+if [ -w /dev/full ]; then
+  code=0
+  "$PROGRAM" run "$examples/mean.fx" "$examples/pairs.txt" > /dev/full 2> out || code=$?
+  [ "$code" = 2 ]
+  expect_text 'the disk is full'
+fi
