@@ -94,6 +94,7 @@ fn execute(routine: Routine, job: Job, emit: fn(Output)) -> Machine {
   }
 
   var input = io.reader_or_stdin(job.samples?.path()), decoder = Decoder.new(job.raw)
+  if job.raw is none { skip_byte_order_mark(edit input) }
   while input.next() is some(piece) {
     machine.feed(routine, decoder.decode(piece), emit)
     if machine.trapped is not none { return machine }
@@ -102,6 +103,11 @@ fn execute(routine: Routine, job: Job, emit: fn(Output)) -> Machine {
   machine.feed(routine, decoder.finish(), emit)
   if machine.samples_read == 0 and machine.trapped is none { fail Mismatch.no_samples }
   machine
+}
+
+// Spreadsheets put one at the start of a CSV file.
+fn skip_byte_order_mark(edit input: io.Reader) {
+  if input.fill(3) >= 3 and input.buffered() is [0xef, 0xbb, 0xbf, ..] { input.skip(3) }
 }
 
 fn exit_code(machine: Machine) -> u8 {

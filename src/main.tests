@@ -37,6 +37,14 @@ test "run prints the machine's outputs beside the exact ones" with scenarios {
   })
 }
 
+test "a byte-order mark is skipped in text, and is data in a raw recording" with scenarios {
+  with_tool(() => {
+    expect run_command("run mean", input: "\u{feff}2,4") == CommandResult { stdout: "3 3\n" }
+    expect run_command("run mean --raw s8", input: "\u{feff}")
+      == CommandResult { stdout: "-43 -43\n" }
+  })
+}
+
 test "a routine with no input runs once" with scenarios {
   with_tool(() => {
     expect run_command("run count") == CommandResult { exit_code: 1, stdout: "0 0\n1 1\n0 2\n" }
