@@ -1,5 +1,7 @@
 // Which lines are blamed for a wrong output, when several have overflowed.
 
+import random { Rng }
+import ./model { Line, pick }
 import ./runs { Run, run }
 
 // For each group of wrong outputs: how many there are, the number of the earliest, the line of its
@@ -105,4 +107,82 @@ test "an error that was squared can still be taken away" {
     """
   ran = run(source, [120, 3, 2, 100])
   expect ran.verdicts() == [(3, :masked), (8, :damage)] and ran.traced() == [(1, 2, 8, 4)]
+}
+
+fn signed(to: Str, mnemonic: Str, width: Size, x: Str, y: Str = "0") -> Line {
+  Line { to, mnemonic, is_signed: true, width, x, y, z: "i" }
+}
+
+const gains: List<Text> = ["g", "h", "k"]
+
+// Random steps that an error can cancel through, on the gains and on two running values. The last
+// one leaves its result in a.
+fn linear_lines(edit rng: Rng, width: Size) -> List<Line> {
+  mnemonics = "add add add sub sub sub neg mov mul shl select load store".words().list()
+  names = gains + ["a", "a", "b", "b"]
+  lines = List.filled_by(rng.between(3, 8), _ => {
+    mnemonic = pick(edit rng, mnemonics)
+    y: Text = match mnemonic {
+      "mul" => "{rng.between(-2, 2)}"
+      "shl" | "load" | "store" => "i"
+      else => pick(edit rng, names)
+    }
+
+    signed(if rng.chance(0.5) { "a" } else { "b" }, mnemonic, width, pick(edit rng, names), y)
+  })
+
+  lines + [signed("a", "sub", width, "a", pick(edit rng, gains + ["b"]))]
+}
+
+// The model's last result, which is the output of the last pass.
+fn last_output(lines: [Line], samples: [i128]) -> i128 {
+  steps = model.run(lines, samples, is_wrapping: true)
+  steps[steps.size - 1].result
+}
+
+// How much the last output changes when one line is widened.
+fn error_from(site: Size, take lines: List<Line>, samples: [i128]) -> i128 {
+  narrow = last_output(lines, samples)
+  lines[site].width = 64
+  narrow - last_output(lines, samples)
+}
+
+// Makes a the output of the last pass. The other passes output 0, so that the verdicts are about
+// just that one.
+fn output_last(passes: Int) -> List<Line> {
+  [
+    signed("c", "eq", 64, "d", "{passes}"),
+    signed("d", "add", 64, "d", "1"),
+    Line { ..signed("c", "select", 64, "a"), z: "c" },
+    signed("c", "out", 64, "c"),
+  ]
+}
+
+fn Run.blames(self, site: Size) -> Bool {
+  @machine.profile.verdict(site) is some(:damage | :contributes)
+}
+
+test "the lines that are blamed are those that are worth widening" (seed: u64) {
+  var rng = random.new(seed), lines = List<Line>(), narrow_sites = List<Size>()
+  for gain in gains {
+    lines.push(signed(gain, "in", 8, "0"))
+    narrow_sites.push(lines.size)
+    lines.push(signed(gain, "mul", rng.between(8, 9), gain, "5"))
+    use = pick(edit rng, "mov mov mov mul shr abs xor".words().list())
+    lines.push(signed(gain, use, 64, gain, if use == "mul" { gain } else { "1" }))
+  }
+
+  passes = each(1..=4)
+  lines += linear_lines(edit rng, 64) + output_last(passes)
+  samples = List.filled_by(gains.size * passes, _ => i128(rng.between(-128, 127)))
+  ran = run(model.source(lines), samples)
+  for site in narrow_sites {
+    if ran.blames(site) {
+      expect error_from(site, lines, samples) != 0
+      lines[site].width = 64
+    }
+  }
+
+  // Nothing that matters was called harmless or masked.
+  expect last_output(lines, samples) == ran.exact().last()
 }

@@ -46,7 +46,7 @@ fn random_operand(edit rng: Rng) -> Text {
   if rng.chance(0.7) { pick(edit rng, variables + ["i"]) } else { "{rng.between(-1, 7)}" }
 }
 
-fn pick<T: Copy>(edit rng: Rng, choices: [T]) -> T { choices[rng.below(choices.size)] }
+pub fn pick<T: Copy>(edit rng: Rng, choices: [T]) -> T { choices[rng.below(choices.size)] }
 
 pub fn source(lines: [Line]) -> Text {
   "{header}{lines.map(line => line.source()).join("\n")}\nend\n"
