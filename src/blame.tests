@@ -13,6 +13,10 @@ fn Run.traced(self) -> List<(Int, Int, Int, Int)> {
   })
 }
 
+fn Run.blames(self, site: Size) -> Bool {
+  @machine.profile.verdict(site) is some(:damage | :contributes)
+}
+
 // Given 100, lines 2 and 3 each lose 256.
 const two_wraps = "x = in s8\na = add s8 x, 100\nb = mul s8 x, 3\n"
 
@@ -109,6 +113,71 @@ test "an error that was squared can still be taken away" {
   expect ran.verdicts() == [(3, :masked), (8, :damage)] and ran.traced() == [(1, 2, 8, 4)]
 }
 
+test "when one of two bursts that offset each other leaves, the other is blamed" {
+  ran = run(moving_sum, [120, 1, 2, 3, 1, -100, 4, 5, 1, 1, 2, 2, 3, 3, 4, 4])
+  expect ran.traced() == [(2, 1, 6, 2), (2, 5, 7, 6)]
+  expect run(integrator, [120, 1, 2, 3, 1, -100, 2, 3]).traced() == [(1, 1, 6, 2), (1, 2, 7, 6)]
+}
+
+test "errors that offset each other aren't blamed for a later one" {
+  ran = run("{two_wraps}c = sub s16 a, b\ne = mul s8 x, 5\nd = add s16 c, e\nout s16 d", [100])
+  expect ran.verdicts() == [(2, :harmless), (3, :harmless), (5, :damage)]
+}
+
+test "an error cancels against its own copy, however that was made" {
+  copied = each("mov s8 a", "mov s16 a", "max s16 a, -999", "div s16 a, 1", "select s8 1, a, b")
+  ran = run("{two_wraps}e = {copied}\nc = add s16 e, b\nd = sub s16 c, a\nout s16 d", [100])
+  expect not ran.blames(1) and not ran.blames(3) and ran.traced() == [(1, 1, 3, 1)]
+}
+
+test "a narrow copy that's taken away again isn't blamed along with the original" {
+  ran = run("{two_wraps}e = mov s8 a\nc = add s16 a, e\nd = sub s16 c, e\nout s16 d", [100])
+  expect ran.verdicts() == [(2, :damage), (3, :harmless), (4, :masked)]
+}
+
+test "an error that a narrower format discards isn't blamed, though another stays" {
+  source = """
+    x = in s8
+    a = mul s10 x, 6
+    a = shr s16 a, 1
+    b = add s8 x, 100
+    b = shr s16 b, 2
+    c = add s16 a, b
+    d = sub s8 c, 300
+    out s8 d
+    """
+  expect run(source, [100]).verdicts() == [(2, :masked), (4, :damage)]
+}
+
+test "mixed errors share the blame, and cancel together" {
+  source = """
+    var total = 0
+    var last = 0
+    a = in s8
+    b = in s8
+    c = in s8
+    s = add s16 a, b
+    s = add s16 s, c
+    s = shr s16 s, 1
+    total = add s16 total, s
+    y = sub s16 total, last
+    last = mov s16 total
+    out s16 y
+    """
+  ran = run(source, [200, 200, 0, 0, 200, 200])
+  expect ran.verdicts() == [(3, :damage), (4, :damage), (5, :contributes)]
+  expect ran.traced() == [(1, 1, 3, 1), (1, 2, 4, 5)]
+  expect run(source, [200, 200, 0, 0, 0, each(200, -400)]).traced() == [(1, 1, 3, 1), (1, 2, 5, 6)]
+}
+
+test "errors that offset each other can be scaled past 128 bits" {
+  ran = run(
+    "{two_wraps}c = sub s16 a, b\nc = add s16 c, 100\nrepeat 200\nc = mul s16 c, 3\nend\nout s16 c",
+    [100],
+  )
+  expect ran.actual() == [0] and ran.verdicts() == [(2, :harmless), (3, :harmless)]
+}
+
 fn signed(to: Str, mnemonic: Str, width: Size, x: Str, y: Str = "0") -> Line {
   Line { to, mnemonic, is_signed: true, width, x, y, z: "i" }
 }
@@ -156,10 +225,6 @@ fn output_last(passes: Int) -> List<Line> {
     Line { ..signed("c", "select", 64, "a"), z: "c" },
     signed("c", "out", 64, "c"),
   ]
-}
-
-fn Run.blames(self, site: Size) -> Bool {
-  @machine.profile.verdict(site) is some(:damage | :contributes)
 }
 
 test "the lines that are blamed are those that are worth widening" (seed: u64) {

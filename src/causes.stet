@@ -8,36 +8,32 @@ pub data Overflow { step: Int, site: Site, samples_read: Int }
 
 // The first overflow behind an error, and the site of every overflow that added to it. Without the
 // sites, an overflow that always came second would look harmless.
-pub type Cause { pub readonly first: Overflow, pub readonly sites: Sites }
-
-pub fn Cause.of(overflow: Overflow) -> Cause {
-  claim result.first == overflow
-
-  Cause { first: overflow, sites: Sites.of(overflow.site) }
-}
-
-pub fn Cause.merge(edit self, other: Cause) {
-  claim @first == old @first or @first == other.first
-  claim @first.step == min(old @first.step, other.first.step)
-
-  if other.first.step < @first.step { @first = other.first }
-  @sites.add_all(other.sites)
-}
+pub data Cause { first: Overflow, sites: Sites }
 
 // A bit set whose first word is inline, so that a routine of up to 64 instructions never allocates.
 pub type Sites { first_word: u64 = 0, later_words: List<u64> = [] }
 
 pub fn Sites.new() -> Sites { Sites {} }
 
-pub fn Sites.of(site: Site) -> Sites {
+pub fn Sites.add(edit self, site: Site) {
   bit = u64(1) << (site % 64)
-  if site < 64 { return Sites { first_word: bit } }
-  Sites { later_words: List.filled(site / 64 - 1, u64(0)) + [bit] }
+  if site < 64 {
+    @first_word |= bit
+  } else {
+    @later_words.grow_to(site / 64, 0)
+    @later_words[site / 64 - 1] |= bit
+  }
 }
 
 pub fn Sites.has(self, site: Site) -> Bool {
   word = if site < 64 { @first_word } else { @later_words.get(site / 64 - 1) else return false }
   (word >> (site % 64)) & 1 == 1
+}
+
+pub fn Sites.has_any(self, other: Sites) -> Bool {
+  shared_words = min(@later_words.size, other.later_words.size)
+  @first_word & other.first_word != 0
+    or shared_words.any_below(at => @later_words[at] & other.later_words[at] != 0)
 }
 
 pub fn Sites.add_all(edit self, other: Sites) {

@@ -1,10 +1,15 @@
-test "merging keeps the earliest overflow and every site" (events: List<(u8, u8)>) {
-  overflows = events.map(((step, site)) => Overflow { step, site, samples_read: 0 })
-  var cause = Cause.of(overflows.first() else return)
-  for overflow in overflows { cause.merge(Cause.of(overflow)) }
+fn sites_of(members: [u8]) -> Sites {
+  var sites = Sites.new()
+  for site in members { sites.add(site) }
+  sites
+}
 
-  expect cause.first == overflows.min_by(overflow => overflow.step)
+test "sets of sites act like lists" (left: List<u8>, right: List<u8>) {
+  var sites = sites_of(left)
+  expect sites.has_any(sites_of(right)) == left.any(site => right.has(site))
+
+  sites.add_all(sites_of(right))
   for site in 0..400 {
-    expect cause.sites.has(site) == overflows.any(overflow => overflow.site == site)
+    expect sites.has(site) == (left + right).any(member => member == site)
   }
 }

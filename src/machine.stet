@@ -111,7 +111,7 @@ inline fn Machine.compute(
   }
 
   // Usually nothing is wrong, and one calculation does for both the machine and the shadow.
-  if operands_fit and @registers[a].is_right() and @registers[b].is_right() {
+  if operands_fit and @registers[a].is_clean() and @registers[b].is_clean() {
     exact = operation.exact(first, second) catch trap { fail Trapped { trap } }
     if format.holds(exact) {
       @profile.add_result(@site, exact)
@@ -175,7 +175,7 @@ fn Machine.output(edit self, from: Register, format: Format) -> Output {
 // Reads a value in the format of an instruction that only moves it, and records that result.
 inline fn Machine.convert(edit self, source: Value, format: Format) -> Value {
   holds = format.holds(source.exact)
-  value = if holds and source.is_right() {
+  value = if holds and source.is_clean() {
     Value.of(source.exact)
   } else {
     source.read_as(format, @here())
@@ -188,7 +188,7 @@ inline fn Machine.convert(edit self, source: Value, format: Format) -> Value {
 inline fn Machine.observe(edit self, value: Value, format: Format, overflowed: Bool) {
   @profile.add_result(@site, value.exact)
   if overflowed { @profile.add_overflow(@site) }
-  value.each_corruption(format, cause => @profile.add_corruption(cause))
+  if not value.is_right() { @profile.add_corruption(value.corrupted_by(format)) }
 }
 
 fn Machine.here(self) -> Overflow {

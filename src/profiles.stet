@@ -65,7 +65,7 @@ pub inline fn Profile.add_operand(edit self, site: Site, exact: i128) {
 
 pub fn Profile.add_overflow(edit self, site: Site) { @tallies[site].overflows += 1 }
 
-pub fn Profile.add_corruption(edit self, cause: Cause) { @corrupting.add_all(cause.sites) }
+pub fn Profile.add_corruption(edit self, sites: Sites) { @corrupting.add_all(sites) }
 
 // `cause` is none for an output that's right.
 pub fn Profile.add_output(edit self, output: Output, cause: Cause?) {
@@ -79,7 +79,7 @@ pub fn Profile.add_output(edit self, output: Output, cause: Cause?) {
 
 pub fn Profile.blame(edit self, cause: Cause) {
   @contributing.add_all(cause.sites)
-  @damaging.add_all(Sites.of(cause.first.site))
+  @damaging.add(cause.first.site)
 }
 
 // They're in the order of their first wrong outputs.

@@ -1,41 +1,17 @@
 // A machine value with its wider shadow, and the rules that tell wraparound from damage.
 
-import ./causes { Cause, Overflow }
+import ./causes { Cause, Overflow, Sites }
 import ./formats { Format, fits }
+import ./ledgers { Ledger }
+import ./losses { Losses }
 import ./operations { Operation, Trap }
 
-// The overflows of one format that have gone into a value. They lost only the bits above that
-// format, so they can still cancel. The format is none once an instruction has used the value
-// whole, since any bit may then be wrong.
-type Loss { format: Format?, cause: Cause }
-
-// Whether the loss can have changed the bits that a format keeps.
-fn Loss.reaches(self, format: Format) -> Bool {
-  own = @format else return true
-  own.width < format.width
+pub type Value {
+  pub readonly actual: i128,
+  pub readonly exact: i128,
+  ledger: Frozen<Ledger>? = none,
 }
-
-// Whether the loss is still to blame, now that `format` has `actual` in place of `exact`.
-fn Loss.persists(self, format: Format, actual: i128, exact: i128) -> Bool {
-  if @format is some(own) and not @reaches(format) {
-    // Wraparound has canceled once the exact number no longer needs the bits that were lost.
-    return not (own.holds(exact) or Format { ..own, sign: format.sign }.holds(exact))
-  }
-
-  actual != format.wrap(exact)
-}
-
-fn add_loss(edit losses: List<Loss>, format: Format?, cause: Cause) {
-  if edit losses.first_where(loss => loss.format == format) is some(same) {
-    same.cause.merge(cause)
-  } else {
-    losses.push(Loss { format, cause })
-  }
-}
-
-// A value has at most one loss for each format, however many overflows went into it.
-pub type Value { pub readonly actual: i128, pub readonly exact: i128, losses: List<Loss> = [] }
-  claim @losses.is_empty() == (@actual == @exact)
+  claim (@ledger is some(kept) and not kept.present.items.is_empty()) == (@actual != @exact)
 
 pub inline fn Value.of(number: i128) -> Value {
   claim result.actual == number and result.exact == number
@@ -45,43 +21,45 @@ pub inline fn Value.of(number: i128) -> Value {
 
 pub inline fn Value.is_right(self) -> Bool { @actual == @exact }
 
+// Whether it's right, and has no canceled losses to remember either.
+pub inline fn Value.is_clean(self) -> Bool {
+  claim if result { @actual == @exact }
+
+  @ledger is none
+}
+
 pub fn Value.cause(self) -> Cause? {
   // Every wrong value is blamed on an overflow, and no right one is.
   claim (result is none) == (@actual == @exact)
 
-  var merged = (try @losses.first()).cause
-  for loss in @losses[1..] { merged.merge(loss.cause) }
-  merged
+  (try @ledger).present.cause()
 }
 
-// Visits the causes that have corrupted a value in this format, and not merely wrapped it.
-pub inline fn Value.each_corruption(self, format: Format, visit: fn(Cause)) {
-  for loss in @losses {
-    if loss.reaches(format) { visit(loss.cause) }
-  }
+// The lines that have corrupted a value in this format, and not merely wrapped it.
+pub fn Value.corrupted_by(self, format: Format) -> Sites {
+  ledger = @ledger else return Sites.new()
+  ledger.present.sites(loss => loss.reaches(format))
 }
 
-fn Value.pass_on(self, edit losses: List<Loss>, is_used_whole: Bool) {
-  for loss in @losses {
-    add_loss(edit losses, if is_used_whole { none } else { loss.format }, loss.cause)
-  }
+fn Value.losses(self) -> Losses { @ledger?.present else Losses.new() }
+
+fn Value.copy_ledger(self) -> Ledger { @ledger?.value else Ledger() }
+
+// Its ledger, as an instruction in this format finds it.
+fn Value.ledger_in(self, format: Format) -> Ledger {
+  var ledger = @copy_ledger()
+  if not ledger.is_in(format) { ledger.put_in(format, format.wrap(@actual), @exact) }
+  ledger
 }
 
-// Makes an instruction's result. It keeps the losses that still matter, and adds its own overflow.
-fn settle(
-  format: Format,
-  actual: i128,
-  exact: i128,
-  take losses: List<Loss>,
-  here: Overflow,
-) -> Value {
+fn Value.new(actual: i128, exact: i128, take ledger: Ledger) -> Value {
   claim result.actual == actual and result.exact == exact
 
-  if actual == exact { return Value.of(exact) }
-  losses.retain(loss => loss.persists(format, actual, exact))
-  if not format.holds(exact) { add_loss(edit losses, format, Cause.of(here)) }
-  if losses.is_empty() { panic("only an overflow can make a value wrong") }
-  Value { actual, exact, losses }
+  if ledger.present.items.is_empty() != (actual == exact) {
+    panic("a value has an overflow to blame just when it's wrong")
+  }
+
+  Value { actual, exact, ledger: if ledger.is_empty() { none } else { Frozen.of(ledger) } }
 }
 
 // Reads the value in an instruction's format. `here` is the overflow to blame if it doesn't fit.
@@ -93,7 +71,10 @@ pub fn Value.read_as(self, format: Format, here: Overflow) -> Value {
     result.is_right() == fits(@exact, format.sign, format.width)
   }
 
-  settle(format, format.wrap(@actual), @exact, @losses, here)
+  actual = format.wrap(@actual)
+  var ledger = @copy_ledger()
+  ledger.settle(format, actual, @exact, here)
+  Value(actual, @exact, ledger)
 }
 
 // A trap has a cause if the exact routine wouldn't have met it, as when a divisor wraps to zero.
@@ -114,51 +95,96 @@ pub fn compute(
     result.actual == operation.wrapped(format, format.wrap(first.actual), b)
   }
 
-  a = first.read_as(format, here)
-  b = if operation.is_shift() { second } else { second.read_as(format, here) }
-  exact = operation.exact(a.exact, b.exact) catch trap { fail Trapped { trap } }
-  actual = operation.wrapped(format, a.actual, b.actual) catch trap {
-    fail Trapped { trap, cause: b.cause() }
+  exact = operation.exact(first.exact, second.exact) catch trap { fail Trapped { trap } }
+  b = if operation.is_shift() { second.actual } else { format.wrap(second.actual) }
+  actual = operation.wrapped(format, format.wrap(first.actual), b) catch trap {
+    fail Trapped { trap, cause: read_second(operation, format, second, here).cause() }
   }
 
-  if errors_cancel(operation, first, second, exact) {
-    return settle(format, actual, exact, [], here)
-  }
-
-  settle(format, actual, exact, inherited_losses(operation, a, b), here)
+  var ledger = linear_ledger(operation, format, first, second, here)
+    else Ledger(mixed_losses(operation, format, first, second, here, actual, exact))
+  ledger.settle(format, actual, exact, here)
+  Value(actual, exact, ledger)
 }
 
-// Two wrapped operands can be off by amounts that cancel each other, as in a comb filter. If the
-// result is wrong all the same, that's the instruction's own overflow.
+fn read_second(operation: Operation, format: Format, second: Value, here: Overflow) -> Value {
+  if operation.is_shift() { second } else { second.read_as(format, here) }
+}
+
+// Follows each line's error through an operation that only adds, scales or chooses its operands.
+// Returns none for any other.
+fn linear_ledger(
+  operation: Operation,
+  format: Format,
+  a: Value,
+  b: Value,
+  here: Overflow,
+) -> Ledger? {
+  match operation {
+    :move => a.ledger_in(format)
+    :negate => a.ledger_in(format).times(-1)
+    :add => a.ledger_in(format).plus(b.ledger_in(format))
+    :subtract => a.ledger_in(format).plus(b.ledger_in(format).times(-1))
+    :multiply => match (a.is_right_factor(format), b.is_right_factor(format)) {
+      (true, true) => a.ledger_in(format).times(b.exact).plus(b.ledger_in(format).times(a.exact))
+      (true, false) => b.ledger_in(format).times(a.exact)
+      (false, true) => a.ledger_in(format).times(b.exact)
+      (false, false) => none
+    }
+    :shift_left if b.is_right() => a.ledger_in(format).times(i128(1) << Int(b.exact))
+    :minimum | :maximum => {
+      chosen = try agreed_choice(operation, a.read_as(format, here), b.read_as(format, here))
+      chosen.copy_ledger().used_whole()
+    }
+    else => none
+  }
+}
+
+// Whether the value brings no error of its own to a product in this format.
+fn Value.is_right_factor(self, format: Format) -> Bool {
+  @is_right() or format.wrap(@actual) == @exact
+}
+
+// The losses that an operation that isn't linear passes from its operands to its result.
+fn mixed_losses(
+  operation: Operation,
+  format: Format,
+  a: Value,
+  b: Value,
+  here: Overflow,
+  actual: i128,
+  exact: i128,
+) -> Losses {
+  if actual == exact or errors_cancel(operation, a, b, exact) { return Losses.new() }
+  var firsts = a.read_as(format, here).losses()
+  var seconds = read_second(operation, format, b, here).losses()
+  if not operation.is_modular { firsts = firsts.used_whole() }
+  if not operation.is_modular or operation.is_shift() { seconds = seconds.used_whole() }
+  is_corrupted = actual != format.wrap(exact)
+  Losses.mix(
+    (firsts.items + seconds.items).filter(loss => if loss.reaches(format) {
+      is_corrupted
+    } else {
+      loss.persists(format, exact)
+    }),
+    actual -% exact,
+  )
+}
+
+// An operation can discard its operands' errors, as a mask does. If the result is wrong all the
+// same, that's the instruction's own overflow.
 fn errors_cancel(operation: Operation, a: Value, b: Value, exact: i128) -> Bool {
   if not operation.is_modular { return false }
   unwrapped = operation.exact(a.actual, b.actual) catch _ { return false }
   unwrapped == exact
 }
 
-fn inherited_losses(operation: Operation, take a: Value, b: Value) -> List<Loss> {
-  if operation.is_modular {
-    var losses = take a.losses
-    b.pass_on(edit losses, is_used_whole: operation.is_shift())
-    return losses
-  }
-
-  var losses = List<Loss>()
-  if not is_passed_over(operation, a, b) { a.pass_on(edit losses, is_used_whole: true) }
-  if not is_passed_over(operation, b, a) { b.pass_on(edit losses, is_used_whole: true) }
-  losses
-}
-
-// Whether the machine and the shadow both choose the other operand, so that this one isn't to
-// blame.
-fn is_passed_over(operation: Operation, operand: Value, other: Value) -> Bool {
-  is_lower = operand.actual <= other.actual and operand.exact <= other.exact
-  is_higher = operand.actual >= other.actual and operand.exact >= other.exact
-  match operation {
-    :minimum => is_higher and not is_lower
-    :maximum => is_lower and not is_higher
-    else => false
-  }
+// The operand of `min` or `max` that the machine and the shadow both choose, if there is one.
+fn agreed_choice(operation: Operation, take a: Value, take b: Value) -> Value? {
+  is_lower = a.actual <= b.actual and a.exact <= b.exact
+  is_higher = a.actual >= b.actual and a.exact >= b.exact
+  if is_lower == is_higher { return none }
+  if is_lower == (operation is :minimum) { a } else { b }
 }
 
 // The result when a wrong condition or index, `steering`, gives the machine one value where the
@@ -168,10 +194,8 @@ pub fn misrouted(taken: Value, wanted: Value, steering: Value) -> Value {
   claim result.actual == taken.actual and result.exact == wanted.exact
 
   if taken.actual == wanted.exact { return Value.of(wanted.exact) }
-  var losses = wanted.losses
-  taken.pass_on(edit losses, is_used_whole: false)
-  steering.pass_on(edit losses, is_used_whole: true)
-  Value { actual: taken.actual, exact: wanted.exact, losses }
+  parts = wanted.losses().items + taken.losses().items + steering.losses().used_whole().items
+  Value(taken.actual, wanted.exact, Ledger(Losses.mix(parts, taken.actual -% wanted.exact)))
 }
 
 pub fn select(condition: Value, if_nonzero: Value, if_zero: Value) -> Value {

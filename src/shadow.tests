@@ -22,7 +22,8 @@ test "wraparound cancels in a modular operation" {
 test "wraparound that's used is damage" {
   half = damaged_at(1)
   expect (half.actual, half.exact, half.blamed()) == (-28, 100, 1)
-  expect wrapped_at(1).read_as(signed16, at(2)).losses is [loss] and loss.reaches(signed16)
+  corrupting = wrapped_at(1).read_as(signed16, at(2)).corrupted_by(signed16)
+  expect corrupting.has(1) and not corrupting.has(2)
 }
 
 test "the same bits can be right as unsigned and wrong as signed" {
