@@ -26,6 +26,32 @@ test "wraparound that's added to another line's and taken away again is harmless
   expect ran.traced() == [(1, 1, 3, 1)]
 }
 
+test "wraparound that's taken away is harmless, even if the sum was in range meanwhile" {
+  wraps = "x = in s8\na = add s8 x, 100\nb = mul s8 x, -3\n"
+  ran = run("{wraps}c = add s8 a, b\nd = sub s8 c, a\nout s16 d", [100])
+  expect ran.verdicts() == [(2, :harmless), (3, :damage), (5, :contributes)]
+
+  later = run("{wraps}c = sub s8 a, 100\nc = add s8 c, b\nd = sub s8 c, a\nout s16 d", [100])
+  expect later.verdicts() == [(2, :harmless), (3, :damage), (5, :contributes), (6, :contributes)]
+
+  // Here the sum is widened while it's right, so the only error is a's.
+  widened = run("{wraps}c = add s8 a, b\nd = sub s16 c, a\nout s16 d", [100])
+  expect widened.verdicts() == [(2, :damage), (3, :harmless)]
+}
+
+test "wraparound that came back into range isn't blamed for a later overflow" {
+  source = """
+    var sum = 0
+    a = in s8
+    b = in s8
+    sum = add s8 sum, a
+    sum = add s8 sum, b
+    out s8 sum
+    """
+  ran = run(source, [200, -200, each(200, -200), 0])
+  expect ran.traced() == [(1, 2, 2, 3)] and not ran.blames(1)
+}
+
 test "an error cancels through a product, a left shift and a negation" {
   rest = """
     c = add s16 a, b
@@ -168,6 +194,24 @@ test "mixed errors share the blame, and cancel together" {
   expect ran.verdicts() == [(3, :damage), (4, :damage), (5, :contributes)]
   expect ran.traced() == [(1, 1, 3, 1), (1, 2, 4, 5)]
   expect run(source, [200, 200, 0, 0, 0, each(200, -400)]).traced() == [(1, 1, 3, 1), (1, 2, 5, 6)]
+}
+
+test "a wrong choice isn't blamed on the value that the machine never read" {
+  choice = each("select s16 c, 5, a", "load s16 cells[c]")
+  source = "{two_wraps}array cells = 0, 5\nstore s16 cells[0], a\nc = lt s16 b, 99\n"
+  ran = run("{source}d = {choice}\nout s16 d", [100])
+  expect ran.verdicts() == [(2, :masked), (3, :damage)]
+}
+
+test "an error cancels through a wrong choice" {
+  source = "{two_wraps}c = lt s16 b, 99\nd = select s16 c, a, 5\nd = sub s16 d, a\nout s16 d"
+  expect run(source, [100]).verdicts() == [(2, :masked), (3, :damage)]
+}
+
+test "a wrong choice is blamed just when it changes the machine's value" {
+  source = "{two_wraps}c = lt s16 b, 99\nd = select s16 c, a, "
+  expect run("{source}a\nout s16 d", [100]).verdicts() == [(2, :damage), (3, :masked)]
+  expect run("{source}200\nout s16 d", [100]).verdicts() == [(2, :damage), (3, :contributes)]
 }
 
 test "errors that offset each other can be scaled past 128 bits" {
