@@ -295,3 +295,18 @@ test "the lines that are blamed are those that are worth widening" (seed: u64) {
   // Nothing that matters was called harmless or masked.
   expect last_output(lines, samples) == ran.exact().last()
 }
+
+test "where every sum wraps, a line is blamed only if it alone would spoil the output" (seed: u64) {
+  var rng = random.new(seed)
+  inputs = gains.map(gain => signed(gain, "in", 8, "0"))
+  lines = inputs + linear_lines(edit rng, 8) + output_last(1)
+  for _ in 0..10 {
+    samples = gains.map(_ => i128(rng.between(-300, 300)))
+    ran = run(model.source(lines), samples)
+    for site in 0..inputs.size {
+      var alone = lines.map(line => Line { ..line, width: 64 })
+      alone[site] = lines[site]
+      expect not ran.blames(site) or last_output(alone, samples) != ran.exact().last()
+    }
+  }
+}
