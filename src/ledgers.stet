@@ -2,7 +2,7 @@
 
 import ./causes { Overflow }
 import ./formats { Format }
-import ./losses { Losses }
+import ./losses { Loss, Losses }
 
 pub type Ledger {
   pub readonly present: Losses,
@@ -10,12 +10,18 @@ pub type Ledger {
   // Errors from different lines that add up to nothing. They aren't blamed, but they're remembered,
   // since taking one of them away brings back the others.
   offset: Losses = Losses.new(),
+
+  // Wraparound that has come back into range. It's remembered until the value is widened or used
+  // whole, so that taking it away again doesn't look like an error.
+  returned: Losses = Losses.new(),
   format: Format? = none,  // the one that the value was last put in
 }
 
 pub fn Ledger.new(take present: Losses = Losses.new()) -> Ledger { Ledger { present } }
 
-pub fn Ledger.is_empty(self) -> Bool { @present.items.is_empty() and @offset.items.is_empty() }
+pub fn Ledger.is_empty(self) -> Bool {
+  @present.items.is_empty() and @offset.items.is_empty() and @returned.items.is_empty()
+}
 
 // Whether putting it in the format would change nothing.
 pub fn Ledger.is_in(self, format: Format) -> Bool { @format == format or @is_empty() }
@@ -23,6 +29,7 @@ pub fn Ledger.is_in(self, format: Format) -> Bool { @format == format or @is_emp
 pub fn Ledger.times(take self, factor: i128) -> Ledger {
   @present.scale(factor)
   @offset.scale(factor)
+  @returned.scale(factor)
   self
 }
 
@@ -31,9 +38,19 @@ pub fn Ledger.plus(take self, other: Ledger) -> Ledger {
   offset_sites = @offset.sites(_ => true)
   is_upset = @present.items.any(loss => offset_sites.has(loss.first.site))
     or other.present.items.any(loss => offset_sites.has(loss.first.site))
+
+  @returned.add_all(other.returned)
+  undone = @returns_undone_by(@present) + @returns_undone_by(other.present)
+
+  // Losses that canceled together come back together.
   if is_upset { @restore_offset() }
+  @present.add_all(@returned.split_off(loss => undone.has(loss.returned_at)))
   @present.add_all(other.present)
   self
+}
+
+fn Ledger.returns_undone_by(self, losses: Losses) -> List<Int> {
+  losses.items.filter_map(loss => @returned.return_undone_by(loss))
 }
 
 pub fn Ledger.used_whole(self) -> Ledger {
@@ -43,10 +60,11 @@ pub fn Ledger.used_whole(self) -> Ledger {
 fn Ledger.restore_offset(edit self) { @present.add_all(replace(edit @offset, Losses.new())) }
 
 // Cancels the losses that don't matter now that `format` has `actual` in place of `exact`.
-pub fn Ledger.put_in(edit self, format: Format, actual: i128, exact: i128) {
+pub fn Ledger.put_in(edit self, format: Format, actual: i128, exact: i128, here: Overflow) {
+  if @format is some(last) and last.width < format.width { @returned = Losses.new() }
   @format = format
   if not @offset.items.all(loss => loss.persists(format, exact)) { @restore_offset() }
-  @present.remove_where(loss => not loss.persists(format, exact))
+  @cancel(format, here, loss => not loss.persists(format, exact))
   if actual == format.wrap(exact) {
     var offset = @present.split_off(loss => loss.reaches(format))
     offset.absorb(0)
@@ -56,13 +74,22 @@ pub fn Ledger.put_in(edit self, format: Format, actual: i128, exact: i128) {
   // Even out of range, wraps can cancel each other, or the machine's value can wrap back.
   if @present.total(loss => not loss.reaches(format)) is some(wraps)
       and (wraps == 0 or @present.total(loss => loss.reaches(format)) == actual -% exact) {
-    @present.remove_where(loss => not loss.reaches(format))
+    @cancel(format, here, loss => not loss.reaches(format))
+  }
+}
+
+inline fn Ledger.cancel(edit self, format: Format, here: Overflow, is_canceled: fn(Loss) -> Bool) {
+  for loss in @present.split_off(is_canceled).items {
+    // A line that undoes its own wraparound leaves nothing to take away.
+    if not loss.reaches(format) and loss.first.site != here.site {
+      @returned.add_returned(loss, here.step)
+    }
   }
 }
 
 // Accounts for an instruction's result. It keeps the losses that still matter, and adds its own.
 pub fn Ledger.settle(edit self, format: Format, actual: i128, exact: i128, here: Overflow) {
-  @put_in(format, actual, exact)
+  @put_in(format, actual, exact, here)
   @present.remove_idle_carriers()
   if format.holds(exact) {
     @present.absorb(actual -% exact)

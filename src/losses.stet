@@ -1,7 +1,7 @@
 // A value's error, divided among the lines where it began. The parts are added and scaled along
 // with the value, so a line's part is zero once it has canceled.
 
-import ./causes { Cause, Overflow, Sites }
+import ./causes { Cause, Overflow, Site, Sites }
 import ./formats { Format }
 
 // The counted amounts add up to the error. The others only tell when a line's blame has canceled.
@@ -21,7 +21,8 @@ pub type Loss {
   // Wraparound loses only the bits above its format, so it can still come back into range. This is
   // none once an instruction has used the value whole, since any bit may then be wrong.
   format: Format?,
-  carried: Sites = Sites.new(),  // a carrier is blamed only along with one of these lines
+  carried: Sites = Sites.new(),       // a carrier is blamed only along with one of these lines
+  pub readonly returned_at: Int = 0,  // the step at which it last came back into range
 }
 
 // Whether the loss can have changed the bits that a format keeps.
@@ -48,12 +49,13 @@ pub fn Losses.new() -> Losses { Losses {} }
 
 pub fn Losses.add(edit self, take loss: Loss) {
   if loss.amount == 0 { return }
-  start = @items.partition_point(each => each.first.site < loss.first.site)
+  start = @start_of(loss.first.site)
   if @find_from(start, loss, each => each.format == loss.format) is some(at) {
     same = @items.remove(at)
     loss.amount = loss.amount +% same.amount
     if same.first.step < loss.first.step { loss.first = same.first }
     loss.carried.add_all(same.carried)
+    loss.returned_at = max(loss.returned_at, same.returned_at)
   }
 
   // An error that was used whole can cancel the wraparound that it came from.
@@ -62,6 +64,10 @@ pub fn Losses.add(edit self, take loss: Loss) {
   } else if loss.amount != 0 {
     @items.insert(start, loss)
   }
+}
+
+fn Losses.start_of(self, site: Site) -> Size {
+  @items.partition_point(loss => loss.first.site < site)
 }
 
 // Searches the losses with the same line and role as `like`. That line's begin at `start`.
@@ -78,12 +84,26 @@ pub fn Losses.add_all(edit self, other: Losses) {
   for loss in other.items { @add(loss) }
 }
 
+pub fn Losses.add_returned(edit self, take loss: Loss, step: Int) {
+  loss.returned_at = step
+  @add(loss)
+}
+
+// If `taken` takes away wraparound that has come back into range, returns the step when it did so.
+pub fn Losses.return_undone_by(self, taken: Loss) -> Int? {
+  if taken.role == :carrier { return none }
+  start = @start_of(taken.first.site)
+  returned = @items[try @find_from(start, taken, each => each.format == taken.format)]
+  is_new = taken.first.step > returned.returned_at
+  if is_new or taken.amount.sign() == returned.amount.sign() { none } else { returned.returned_at }
+}
+
 pub fn Losses.scale(edit self, factor: i128) {
   for edit loss in @items { loss.amount = loss.amount *% factor }
   @remove_where(loss => loss.amount == 0)
 }
 
-pub inline fn Losses.remove_where(edit self, is_removed: fn(Loss) -> Bool) {
+inline fn Losses.remove_where(edit self, is_removed: fn(Loss) -> Bool) {
   @items.retain(loss => not is_removed(loss))
 }
 

@@ -46,9 +46,9 @@ fn Value.losses(self) -> Losses { @ledger?.present else Losses.new() }
 fn Value.copy_ledger(self) -> Ledger { @ledger?.value else Ledger() }
 
 // Its ledger, as an instruction in this format finds it.
-fn Value.ledger_in(self, format: Format) -> Ledger {
+fn Value.ledger_in(self, format: Format, here: Overflow) -> Ledger {
   var ledger = @copy_ledger()
-  if not ledger.is_in(format) { ledger.put_in(format, format.wrap(@actual), @exact) }
+  if not ledger.is_in(format) { ledger.put_in(format, format.wrap(@actual), @exact, here) }
   ledger
 }
 
@@ -121,17 +121,18 @@ fn linear_ledger(
   here: Overflow,
 ) -> Ledger? {
   match operation {
-    :move => a.ledger_in(format)
-    :negate => a.ledger_in(format).times(-1)
-    :add => a.ledger_in(format).plus(b.ledger_in(format))
-    :subtract => a.ledger_in(format).plus(b.ledger_in(format).times(-1))
+    :move => a.ledger_in(format, here)
+    :negate => a.ledger_in(format, here).times(-1)
+    :add => a.ledger_in(format, here).plus(b.ledger_in(format, here))
+    :subtract => a.ledger_in(format, here).plus(b.ledger_in(format, here).times(-1))
     :multiply => match (a.is_right_factor(format), b.is_right_factor(format)) {
-      (true, true) => a.ledger_in(format).times(b.exact).plus(b.ledger_in(format).times(a.exact))
-      (true, false) => b.ledger_in(format).times(a.exact)
-      (false, true) => a.ledger_in(format).times(b.exact)
+      (true, true) =>
+        a.ledger_in(format, here).times(b.exact).plus(b.ledger_in(format, here).times(a.exact))
+      (true, false) => b.ledger_in(format, here).times(a.exact)
+      (false, true) => a.ledger_in(format, here).times(b.exact)
       (false, false) => none
     }
-    :shift_left if b.is_right() => a.ledger_in(format).times(i128(1) << Int(b.exact))
+    :shift_left if b.is_right() => a.ledger_in(format, here).times(i128(1) << Int(b.exact))
     :minimum | :maximum => {
       chosen = try agreed_choice(operation, a.read_as(format, here), b.read_as(format, here))
       chosen.copy_ledger().used_whole()
@@ -188,14 +189,22 @@ fn agreed_choice(operation: Operation, take a: Value, take b: Value) -> Value? {
 }
 
 // The result when a wrong condition or index, `steering`, gives the machine one value where the
-// exact routine has another.
+// exact routine has another. The machine never reads `wanted`, so its errors aren't passed on.
 pub fn misrouted(taken: Value, wanted: Value, steering: Value) -> Value {
   require not steering.is_right()
   claim result.actual == taken.actual and result.exact == wanted.exact
 
   if taken.actual == wanted.exact { return Value.of(wanted.exact) }
-  parts = wanted.losses().items + taken.losses().items + steering.losses().used_whole().items
-  Value(taken.actual, wanted.exact, Ledger(Losses.mix(parts, taken.actual -% wanted.exact)))
+  steered = steering.losses().used_whole().items
+  var losses = taken.losses()
+  if taken.exact != wanted.exact {
+    losses.add_all(Losses.mix(steered, taken.exact -% wanted.exact))
+  } else if taken.actual != wanted.actual {
+    // The choice matters only because the value that was taken is wrong.
+    losses = Losses.mix(losses.items + steered, taken.actual -% taken.exact)
+  }
+
+  Value(taken.actual, wanted.exact, Ledger(losses))
 }
 
 pub fn select(condition: Value, if_nonzero: Value, if_zero: Value) -> Value {

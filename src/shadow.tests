@@ -16,7 +16,8 @@ fn Value.blamed(self) -> Int? { @cause()?.first.step }
 
 test "wraparound cancels in a modular operation" {
   difference = compute(:subtract, signed8, wrapped_at(1), Value.of(90), at(2))
-  expect difference == Value.of(110)
+  expect (difference.actual, difference.exact) == (110, 110) and difference.cause() is none
+  expect difference.read_as(signed16, at(3)) == Value.of(110)
 }
 
 test "wraparound that's used is damage" {
