@@ -175,6 +175,31 @@ test "an error that a narrower format discards isn't blamed, though another stay
   expect run(source, [100]).verdicts() == [(2, :masked), (4, :damage)]
 }
 
+test "an error is still blamed while the exact value needs the bits that it lost" {
+  ran = run("a = in s8\nc = shl s8 a, 3\nout s10 c", [-208])
+  expect ran.verdicts() == [(1, :damage), (2, :contributes), (3, :contributes)]
+
+  // Here a's error makes the machine wrap back, but the exact sum is still out of range.
+  pushed = run("a = in u9\nb = in s8\na = shr s16 a, 3\nb = add s8 b, a\nout s9 b", [-129, -141])
+  expect pushed.verdicts() == [(1, :damage), (2, :contributes), (4, :contributes)]
+}
+
+test "a line that's too narrow stays blamed when the error that it carried is discarded" {
+  ran = run("a = in s8\nc = shr s5 a, 1\nout s4 c", [100])
+  expect ran.verdicts() == [(2, :damage), (3, :contributes)]
+}
+
+test "a line that's too narrow for both factors of a square contributes" {
+  ran = run("a = in s8\nb = mov s9 a\nc = mul s10 b, b\nout s32 c", [257])
+  expect ran.verdicts() == [(1, :damage), (2, :contributes), (3, :contributes)]
+}
+
+test "a limit that isn't reached doesn't mix the errors that pass it" {
+  sum = "{two_wraps}c = {each("add", "sub")} s16 a, b\n"
+  ran = run("{sum}c = min s16 c, 999\nd = sub s16 c, a\nout s16 d", [100])
+  expect not ran.blames(1) and ran.traced() == [(1, 1, 3, 1)]
+}
+
 test "mixed errors share the blame, and cancel together" {
   source = """
     var total = 0

@@ -34,6 +34,7 @@ pub fn Ledger.times(take self, factor: i128) -> Ledger {
 }
 
 pub fn Ledger.plus(take self, other: Ledger) -> Ledger {
+  if other.is_empty() { return self }
   @offset.add_all(other.offset)
   offset_sites = @offset.sites(_ => true)
   is_upset = @present.items.any(loss => offset_sites.has(loss.first.site))
@@ -46,10 +47,23 @@ pub fn Ledger.plus(take self, other: Ledger) -> Ledger {
   if is_upset { @restore_offset() }
   @present.add_all(@returned.split_off(loss => undone.has(loss.returned_at)))
   @present.add_all(other.present)
+  @present.remove_idle_carriers()
   self
 }
 
+// Adds in a format, where the two sides' wraps can cancel each other even if the sum doesn't fit.
+pub fn Ledger.plus_in(take self, other: Ledger, format: Format, here: Overflow) -> Ledger {
+  other_wraps = other.present.total(loss => not loss.reaches(format)) else 0
+  var sum = @plus(other)
+  if other_wraps != 0 and sum.present.total(loss => not loss.reaches(format)) == 0 {
+    sum.cancel(format, here, loss => not loss.reaches(format))
+  }
+
+  sum
+}
+
 fn Ledger.returns_undone_by(self, losses: Losses) -> List<Int> {
+  if @returned.items.is_empty() { return [] }
   losses.items.filter_map(loss => @returned.return_undone_by(loss))
 }
 
@@ -64,18 +78,16 @@ pub fn Ledger.put_in(edit self, format: Format, actual: i128, exact: i128, here:
   if @format is some(last) and last.width < format.width { @returned = Losses.new() }
   @format = format
   if not @offset.items.all(loss => loss.persists(format, exact)) { @restore_offset() }
+  count = @present.items.size
   @cancel(format, here, loss => not loss.persists(format, exact))
   if actual == format.wrap(exact) {
     var offset = @present.split_off(loss => loss.reaches(format))
+    offset.remove_where(loss => format.wrap(loss.amount) == 0)
     offset.absorb(0)
     @offset.add_all(offset)
   }
 
-  // Even out of range, wraps can cancel each other, or the machine's value can wrap back.
-  if @present.total(loss => not loss.reaches(format)) is some(wraps)
-      and (wraps == 0 or @present.total(loss => loss.reaches(format)) == actual -% exact) {
-    @cancel(format, here, loss => not loss.reaches(format))
-  }
+  if @present.items.size < count { @present.promote_idle_carriers(format) }
 }
 
 inline fn Ledger.cancel(edit self, format: Format, here: Overflow, is_canceled: fn(Loss) -> Bool) {
@@ -90,7 +102,6 @@ inline fn Ledger.cancel(edit self, format: Format, here: Overflow, is_canceled: 
 // Accounts for an instruction's result. It keeps the losses that still matter, and adds its own.
 pub fn Ledger.settle(edit self, format: Format, actual: i128, exact: i128, here: Overflow) {
   @put_in(format, actual, exact, here)
-  @present.remove_idle_carriers()
   if format.holds(exact) {
     @present.absorb(actual -% exact)
   } else {

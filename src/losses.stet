@@ -8,7 +8,7 @@ import ./formats { Format }
 table Role | is_counted: Bool {
   origin   | true   // the error began at this line
   lead     | true   // it stands for errors that were mixed, and can't be told apart any more
-  partner  | false  // another line in such a mixture, with the same amount as the lead
+  partner  | false  // it shares the blame for an error that another line's loss counts
   carrier  | false  // it's too narrow for a wrong value, and would lose this much of the right one
 }
 
@@ -38,7 +38,23 @@ pub fn Loss.persists(self, format: Format, exact: i128) -> Bool {
     return not (own.holds(exact) or Format { ..own, sign: format.sign }.holds(exact))
   }
 
-  format.wrap(@amount) != 0
+  // Any other error is gone if it's wholly above the bits of the format and of the exact number.
+  lowest_bit = @amount & (0 -% @amount)
+  limit = if format.sign is :signed { lowest_bit / 2 } else { lowest_bit }
+  format.wrap(@amount) != 0 or not -(lowest_bit / 2) <= exact < limit
+}
+
+fn Loss.is_idle(self, origins: Sites) -> Bool {
+  @role == :carrier and not @carried.has_any(origins)
+}
+
+fn Loss.merge_history(edit self, other: Loss) {
+  claim @first == old @first or @first == other.first
+  claim @first.step == min(old @first.step, other.first.step)
+
+  if other.first.step < @first.step { @first = other.first }
+  @carried.add_all(other.carried)
+  @returned_at = max(@returned_at, other.returned_at)
 }
 
 // They're in order of site. A line has at most two losses in each role, one that was used whole and
@@ -47,22 +63,29 @@ pub type Losses { pub readonly items: List<Loss> = [] }
 
 pub fn Losses.new() -> Losses { Losses {} }
 
-pub fn Losses.add(edit self, take loss: Loss) {
+pub fn Losses.add(edit self, loss: Loss) {
   if loss.amount == 0 { return }
   start = @start_of(loss.first.site)
-  if @find_from(start, loss, each => each.format == loss.format) is some(at) {
-    same = @items.remove(at)
-    loss.amount = loss.amount +% same.amount
-    if same.first.step < loss.first.step { loss.first = same.first }
-    loss.carried.add_all(same.carried)
-    loss.returned_at = max(loss.returned_at, same.returned_at)
+  at = match @find_from(start, loss, each => each.format == loss.format) {
+    some(same) => {
+      @items[same].amount = @items[same].amount +% loss.amount
+      @items[same].merge_history(loss)
+      same
+    }
+    none => {
+      @items.insert(start, loss)
+      start
+    }
   }
 
   // An error that was used whole can cancel the wraparound that it came from.
-  if @find_from(start, loss, each => each.amount +% loss.amount == 0) is some(at) {
+  amount = @items[at].amount
+  if amount == 0 {
     _ = @items.remove(at)
-  } else if loss.amount != 0 {
-    @items.insert(start, loss)
+  } else if @find_from(start, loss, each => each.format != loss.format) is some(other)
+      and @items[other].amount +% amount == 0 {
+    _ = @items.remove(max(at, other))
+    _ = @items.remove(min(at, other))
   }
 }
 
@@ -70,7 +93,7 @@ fn Losses.start_of(self, site: Site) -> Size {
   @items.partition_point(loss => loss.first.site < site)
 }
 
-// Searches the losses with the same line and role as `like`. That line's begin at `start`.
+// Searches the losses with the same line and role as `like`, given where that line's losses start.
 inline fn Losses.find_from(self, start: Size, like: Loss, is_wanted: fn(Loss) -> Bool) -> Size? {
   for at in start..@items.size {
     if @items[at].first.site != like.first.site { break }
@@ -103,7 +126,7 @@ pub fn Losses.scale(edit self, factor: i128) {
   @remove_where(loss => loss.amount == 0)
 }
 
-inline fn Losses.remove_where(edit self, is_removed: fn(Loss) -> Bool) {
+pub inline fn Losses.remove_where(edit self, is_removed: fn(Loss) -> Bool) {
   @items.retain(loss => not is_removed(loss))
 }
 
@@ -177,9 +200,19 @@ pub fn Losses.add_overflow(edit self, here: Overflow, format: Format, actual: i1
   @add(Loss { first: here, amount: format.wrap(exact) -% exact, role: :carrier, format, carried })
 }
 
+// For when losses have been taken away: the lines that only carried them go too.
 pub fn Losses.remove_idle_carriers(edit self) {
   origins = @origins(_ => true)
-  @remove_where(loss => loss.role == :carrier and not loss.carried.has_any(origins))
+  @remove_where(loss => loss.is_idle(origins))
+}
+
+// For when a format has discarded losses: a line that carried them may still be too narrow for the
+// value, and is then blamed in their place.
+pub fn Losses.promote_idle_carriers(edit self, format: Format) {
+  origins = @origins(_ => true)
+  for loss in @split_off(each => each.is_idle(origins)).items {
+    if not loss.reaches(format) { @add(Loss { ..loss, role: :partner }) }
+  }
 }
 
 // The losses of a result that doesn't depend linearly on `parts`. Each line answers for the
@@ -187,27 +220,33 @@ pub fn Losses.remove_idle_carriers(edit self) {
 pub fn Losses.mix(take parts: List<Loss>, error: i128) -> Losses {
   require error != 0
 
-  parts.sort_by(loss => loss.first.site)
-  var lines = List<Loss>()
-  for loss in parts {
-    if loss.role == :carrier { continue }
-    if edit lines.last() is some(same) and same.first.site == loss.first.site {
-      if loss.first.step < same.first.step { same.first = loss.first }
-      if loss.format is none { same.format = none }
+  parts.sort_by(loss => (loss.first.site, loss.role == :carrier))
+  sorted = Losses { items: parts }
+  origins = sorted.origins(_ => true)
+  var items = List<Loss>()
+  for part in sorted.items {
+    role: Role = if part.role == :carrier and not part.is_idle(origins) {
+      :carrier
     } else {
-      lines.push(Loss { ..loss, amount: error, role: :partner })
+      :partner
+    }
+
+    if edit items.last() is some(same)
+        and same.first.site == part.first.site
+        and same.role == role {
+      same.merge_history(part)
+      if part.format is none { same.format = none }
+    } else {
+      items.push(Loss { ..part, amount: error, role })
     }
   }
 
   // The narrowest is counted, because it's the last that could come back into range.
-  role: Role = if lines.size == 1 { :origin } else { :lead }
-  edit narrowest = lines.min_by(loss => loss.format?.width else 0) else return Losses {}
-  narrowest.role = role
-
-  var mixed = Losses { items: lines }
-  for loss in parts {
-    if loss.role == :carrier { mixed.add(Loss { ..loss, amount: error }) }
+  partners = items.count(loss => loss.role == :partner)
+  if edit items.min_by(loss => (loss.role == :carrier, loss.format?.width else 0))
+      is some(narrowest) {
+    narrowest.role = if partners == 1 { :origin } else { :lead }
   }
 
-  mixed
+  Losses { items }
 }

@@ -3,7 +3,7 @@
 import ./causes { Cause, Overflow, Sites }
 import ./formats { Format, fits }
 import ./ledgers { Ledger }
-import ./losses { Losses }
+import ./losses { Loss, Losses }
 import ./operations { Operation, Trap }
 
 pub type Value {
@@ -41,7 +41,10 @@ pub fn Value.corrupted_by(self, format: Format) -> Sites {
   ledger.present.sites(loss => loss.reaches(format))
 }
 
-fn Value.losses(self) -> Losses { @ledger?.present else Losses.new() }
+fn Value.losses(self, is_used_whole: Bool) -> Losses {
+  ledger = @ledger else return Losses.new()
+  if is_used_whole { ledger.present.used_whole() } else { ledger.present }
+}
 
 fn Value.copy_ledger(self) -> Ledger { @ledger?.value else Ledger() }
 
@@ -123,8 +126,9 @@ fn linear_ledger(
   match operation {
     :move => a.ledger_in(format, here)
     :negate => a.ledger_in(format, here).times(-1)
-    :add => a.ledger_in(format, here).plus(b.ledger_in(format, here))
-    :subtract => a.ledger_in(format, here).plus(b.ledger_in(format, here).times(-1))
+    :add => a.ledger_in(format, here).plus_in(b.ledger_in(format, here), format, here)
+    :subtract =>
+      a.ledger_in(format, here).plus_in(b.ledger_in(format, here).times(-1), format, here)
     :multiply => match (a.is_right_factor(format), b.is_right_factor(format)) {
       (true, true) =>
         a.ledger_in(format, here).times(b.exact).plus(b.ledger_in(format, here).times(a.exact))
@@ -133,9 +137,10 @@ fn linear_ledger(
       (false, false) => none
     }
     :shift_left if b.is_right() => a.ledger_in(format, here).times(i128(1) << Int(b.exact))
-    :minimum | :maximum => {
-      chosen = try agreed_choice(operation, a.read_as(format, here), b.read_as(format, here))
-      chosen.copy_ledger().used_whole()
+    :minimum | :maximum if format.holds(a.exact) and format.holds(b.exact) => {
+      (first, second) = (a.read_as(format, here), b.read_as(format, here))
+      if is_passed_over(operation, first, second) { return second.copy_ledger().used_whole() }
+      if is_passed_over(operation, second, first) { first.copy_ledger().used_whole() } else { none }
     }
     else => none
   }
@@ -157,19 +162,24 @@ fn mixed_losses(
   exact: i128,
 ) -> Losses {
   if actual == exact or errors_cancel(operation, a, b, exact) { return Losses.new() }
-  var firsts = a.read_as(format, here).losses()
-  var seconds = read_second(operation, format, b, here).losses()
-  if not operation.is_modular { firsts = firsts.used_whole() }
-  if not operation.is_modular or operation.is_shift() { seconds = seconds.used_whole() }
+  (first, second) = (a.read_as(format, here), read_second(operation, format, b, here))
+  var parts = List<Loss>()
+  if not is_passed_over(operation, first, second) {
+    parts += first.losses(is_used_whole: not operation.is_modular).items
+  }
+
+  if not is_passed_over(operation, second, first) {
+    parts += second.losses(is_used_whole: not operation.is_modular or operation.is_shift()).items
+  }
+
   is_corrupted = actual != format.wrap(exact)
-  Losses.mix(
-    (firsts.items + seconds.items).filter(loss => if loss.reaches(format) {
-      is_corrupted
-    } else {
-      loss.persists(format, exact)
-    }),
-    actual -% exact,
-  )
+  parts.retain(loss => if loss.reaches(format) {
+    is_corrupted
+  } else {
+    loss.persists(format, exact)
+  })
+
+  Losses.mix(parts, actual -% exact)
 }
 
 // An operation can discard its operands' errors, as a mask does. If the result is wrong all the
@@ -180,12 +190,16 @@ fn errors_cancel(operation: Operation, a: Value, b: Value, exact: i128) -> Bool 
   unwrapped == exact
 }
 
-// The operand of `min` or `max` that the machine and the shadow both choose, if there is one.
-fn agreed_choice(operation: Operation, take a: Value, take b: Value) -> Value? {
-  is_lower = a.actual <= b.actual and a.exact <= b.exact
-  is_higher = a.actual >= b.actual and a.exact >= b.exact
-  if is_lower == is_higher { return none }
-  if is_lower == (operation is :minimum) { a } else { b }
+// Whether the machine and the shadow both choose the other operand, so that this one isn't to
+// blame.
+fn is_passed_over(operation: Operation, operand: Value, other: Value) -> Bool {
+  is_lower = operand.actual <= other.actual and operand.exact <= other.exact
+  is_higher = operand.actual >= other.actual and operand.exact >= other.exact
+  match operation {
+    :minimum => is_higher and not is_lower
+    :maximum => is_lower and not is_higher
+    else => false
+  }
 }
 
 // The result when a wrong condition or index, `steering`, gives the machine one value where the
@@ -195,16 +209,16 @@ pub fn misrouted(taken: Value, wanted: Value, steering: Value) -> Value {
   claim result.actual == taken.actual and result.exact == wanted.exact
 
   if taken.actual == wanted.exact { return Value.of(wanted.exact) }
-  steered = steering.losses().used_whole().items
-  var losses = taken.losses()
+  steered = steering.losses(is_used_whole: true).items
+  var ledger = Ledger(taken.losses(is_used_whole: false))
   if taken.exact != wanted.exact {
-    losses.add_all(Losses.mix(steered, taken.exact -% wanted.exact))
+    ledger = ledger.plus(Ledger(Losses.mix(steered, taken.exact -% wanted.exact)))
   } else if taken.actual != wanted.actual {
     // The choice matters only because the value that was taken is wrong.
-    losses = Losses.mix(losses.items + steered, taken.actual -% taken.exact)
+    ledger = Ledger(Losses.mix(ledger.present.items + steered, taken.actual -% taken.exact))
   }
 
-  Value(taken.actual, wanted.exact, Ledger(losses))
+  Value(taken.actual, wanted.exact, ledger)
 }
 
 pub fn select(condition: Value, if_nonzero: Value, if_zero: Value) -> Value {
