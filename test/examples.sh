@@ -44,6 +44,30 @@ mv out resized.fx
 expect_exit 0 run resized.fx noise
 cut -d ' ' -f 1 out | cmp - exact
 
+# One channel is loud for half a million samples, and then the other. The integrator wraps all the
+# while and never loses either error, but each output has only its own.
+cat > channels.fx <<'END'
+var acc = 0
+var last = 0
+a = in s8
+b = in s8
+ga = mul s10 a, 5
+gb = mul s10 b, 6
+s = add s16 ga, gb
+acc = add s16 acc, s
+y = sub s16 acc, last
+last = mov s16 acc
+out s16 y
+END
+awk 'BEGIN {
+  for (i = 0; i < 250000; i++) print 103 + i % 25, i % 50
+  for (i = 0; i < 250000; i++) print i % 50, (i % 3 ? -1 : 1) * (103 + i % 25)
+}' > bursts
+expect_exit 1 profile channels.fx bursts
+[ "$(grep -c '^250,000 wrong outputs at line 11 ' out)" = 2 ]
+[ "$(grep -c ' = mul .* damage$' out)" = 2 ]
+[ "$(grep -c ' harmless$' out)" = 2 ]
+
 # Lost output has its own exit code, so that it isn't taken for a finding.
 if [ -w /dev/full ]; then
   code=0
