@@ -62,7 +62,8 @@ from standard input if there's no file. For a binary recording, add `--raw` and 
 | 3 | A trap stopped the run, or `resize` couldn't size an instruction |
 
 Samples are streamed, so memory doesn't grow with a recording. Expect some 50 to 80 million
-instructions a second, or about 10 million when nearly every value is wrapped.
+instructions a second, or about 5 million when nearly every value is wrapped. A value with errors
+from many lines is slower still: a sum that 128 lines keep overflowing into ran at 250,000.
 
 ## The machine
 
@@ -94,6 +95,23 @@ is, mask it with `and`, which wraps the shadow too.
 A division by zero, an index or a shift count out of range, and an exact value that outgrows the
 shadow are *traps*. The run stops, and the report covers what came before.
 
+## Who is blamed
+
+Each line's part of an error is followed on its own, through sums, differences, negations, copies,
+arrays and `select`, and through products and left shifts by a right value. Once that part has
+canceled, the line isn't blamed, even if another line's error keeps the value wrong. The same goes
+for an error that was widened, squared or otherwise used, and then added and taken away again.
+
+The errors that remain share the blame, and the earliest is first. A line that's too narrow for a
+wrong value that passes through it contributes. A line whose overflows reach no wrong output and no
+trap is `harmless`, or `masked` if it corrupted a value on the way.
+
+There are two limits:
+- Errors from two lines that any other step mixes, such as a right shift of their sum, may go on
+  sharing the blame. Taking away the whole result clears them, but taking away one of them doesn't.
+- Where one line has overflowed into a running sum more than once, its error may be dated and ranked
+  by the earliest of those.
+
 ## How far it's checked
 
 Proved, for every input:
@@ -105,13 +123,15 @@ Proved, for every input:
 - If the operands of `add`, `sub` or `mul` are right in their format's bits, so is the result. A
   value that's right in those bits is judged right exactly when the format that reads it, signed or
   unsigned, holds the exact number.
-- When two causes meet, the earlier overflow is kept.
+- When two errors from one line are merged, the earlier overflow is kept.
 
-Checked as it runs: every wrong value has an overflow to blame.
+Checked as it runs: every wrong value has an overflow to blame, and no right one has.
 
 Only tested:
 - That the machine and the shadow compute what the table says, and that every value reaches its
   instruction's record. Random routines are compared with a separate model on big integers.
 - Which overflows are blamed, and so the verdicts, including that canceled wraparound isn't damage.
+  In random sums of three narrow lines, widening a blamed line has to change the output, and
+  widening all that are blamed has to make it right.
 - That a resized routine gives exact outputs on the same data.
 - Reading routines and samples, and printing the report.
