@@ -194,6 +194,17 @@ test "a line that's too narrow for both factors of a square contributes" {
   expect ran.verdicts() == [(1, :damage), (2, :contributes), (3, :contributes)]
 }
 
+test "a product of wrapped values can lose more than they had lost" {
+  // x is 65,556, which the machine has as 20, and even 20 * 20 doesn't fit.
+  square = "x = in s16\np = mul s8 x, x\n"
+  expect run("{square}out s64 p", [65_556]).verdicts() == [(1, :damage), (2, :contributes)]
+
+  // Here the wraparound of x cancels, and that leaves the product's.
+  ran = run("{square}q = sub s16 p, {65_556 * 65_556}\nout s16 q", [65_556])
+  expect ran.actual() == [-512] and ran.exact() == [0]
+  expect ran.verdicts() == [(1, :harmless), (2, :damage)]
+}
+
 test "a limit that isn't reached doesn't mix the errors that pass it" {
   sum = "{two_wraps}c = {each("add", "sub")} s16 a, b\n"
   ran = run("{sum}c = min s16 c, 999\nd = sub s16 c, a\nout s16 d", [100])

@@ -44,6 +44,11 @@ pub fn Loss.persists(self, format: Format, exact: i128) -> Bool {
   format.wrap(@amount) != 0 or not -(lowest_bit / 2) <= exact < limit
 }
 
+fn Loss.can_account_for(self, error: i128) -> Bool {
+  own = @format else return true
+  own.wrap(error) == 0
+}
+
 fn Loss.is_idle(self, origins: Sites) -> Bool {
   @role == :carrier and not @carried.has_any(origins)
 }
@@ -241,10 +246,13 @@ pub fn Losses.mix(take parts: List<Loss>, error: i128) -> Losses {
     }
   }
 
-  // The narrowest is counted, because it's the last that could come back into range.
+  // The narrowest is counted, because it's the last that could come back into range. But
+  // wraparound can't account for an error in lower bits than it lost. That's the instruction's own
+  // overflow, which `add_overflow` goes on to count.
   partners = items.count(loss => loss.role == :partner)
   if edit items.min_by(loss => (loss.role == :carrier, loss.format?.width else 0))
-      is some(narrowest) {
+        is some(narrowest)
+      and narrowest.can_account_for(error) {
     narrowest.role = if partners == 1 { :origin } else { :lead }
   }
 

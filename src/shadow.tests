@@ -1,3 +1,6 @@
+import random { Rng }
+import ./model { pick }
+
 const signed8 = Format { sign: :signed, width: 8 }
 const unsigned8 = Format { sign: :unsigned, width: 8 }
 const signed16 = Format { sign: :signed, width: 16 }
@@ -76,4 +79,46 @@ test "a wide wrap that cancels isn't blamed for a narrower instruction's overflo
 
   narrowed = later.read_as(signed8, at(2))
   expect compute(:subtract, signed16, narrowed, Value.of(32_700), at(3)).blamed() == 2
+}
+
+fn random_format(edit rng: Rng) -> Format {
+  Format { sign: if rng.chance(0.7) { :signed } else { :unsigned }, width: rng.between(3, 6) }
+}
+
+// One random step on three earlier values.
+fn random_step(edit rng: Rng, a: Value, b: Value, c: Value, here: Overflow) -> Value {
+  format = random_format(edit rng)
+  operation = match rng.below(8) {
+    0 => return select(a, b, c).read_as(format, here)
+    1..=3 => pick(edit rng, Operation.all)
+    else => pick(edit rng, [Operation.add, :subtract, :multiply])
+  }
+
+  compute(operation, format, a, b, here) catch _ { a }
+}
+
+// Three wrapped samples, and then what a few random steps make of them.
+fn random_values(edit rng: Rng) -> List<Value> {
+  var values = List.filled_by(3, step => {
+    Value.of(rng.between(-3, 3) * 64 + rng.between(-7, 7))
+      .read_as(random_format(edit rng), at(step))
+  })
+
+  for step in 3..8 {
+    (a, b, c) = (pick(edit rng, values), pick(edit rng, values), pick(edit rng, values))
+    values.push(random_step(edit rng, a, b, c, at(step)))
+  }
+
+  values
+}
+
+// Random routines seldom bring a value back into range, and that's when losses are canceled.
+test "a value that's brought back into range is blamed just if it's still wrong" (seed: u64) {
+  var rng = random.new(seed)
+  for _ in 0..10 {
+    for value in random_values(edit rng) {
+      back = compute(:subtract, random_format(edit rng), value, Value.of(value.exact), at(99))
+      expect (back.cause() is none) == (back.actual == 0) and back.blamed() != 99
+    }
+  }
 }
