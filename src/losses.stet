@@ -25,6 +25,8 @@ pub type Loss {
   pub readonly returned_at: Int = 0,  // the step at which it last came back into range
 }
 
+pub fn Loss.is_carrier(self) -> Bool { @role == :carrier }
+
 // Whether the loss can have changed the bits that a format keeps.
 pub fn Loss.reaches(self, format: Format) -> Bool {
   own = @format else return true
@@ -68,7 +70,30 @@ pub type Losses { pub readonly items: List<Loss> = [] }
 
 pub fn Losses.new() -> Losses { Losses {} }
 
+// Whether `losses` still has the error of this line, dated no later than it was.
+spec fn Loss.is_kept_in(self, losses: [Loss]) -> Bool {
+  @is_carrier() or any kept in losses {
+    not kept.is_carrier() and kept.first.site == @first.site and kept.first.step <= @first.step
+  }
+}
+
+spec fn has_overflow(losses: [Loss], overflow: Overflow) -> Bool {
+  any loss in losses { loss.first == overflow }
+}
+
 pub fn Losses.add(edit self, loss: Loss) {
+  // No overflow is made up, and other lines' losses are left alone.
+  claim every kept in @items {
+    kept.first == loss.first or has_overflow(old @items, kept.first)
+  }
+
+  claim every other in old @items { other.first.site == loss.first.site or @items.has(other) }
+
+  // Unless something cancels, every error keeps its place in the order of overflows.
+  claim if loss.amount != 0 and @items.size >= old @items.size {
+    loss.is_kept_in(@items) and every earlier in old @items { earlier.is_kept_in(@items) }
+  }
+
   if loss.amount == 0 { return }
   start = @start_of(loss.first.site)
   at = match @find_from(start, loss, each => each.format == loss.format) {
@@ -83,6 +108,8 @@ pub fn Losses.add(edit self, loss: Loss) {
     }
   }
 
+  prove every other in old @items { other.first.site == loss.first.site or @items.has(other) }
+
   // An error that was used whole can cancel the wraparound that it came from.
   amount = @items[at].amount
   if amount == 0 {
@@ -90,6 +117,7 @@ pub fn Losses.add(edit self, loss: Loss) {
   } else if @find_from(start, loss, each => each.format != loss.format) is some(other)
       and @items[other].amount +% amount == 0 {
     _ = @items.remove(max(at, other))
+    prove every each in old @items { each.first.site == loss.first.site or @items.has(each) }
     _ = @items.remove(min(at, other))
   }
 }
@@ -157,6 +185,10 @@ inline fn Losses.origins(self, is_included: fn(Loss) -> Bool) -> Sites {
 }
 
 pub inline fn Losses.sites(self, is_included: fn(Loss) -> Bool) -> Sites {
+  claim every site: Site {
+    result.has(site) == any loss in @items { loss.first.site == site and is_included(loss) }
+  }
+
   var sites = Sites.new()
   for loss in @items {
     if is_included(loss) { sites.add(loss.first.site) }
@@ -165,9 +197,26 @@ pub inline fn Losses.sites(self, is_included: fn(Loss) -> Bool) -> Sites {
   sites
 }
 
-// A carrier is never first, since the error didn't begin there.
+// Whether one of the errors began with this overflow, and none began before it. A carrier is never
+// first, since the error didn't begin there.
+pub spec fn is_earliest(first: Overflow, losses: [Loss]) -> Bool {
+  (any loss in losses { not loss.is_carrier() and loss.first == first })
+    and every loss in losses { loss.is_carrier() or first.step <= loss.first.step }
+}
+
+pub spec fn has_line(losses: [Loss], site: Site) -> Bool {
+  any loss in losses { loss.first.site == site }
+}
+
 pub fn Losses.cause(self) -> Cause? {
   claim (result is none) == @items.is_empty()
+  claim if result is some(cause) and any loss in @items { not loss.is_carrier() } {
+    is_earliest(cause.first, @items)
+  }
+
+  claim if result is some(cause) {
+    every site: Site { cause.sites.has(site) == has_line(@items, site) }
+  }
 
   earliest = try @items.min_by(loss => (loss.role == :carrier, loss.first.step))
   Cause { first: earliest.first, sites: @sites(_ => true) }
@@ -225,11 +274,18 @@ pub fn Losses.promote_idle_carriers(edit self, format: Format) {
 pub fn Losses.mix(take parts: List<Loss>, error: i128) -> Losses {
   require error != 0
 
+  // Mixing neither loses the earliest overflow nor makes one up.
+  claim every part in old parts { part.is_kept_in(result.items) }
+  claim every kept in result.items { has_overflow(old parts, kept.first) }
+
   parts.sort_by(loss => (loss.first.site, loss.role == :carrier))
   sorted = Losses { items: parts }
   origins = sorted.origins(_ => true)
   var items = List<Loss>()
-  for part in sorted.items {
+  for at, part in sorted.items {
+    invariant every done in sorted.items[..at] { done.is_kept_in(items) }
+    invariant every kept in items { has_overflow(sorted.items, kept.first) }
+
     role: Role = if part.role == :carrier and not part.is_idle(origins) {
       :carrier
     } else {

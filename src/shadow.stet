@@ -1,9 +1,9 @@
 // A machine value with its wider shadow, and the rules that tell wraparound from damage.
 
-import ./causes { Cause, Overflow, Sites }
+import ./causes { Cause, Overflow, Site, Sites }
 import ./formats { Format, fits }
 import ./ledgers { Ledger }
-import ./losses { Loss, Losses }
+import ./losses { Loss, Losses, has_line, is_earliest }
 import ./operations { Operation, Trap }
 
 pub type Value {
@@ -28,9 +28,24 @@ pub inline fn Value.is_clean(self) -> Bool {
   @ledger is none
 }
 
+// The losses that haven't canceled.
+pub spec fn Value.remaining(self) -> [Loss] {
+  if @ledger is some(kept) { kept.present.items } else { [] }
+}
+
 pub fn Value.cause(self) -> Cause? {
   // Every wrong value is blamed on an overflow, and no right one is.
   claim (result is none) == (@actual == @exact)
+
+  // Of the errors that remain, the earliest is first.
+  claim if result is some(cause) and any loss in @remaining() { not loss.is_carrier() } {
+    is_earliest(cause.first, @remaining())
+  }
+
+  // The lines with a loss that remains share the blame, and no others do.
+  claim if result is some(cause) {
+    every site: Site { cause.sites.has(site) == has_line(@remaining(), site) }
+  }
 
   (try @ledger).present.cause()
 }
