@@ -1,6 +1,7 @@
 // The machine's arithmetic, done exactly and done in a format.
 
 import ./formats { Format, fits, max_width }
+import ./low_bits { agree }
 
 part proofs/operations
 
@@ -38,6 +39,14 @@ pub table Trap   | message: Str {
 // A shift's second operand is a count, which isn't read in the instruction's format.
 pub fn Operation.is_shift(self) -> Bool { self is :shift_left | :shift_right }
 
+// Whether the operation is modular, and the machine's operands x and y have the same low bits as
+// the exact ones, a and b. A shift count has to be wholly right.
+pub spec fn Operation.passes_low_bits(self, bits: Int, a: Int, b: Int, x: Int, y: Int) -> Bool {
+  @is_modular
+    and agree(x, a, bits)
+    and (@operand_count == 1 or if @is_shift() { y == b } else { agree(y, b, bits) })
+}
+
 // An operation with one operand ignores b.
 pub inline fn Operation.exact(self, a: i128, b: i128) -> i128 fails Trap {
   match self {
@@ -46,9 +55,9 @@ pub inline fn Operation.exact(self, a: i128, b: i128) -> i128 fails Trap {
     :add => a.checked_add(b) else fail :outgrew_shadow
     :subtract => a.checked_sub(b) else fail :outgrew_shadow
     :multiply => product(a, b)
-    :bit_and => a & b
-    :bit_or => a | b
-    :bit_xor => a ^ b
+    :bit_and => join(high(a) & high(b), u64.wrap(a) & u64.wrap(b))
+    :bit_or => join(high(a) | high(b), u64.wrap(a) | u64.wrap(b))
+    :bit_xor => join(high(a) ^ high(b), u64.wrap(a) ^ u64.wrap(b))
     :shift_left => product(a, i128(1) << shift_count(b))
     :shift_right => a >> shift_count(b)
     :divide => if b == -1 { product(a, b) } else { a / divisor(b) }
@@ -74,6 +83,15 @@ inline fn product(a: i128, b: i128) -> i128 fails Trap {
   // Most factors fit in 64 bits, and their product takes one multiplication and no check.
   if Int.of(a) is some(x) and Int.of(b) is some(y) { return i128(x) * y }
   a.checked_mul(b) else fail :outgrew_shadow
+}
+
+// The bitwise operations work on a word at a time, since the prover can't follow them on 128 bits.
+inline fn high(number: i128) -> Int { Int.wrap(number >> 64) }
+
+inline fn join(high_word: Int, low_word: u64) -> i128 {
+  claim u64.wrap(result) == low_word
+
+  i128(high_word) * (1 << 64) + low_word
 }
 
 fn shift_count(count: i128) -> Int fails Trap {

@@ -30,3 +30,9 @@ test "the machine wraps its largest results" {
 test "no operands make an operation panic" (operation: Operation, a: i128, b: i128) {
   _ = operation.exact(a, b) catch _ { 0 }
 }
+
+test "bitwise operations cover all 128 bits" (a: i128, b: i128) {
+  expect Operation.bit_and.exact(a, b) == a & b
+  expect Operation.bit_or.exact(a, b) == a | b
+  expect Operation.bit_xor.exact(a, b) == a ^ b
+}

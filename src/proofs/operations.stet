@@ -1,60 +1,93 @@
 part of operations
 
 // If the machine holds x and y where the exact operands are a and b, and they agree in the
-// format's bits, then so do their sum, difference and product. A chain of those therefore ends in
-// the exact answer whenever that fits, however often it wrapped on the way.
-pub proof fn wraparound_cancels(format: Format, a: i128, b: i128, x: i128, y: i128) {
-  require x == format.wrap(a), y == format.wrap(b)
-  claim if Operation.add.exact(a, b) returns exact {
-    Operation.add.wrapped(format, x, y) == format.wrap(exact)
+// format's bits, then so does the result of every modular operation. A chain of those therefore
+// ends in the exact answer whenever that fits, however often it wrapped on the way.
+pub proof fn wraparound_cancels(
+  operation: Operation,
+  format: Format,
+  a: i128,
+  b: i128,
+  x: i128,
+  y: i128,
+) {
+  require operation is :move | :negate | :add | :subtract | :multiply | :bit_and | :bit_or
+    | :bit_xor | :shift_left
+  require x == format.wrap(a), y == if operation is :shift_left { b } else { format.wrap(b) }
+  claim if operation.exact(a, b) returns exact {
+    operation.wrapped(format, x, y) == format.wrap(exact)
   }
 
-  claim if Operation.subtract.exact(a, b) returns exact {
-    Operation.subtract.wrapped(format, x, y) == format.wrap(exact)
-  }
-
-  claim if Operation.multiply.exact(a, b) returns exact {
-    Operation.multiply.wrapped(format, x, y) == format.wrap(exact)
-  }
-
-  wraps_alike(format, a, x)
-  wraps_alike(format, b, y)
-  results_are_congruent(1 << format.width, a, b, x, y)
-  if Operation.add.exact(a, b) returns exact { wraps_alike(format, exact, x + y) }
-  if Operation.subtract.exact(a, b) returns exact { wraps_alike(format, exact, x - y) }
-  if Operation.multiply.exact(a, b) returns exact {
-    low_product_is_congruent(format, x, y)
-    low_product = i128(u64.wrap(x) *% u64.wrap(y))
-    congruence_is_transitive(1 << format.width, exact, x * y, low_product)
-    wraps_alike(format, exact, low_product)
+  low_bits.wrap_agrees(format, a)
+  low_bits.wrap_agrees(format, b)
+  if operation.exact(a, b) returns exact {
+    prove operation.wrapped(format, x, y) succeeds by { cases operation }
+    low_bits_stay_right(operation, format, format.width, a, b, x, y)
+    low_bits.wraps_alike(format, operation.wrapped(format, x, y), exact)
   }
 }
 
-proof fn wraps_alike(format: Format, a: i128, b: i128) {
-  claim (format.wrap(a) == format.wrap(b)) == ((a - b) % (1 << format.width) == 0) by {
-    cases format.width
+// However many of a modular operation's low bits are right in its operands, they're right in the
+// machine's result.
+pub proof fn low_bits_stay_right(
+  operation: Operation,
+  format: Format,
+  bits: Int,
+  a: i128,
+  b: i128,
+  x: i128,
+  y: i128,
+) {
+  require 0 <= bits <= format.width, operation.passes_low_bits(bits, a, b, x, y)
+  claim if operation.exact(a, b) returns exact and operation.wrapped(format, x, y) returns actual {
+    agree(actual, exact, bits)
+  }
+
+  if operation.exact(a, b) returns exact and operation.wrapped(format, x, y) returns actual {
+    unwrapped = if operation is :multiply {
+      i128(u64.wrap(x) *% u64.wrap(y))
+    } else {
+      operation.exact(x, y)
+    }
+
+    if operation is :multiply {
+      low_product_agrees(x, y)
+      low_bits.fewer_zeros(unwrapped - x * y, 64, bits)
+      low_bits.products_agree(x, a, y, b, bits)
+      low_bits.agree_through(unwrapped, x * y, exact, bits)
+    } else {
+      exact_results_agree(operation, bits, a, b, x, y)
+    }
+
+    low_bits.wrap_agrees(format, unwrapped)
+    low_bits.fewer_zeros(actual - unwrapped, format.width, bits)
+    low_bits.agree_through(actual, unwrapped, exact, bits)
   }
 }
 
-proof fn results_are_congruent(modulus: Int, a: Int, b: Int, x: Int, y: Int) {
-  require modulus > 0, (a - x) % modulus == 0, (b - y) % modulus == 0
-  claim ((a + b) - (x + y)) % modulus == 0
-  claim ((a - b) - (x - y)) % modulus == 0
-  claim (a * b - x * y) % modulus == 0
+proof fn exact_results_agree(operation: Operation, bits: Int, a: i128, b: i128, x: i128, y: i128) {
+  require 0 <= bits <= max_width, operation.passes_low_bits(bits, a, b, x, y)
+  claim if operation.exact(a, b) returns exact and operation.exact(x, y) returns unwrapped {
+    agree(unwrapped, exact, bits)
+  } by {
+    cases operation
+  }
+
+  if operation is :negate { low_bits.sums_agree(0, 0, x, a, bits) }
+  if operation is :add | :subtract { low_bits.sums_agree(x, a, y, b, bits) }
+  if operation is :multiply { low_bits.products_agree(x, a, y, b, bits) }
+  if operation is :bit_and | :bit_or | :bit_xor and bits > 0 {
+    low_bits.words_agree(x, a, bits)
+    low_bits.words_agree(y, b, bits)
+    low_bits.masks_agree(u64.wrap(x), u64.wrap(a), u64.wrap(y), u64.wrap(b), bits)
+    low_bits.words_agree(operation.exact(x, y), operation.exact(a, b), bits)
+  }
+
+  if operation is :shift_left and 0 <= b < max_width {
+    low_bits.products_agree(x, a, 1 << Int(b), 1 << Int(b), bits)
+  }
 }
 
-proof fn low_product_is_congruent(format: Format, a: i128, b: i128) {
-  claim (i128(u64.wrap(a) *% u64.wrap(b)) - a * b) % (1 << format.width) == 0
-
-  smaller_modulus(format, i128(u64.wrap(a) *% u64.wrap(b)) - a * b)
-}
-
-proof fn smaller_modulus(format: Format, number: Int) {
-  require number % (1 << 64) == 0
-  claim number % (1 << format.width) == 0 by { cases format.width }
-}
-
-proof fn congruence_is_transitive(modulus: Int, a: Int, middle: Int, b: Int) {
-  require modulus > 0, (a - middle) % modulus == 0, (b - middle) % modulus == 0
-  claim (a - b) % modulus == 0
+proof fn low_product_agrees(a: i128, b: i128) {
+  claim agree(i128(u64.wrap(a) *% u64.wrap(b)), a * b, 64)
 }
