@@ -4,7 +4,7 @@ import ./causes { Overflow, Site }
 import ./formats { Format }
 import ./operations { Operation }
 import ./profiles { Output, Profile }
-import ./routines { Element, Loop, Register, Routine }
+import ./routines { Action, Element, Loop, Register, Routine }
 import ./shadow { Trapped, Value }
 
 pub type Machine {
@@ -17,6 +17,8 @@ pub type Machine {
   pub readonly trapped: Trapped? = none,
   pub readonly profile: Profile,
 }
+  // A value stays in its instruction's record for the rest of the run.
+  claim every method { @profile.keeps(old @profile) }
 
 pub fn Machine.new(routine: Routine) -> Machine {
   Machine {
@@ -48,25 +50,14 @@ pub inline fn Machine.run_pass(
   @is_mid_pass = true
   while @site < routine.instructions.size {
     instruction = routine.instructions[@site]
-    format = instruction.format
-    {
-      match instruction.action {
-        :input(to) => {
-          sample = samples.get(used) else return used
-          used += 1
-          @samples_read += 1
-          @registers[to] = @convert(Value.of(sample), format)
-        }
-        :output(from) => emit(@output(from, format))
-        :compute(to, operation, a, b) => @compute(to, operation, format, a, b)
-        :select(to, condition, if_nonzero, if_zero) => {
-          chosen = shadow.select(@registers[condition], @registers[if_nonzero], @registers[if_zero])
-          @registers[to] = @convert(chosen, format)
-        }
-        :load(to, from) => @registers[to] = @convert(@load(from), format)
-        :store(to, from) => @store(to, @convert(@registers[from], format))
-      }
-    } catch trapped {
+    var sample: i128 = 0
+    if instruction.action is :input(_) {
+      sample = samples.get(used) else return used
+      used += 1
+      @samples_read += 1
+    }
+
+    @execute(instruction.action, instruction.format, sample, emit) catch trapped {
       @stop(trapped)
       return used
     }
@@ -78,6 +69,58 @@ pub inline fn Machine.run_pass(
   @site = 0
   @is_mid_pass = false
   used
+}
+
+// What an instruction gives if nothing wraps, or none if it has no result.
+spec fn Machine.exact_result(self, action: Action, sample: i128) -> i128? {
+  match action {
+    :input(_) => sample
+    :output(from) | :store(_, from) => @exact(from)
+    :compute(_, operation, a, b) => operation.exact(try @exact(a), try @exact(b)) catch _ {
+      return none
+    }
+    :select(_, condition, if_nonzero, if_zero) =>
+      @exact(if @exact(condition) != 0 { if_nonzero } else { if_zero })
+    :load(_, from) => (try @arrays.get(from.array)).get(try Int.of(try @exact(from.index)))?.exact
+  }
+}
+
+spec fn Machine.exact(self, register: Register) -> i128? { @registers.get(register)?.exact }
+
+// Runs the instruction at `site`. Only an `in` reads the sample.
+inline fn Machine.execute(
+  edit self,
+  action: Action,
+  format: Format,
+  sample: i128,
+  emit: fn(Output),
+) {
+  // Every result reaches its own instruction's record, and no other.
+  claim if succeeds {
+    (old self).exact_result(action, sample) is some(exact)
+      and @profile.tallies[old @site].has_result(exact)
+  }
+
+  claim @profile.differs_only_at(old @site, old @profile)
+
+  // So does each operand that's needed whole, even if the instruction then traps.
+  claim if action is :compute(_, operation, a, b) and not operation.is_modular {
+    operands = @profile.tallies[old @site].operands
+    operands.has((old @registers)[a].exact)
+      and (operation is :shift_right or operands.has((old @registers)[b].exact))
+  }
+
+  match action {
+    :input(to) => @registers[to] = @convert(Value.of(sample), format)
+    :output(from) => emit(@output(from, format))
+    :compute(to, operation, a, b) => @compute(to, operation, format, a, b)
+    :select(to, condition, if_nonzero, if_zero) => {
+      chosen = shadow.select(@registers[condition], @registers[if_nonzero], @registers[if_zero])
+      @registers[to] = @convert(chosen, format)
+    }
+    :load(to, from) => @registers[to] = @convert(@load(from), format)
+    :store(to, from) => @store(to, @convert(@registers[from], format))
+  }
 }
 
 inline fn Machine.advance(edit self, ends: [Loop]) {

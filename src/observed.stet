@@ -21,6 +21,9 @@ pub inline fn Range.add(edit self, number: i128) {
     if (old self).has(earlier) { @has(earlier) }
   }
 
+  // It grows no more than it has to.
+  claim @low == min(old @low, number) and @high == max(old @high, number)
+
   if number < @low { @low = number }
   if number > @high { @high = number }
 }
@@ -66,7 +69,24 @@ pub type Position = Int where 0 <= it < max_width
 
 spec fn is_set(number: i128, position: Position) -> Bool { (number >> position) & 1 == 1 }
 
+// Whether the number agrees with every bit that's called always zero or always one.
+pub spec fn Bits.has(self, number: i128) -> Bool {
+  opaque
+  every position in 0..64 {
+    if is_set(number, position) {
+      not @is_always_zero(position)
+    } else {
+      not @is_always_one(position)
+    }
+  }
+}
+
 pub inline fn Bits.add(edit self, number: i128) {
+  claim @has(number)
+  claim every earlier: i128 {
+    if (old self).has(earlier) { @has(earlier) }
+  }
+
   // A bit stays "always zero" or "always one" just as long as each number agrees.
   claim every position in 0..64 {
     @is_always_zero(position)

@@ -1,6 +1,7 @@
 // What a run has shown about each instruction. It doesn't grow with the number of samples.
 
 import ./causes { Cause, Overflow, Site, Sites }
+import ./formats { Sign, fits }
 import ./observed { Bits, Range }
 
 // The exact values seen at one instruction.
@@ -11,6 +12,17 @@ pub data Tally {
   overflows: Int = 0,          // how many times its format didn't hold one of those
 }
 
+pub spec fn Tally.has_result(self, number: i128) -> Bool {
+  @results.has(number) and @bits.has(number)
+}
+
+spec fn Tally.keeps(self, earlier: Tally) -> Bool {
+  @overflows >= earlier.overflows and every number: i128 {
+    (not earlier.has_result(number) or @has_result(number))
+      and (not earlier.operands.has(number) or @operands.has(number))
+  }
+}
+
 // Everything that the instruction's format has to hold.
 pub fn Tally.needed(self) -> Range {
   claim every number: i128 {
@@ -18,6 +30,22 @@ pub fn Tally.needed(self) -> Range {
   }
 
   @results.union(@operands)
+}
+
+// Returns none if nothing was seen, or if no width of this sign would do.
+pub fn Tally.suggested_width(self, sign: Sign) -> Int? {
+  claim every number: i128 {
+    if @results.has(number) or @operands.has(number) {
+      if result is some(width) {
+        fits(number, sign, width)
+      } else {
+        sign is :unsigned and @needed().low < 0
+      }
+    }
+  }
+
+  needed = @needed()
+  if needed.is_empty() { none } else { needed.width(sign) }
 }
 
 pub data Output { site: Site, actual: i128, exact: i128 }
@@ -46,11 +74,24 @@ pub type Profile {
   contributing: Sites = Sites.new(),
   damaging: Sites = Sites.new(),
 }
+  // Nothing that has been recorded is ever lost.
+  claim every method { @keeps(old self) }
+
+pub spec fn Profile.keeps(self, earlier: Profile) -> Bool {
+  @tallies.size == earlier.tallies.size
+    and every site, tally in earlier.tallies { @tallies[site].keeps(tally) }
+}
+
+// Whether no other instruction's record has changed.
+pub spec fn Profile.differs_only_at(self, site: Site, earlier: Profile) -> Bool {
+  @tallies.size == earlier.tallies.size
+    and every other, tally in earlier.tallies { other == site or @tallies[other] == tally }
+}
 
 pub fn Profile.new(sites: Size) -> Profile { Profile { tallies: List.filled(sites, Tally {}) } }
 
 pub inline fn Profile.add_result(edit self, site: Site, exact: i128) {
-  claim @tallies[site].results.has(exact)
+  claim @tallies[site].has_result(exact) and @differs_only_at(site, old self)
 
   edit tally = @tallies[site]
   tally.results.add(exact)
@@ -58,7 +99,7 @@ pub inline fn Profile.add_result(edit self, site: Site, exact: i128) {
 }
 
 pub inline fn Profile.add_operand(edit self, site: Site, exact: i128) {
-  claim @tallies[site].operands.has(exact)
+  claim @tallies[site].operands.has(exact) and @differs_only_at(site, old self)
 
   @tallies[site].operands.add(exact)
 }

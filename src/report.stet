@@ -61,12 +61,8 @@ fn instruction_table(routine: Routine, profile: Profile) -> Text {
 }
 
 fn suggestion(tally: Tally, sign: Sign) -> Text {
-  needed = tally.needed()
-  if not needed.is_empty() and needed.width(sign) is some(width) {
-    "{sign.letter}{width}"
-  } else {
-    "-"
-  }
+  width = tally.suggested_width(sign) else return "-"
+  "{sign.letter}{width}"
 }
 
 // One letter for each bit of the instruction's format, from the highest.
