@@ -2,7 +2,10 @@
 // with the value, so a line's part is zero once it has canceled.
 
 import ./causes { Cause, Overflow, Site, Sites }
-import ./formats { Format }
+import ./formats { Format, fits }
+import ./low_bits { agree, ends_in_zeros, same_amount }
+
+part proofs/losses
 
 // The counted amounts add up to the error. The others only tell when a line's blame has canceled.
 table Role | is_counted: Bool {
@@ -24,6 +27,15 @@ pub type Loss {
   carried: Sites = Sites.new(),       // a carrier is blamed only along with one of these lines
   pub readonly returned_at: Int = 0,  // the step at which it last came back into range
 }
+  claim ends_in_zeros(if @role.is_counted { @amount } else { 0 }, @format?.width else 0)
+
+// Its part of its value's error.
+pub spec fn Loss.counted(self) -> Int {
+  if @role.is_counted { @amount } else { 0 }
+}
+
+// How many of a value's low bits it's sure to have left alone.
+pub fn Loss.intact_bits(self) -> Int { @format?.width else 0 }
 
 pub fn Loss.is_carrier(self) -> Bool { @role == :carrier }
 
@@ -33,8 +45,20 @@ pub fn Loss.reaches(self, format: Format) -> Bool {
   own.width < format.width
 }
 
+// Whether it's wraparound that nothing has used or widened, by a line whose width holds `exact`.
+pub spec fn Loss.is_back_in_range(self, format: Format, exact: Int) -> Bool {
+  @format is some(own)
+    and own.width >= format.width
+    and (fits(exact, own.sign, own.width) or fits(exact, format.sign, own.width))
+}
+
 // Whether the loss still matters once its value is put in a format.
 pub fn Loss.persists(self, format: Format, exact: i128) -> Bool {
+  claim if not @reaches(format) { result != @is_back_in_range(format, exact) }
+
+  // A loss is only dropped if it changes none of the format's bits.
+  claim result or not @reaches(format) or format.wrap(@amount) == 0
+
   if @format is some(own) and not @reaches(format) {
     // Wraparound has canceled once the exact number no longer needs the bits that were lost.
     return not (own.holds(exact) or Format { ..own, sign: format.sign }.holds(exact))
@@ -47,7 +71,10 @@ pub fn Loss.persists(self, format: Format, exact: i128) -> Bool {
 }
 
 fn Loss.can_account_for(self, error: i128) -> Bool {
+  claim result == ends_in_zeros(error, @intact_bits())
+
   own = @format else return true
+  proof low_bits.wraps_alike(own, error, 0)
   own.wrap(error) == 0
 }
 
@@ -70,6 +97,18 @@ pub type Losses { pub readonly items: List<Loss> = [] }
 
 pub fn Losses.new() -> Losses { Losses {} }
 
+// The error that they make together.
+pub spec fn Losses.sum(self) -> Int { @items.sum(loss => loss.counted()) }
+
+// Whether they all leave so many low bits alone.
+pub spec fn Losses.spare(self, bits: Int) -> Bool {
+  every loss in @items { loss.intact_bits() >= bits }
+}
+
+pub spec fn Loss.has_format_in(self, losses: [Loss]) -> Bool {
+  any loss in losses { loss.format == @format }
+}
+
 // Whether `losses` still has the error of this line, dated no later than it was.
 spec fn Loss.is_kept_in(self, losses: [Loss]) -> Bool {
   @is_carrier() or any kept in losses {
@@ -82,6 +121,9 @@ spec fn has_overflow(losses: [Loss], overflow: Overflow) -> Bool {
 }
 
 pub fn Losses.add(edit self, loss: Loss) {
+  claim same_amount(@sum(), (old self).sum() + loss.counted())
+  claim every kept in @items { kept.format == loss.format or kept.has_format_in(old @items) }
+
   // No overflow is made up, and other lines' losses are left alone.
   claim every kept in @items {
     kept.first == loss.first or has_overflow(old @items, kept.first)
@@ -98,7 +140,12 @@ pub fn Losses.add(edit self, loss: Loss) {
   start = @start_of(loss.first.site)
   at = match @find_from(start, loss, each => each.format == loss.format) {
     some(same) => {
-      @items[same].amount = @items[same].amount +% loss.amount
+      merged = @items[same].amount +% loss.amount
+      proof if loss.role.is_counted {
+        low_bits.zeros_add_wrapping(@items[same].amount, loss.amount, merged, loss.intact_bits())
+      }
+
+      @items[same].amount = merged
       @items[same].merge_history(loss)
       same
     }
@@ -137,7 +184,19 @@ inline fn Losses.find_from(self, start: Size, like: Loss, is_wanted: fn(Loss) ->
 }
 
 pub fn Losses.add_all(edit self, other: Losses) {
-  for loss in other.items { @add(loss) }
+  claim same_amount(@sum(), (old self).sum() + other.sum())
+  claim every bits: Int {
+    if (old self).spare(bits) and other.spare(bits) { @spare(bits) }
+  }
+
+  for at, loss in other.items {
+    invariant same_amount(@sum(), (old self).sum() + other.items[..at].sum(each => each.counted()))
+    invariant every bits: Int {
+      if (old self).spare(bits) and other.spare(bits) { @spare(bits) }
+    }
+
+    @add(loss)
+  }
 }
 
 pub fn Losses.add_returned(edit self, take loss: Loss, step: Int) {
@@ -155,15 +214,34 @@ pub fn Losses.return_undone_by(self, taken: Loss) -> Int? {
 }
 
 pub fn Losses.scale(edit self, factor: i128) {
-  for edit loss in @items { loss.amount = loss.amount *% factor }
+  claim same_amount(@sum(), (old self).sum() * factor)
+  claim every bits: Int {
+    if (old self).spare(bits) { @spare(bits) }
+  }
+
+  for edit loss in @items {
+    proof scaling_keeps_zeros(loss, factor)
+    loss.amount = loss.amount *% factor
+  }
+
+  proof sum_scales(old @items, @items, factor)
   @remove_where(loss => loss.amount == 0)
 }
 
 pub inline fn Losses.remove_where(edit self, is_removed: fn(Loss) -> Bool) {
+  claim @items == (old @items).filter(loss => not is_removed(loss))
+  claim if every loss in old @items { not is_removed(loss) or loss.counted() == 0 } {
+    @sum() == (old self).sum()
+  }
+
   @items.retain(loss => not is_removed(loss))
 }
 
 pub inline fn Losses.split_off(edit self, is_moved: fn(Loss) -> Bool) -> Losses {
+  claim @sum() + result.sum() == (old self).sum()
+  claim result.items == (old @items).filter(is_moved)
+  claim @items == (old @items).filter(loss => not is_moved(loss))
+
   moved = Losses { items: @items.filter(is_moved) }
   if not moved.items.is_empty() { @remove_where(is_moved) }
   moved
@@ -171,8 +249,15 @@ pub inline fn Losses.split_off(edit self, is_moved: fn(Loss) -> Bool) -> Losses 
 
 // The error that some of the losses make together, or none if they have no part in it.
 pub inline fn Losses.total(self, is_included: fn(Loss) -> Bool) -> i128? {
+  spec is_whole = every loss in @items { is_included(loss) }
+  claim if is_whole { same_amount(result else 0, @sum()) }
+
   var total: i128? = none
-  for loss in @items {
+  for at, loss in @items {
+    invariant if is_whole {
+      same_amount(total else 0, @items[..at].sum(each => each.counted()))
+    }
+
     if loss.role.is_counted and is_included(loss) { total = (total else 0) +% loss.amount }
   }
 
@@ -223,30 +308,64 @@ pub fn Losses.cause(self) -> Cause? {
 }
 
 pub fn Losses.used_whole(self) -> Losses {
+  claim same_amount(result.sum(), @sum())
+  claim every loss in result.items { loss.intact_bits() == 0 }
+
   var used = Losses {}
-  for loss in @items { used.add(Loss { ..loss, format: none }) }
+  for at, loss in @items {
+    invariant same_amount(used.sum(), @items[..at].sum(each => each.counted()))
+    invariant every each in used.items { each.intact_bits() == 0 }
+
+    used.add(Loss { ..loss, format: none })
+  }
+
   used
 }
 
 // Makes the losses add up to `error`, after they've pushed the machine's value out of a format that
 // holds the exact one. That wrap is no new overflow, so it goes to the loss that pushed furthest.
 pub fn Losses.absorb(edit self, error: i128) {
+  proved require @sum() != 0 or error == 0
+  proved require every loss in @items { agree(@sum(), error, loss.intact_bits()) }
+  claim same_amount(@sum(), error)
+  claim every kept in @items { kept.has_format_in(old @items) }
+
   wrap = error -% (@total(_ => true) else 0)
   if wrap == 0 { return }
+  proof has_counted_loss(self)
+  prove every loss in @items { ends_in_zeros(wrap, loss.intact_bits()) } by {
+    low_bits.zeros_add_wrapping(0, @sum() - error, wrap, loss.intact_bits())
+  }
+
   edit furthest = @items.max_by(
     loss => (loss.role.is_counted, if wrap < 0 { loss.amount } else { 0 -% loss.amount })
   ) else panic("only an overflow can make a value wrong")
+  prove furthest.role.is_counted
+  proof low_bits.zeros_add_wrapping(
+    furthest.amount,
+    wrap,
+    furthest.amount +% wrap,
+    furthest.intact_bits(),
+  )
   furthest.amount = furthest.amount +% wrap
 }
 
 // Adds an instruction whose format doesn't hold its exact result. Whatever part of the error the
 // losses don't explain began there.
 pub fn Losses.add_overflow(edit self, here: Overflow, format: Format, actual: i128, exact: i128) {
+  proved require agree(@sum(), actual - exact, format.width)
+  claim same_amount(@sum(), actual - exact)
+  claim every kept in @items { kept.format == format or kept.has_format_in(old @items) }
+
   @remove_where(
     loss => loss.first.site == here.site and loss.role == :carrier and loss.format == format
   )
   amount = actual -% exact -% (@total(_ => true) else 0)
+  prove @sum() == (old self).sum()
+  prove same_amount(amount, actual - exact - @sum())
+  proof low_bits.zeros_add_wrapping(0, @sum() - (actual - exact), amount, format.width)
   @add(Loss { first: here, amount, role: :origin, format })
+  prove same_amount(@sum(), actual - exact)
 
   // If the value is wrapped, that's why the format is too narrow, whatever else is wrong with it.
   is_wrapped = @total(loss => not loss.reaches(format)) is not none
@@ -256,6 +375,8 @@ pub fn Losses.add_overflow(edit self, here: Overflow, format: Format, actual: i1
 
 // For when losses have been taken away: the lines that only carried them go too.
 pub fn Losses.remove_idle_carriers(edit self) {
+  claim @sum() == (old self).sum()
+
   origins = @origins(_ => true)
   @remove_where(loss => loss.is_idle(origins))
 }
@@ -263,8 +384,14 @@ pub fn Losses.remove_idle_carriers(edit self) {
 // For when a format has discarded losses: a line that carried them may still be too narrow for the
 // value, and is then blamed in their place.
 pub fn Losses.promote_idle_carriers(edit self, format: Format) {
+  claim same_amount(@sum(), (old self).sum())
+  claim every kept in @items { kept.has_format_in(old @items) }
+
   origins = @origins(_ => true)
   for loss in @split_off(each => each.is_idle(origins)).items {
+    invariant same_amount(@sum(), (old self).sum())
+    invariant every kept in @items { kept.has_format_in(old @items) }
+
     if not loss.reaches(format) { @add(Loss { ..loss, role: :partner }) }
   }
 }
@@ -273,6 +400,12 @@ pub fn Losses.promote_idle_carriers(edit self, format: Format) {
 // whole of its error, which can still cancel as a whole.
 pub fn Losses.mix(take parts: List<Loss>, error: i128) -> Losses {
   require error != 0
+
+  // The error is counted once, if any of the parts can account for it.
+  claim result.sum() == error or result.sum() == 0
+  claim every part in old parts {
+    if not part.is_carrier() and ends_in_zeros(error, part.intact_bits()) { result.sum() == error }
+  }
 
   // Mixing neither loses the earliest overflow nor makes one up.
   claim every part in old parts { part.is_kept_in(result.items) }
@@ -285,6 +418,12 @@ pub fn Losses.mix(take parts: List<Loss>, error: i128) -> Losses {
   for at, part in sorted.items {
     invariant every done in sorted.items[..at] { done.is_kept_in(items) }
     invariant every kept in items { has_overflow(sorted.items, kept.first) }
+    invariant every kept in items { not kept.role.is_counted and kept.amount == error }
+    invariant every done in sorted.items[..at] {
+      done.is_carrier() or any kept in items {
+        not kept.is_carrier() and kept.intact_bits() <= done.intact_bits()
+      }
+    }
 
     role: Role = if part.role == :carrier and not part.is_idle(origins) {
       :carrier
@@ -296,7 +435,7 @@ pub fn Losses.mix(take parts: List<Loss>, error: i128) -> Losses {
         and same.first.site == part.first.site
         and same.role == role {
       same.merge_history(part)
-      if part.format is none { same.format = none }
+      if part.intact_bits() < same.intact_bits() { same.format = part.format }
     } else {
       items.push(Loss { ..part, amount: error, role })
     }
@@ -306,10 +445,19 @@ pub fn Losses.mix(take parts: List<Loss>, error: i128) -> Losses {
   // wraparound can't account for an error in lower bits than it lost. That's the instruction's own
   // overflow, which `add_overflow` goes on to count.
   partners = items.count(loss => loss.role == :partner)
-  if edit items.min_by(loss => (loss.role == :carrier, loss.format?.width else 0))
-        is some(narrowest)
-      and narrowest.can_account_for(error) {
-    narrowest.role = if partners == 1 { :origin } else { :lead }
+  prove items.sum(loss => loss.counted()) == 0
+  if items.find_min_by(loss => (loss.is_carrier(), loss.intact_bits())) is some(narrowest) {
+    prove every part in old parts {
+      if not part.is_carrier() and ends_in_zeros(error, part.intact_bits()) {
+        ends_in_zeros(error, items[narrowest].intact_bits())
+      }
+    } by {
+      low_bits.fewer_zeros(error, part.intact_bits(), items[narrowest].intact_bits())
+    }
+
+    if items[narrowest].can_account_for(error) {
+      items[narrowest].role = if partners == 1 { :origin } else { :lead }
+    }
   }
 
   Losses { items }

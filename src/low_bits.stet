@@ -10,6 +10,9 @@ pub spec fn ends_in_zeros(number: Int, bits: Int) -> Bool {
 
 pub spec fn agree(a: Int, b: Int, bits: Int) -> Bool { ends_in_zeros(a - b, bits) }
 
+// Whether they're equal as 128-bit numbers that wrap.
+pub spec fn same_amount(a: Int, b: Int) -> Bool { (a - b) % (1 << 128) == 0 }
+
 pub spec fn low_part(word: u64, width: Width) -> u64 { (word <<% (64 - width)) >> (64 - width) }
 
 pub proof fn trivial_zeros(number: Int, bits: Int) {
@@ -33,6 +36,20 @@ pub proof fn fewer_zeros(number: Int, bits: Int, fewer: Int) {
 
   shift_of_sum(fewer, bits - fewer)
   zeros_scale(1 << fewer, (1 << (bits - fewer)) * (number / (1 << bits)), fewer)
+}
+
+pub proof fn amounts_agree(a: Int, b: Int) { claim same_amount(a, b) == agree(a, b, 128) }
+
+pub proof fn zeros_add_wrapping(a: Int, b: Int, total: Int, bits: Int) {
+  require 0 <= bits <= 128, ends_in_zeros(a, bits), ends_in_zeros(b, bits)
+  require same_amount(total, a + b) or same_amount(total, a - b)
+  claim ends_in_zeros(total, bits)
+
+  exact = if same_amount(total, a + b) { a + b } else { a - b }
+  zeros_add(a, b, bits)
+  amounts_agree(total, exact)
+  fewer_zeros(total - exact, 128, bits)
+  zeros_add(total - exact, exact, bits)
 }
 
 pub proof fn agree_through(a: Int, middle: Int, b: Int, bits: Int) {
