@@ -3,6 +3,7 @@
 import ./causes { Overflow }
 import ./formats { Format }
 import ./losses { Loss, Losses }
+import ./low_bits { agree, same_amount }
 
 pub type Ledger {
   pub readonly present: Losses,
@@ -16,8 +17,22 @@ pub type Ledger {
   returned: Losses = Losses.new(),
   format: Format? = none,  // the one that the value was last put in
 }
+  claim same_amount(@offset.sum(), 0)
 
 pub fn Ledger.new(take present: Losses = Losses.new()) -> Ledger { Ledger { present } }
+
+// Whether the losses add up to `error` in so many low bits, even if the returned ones come back.
+pub spec fn Ledger.explains(self, error: Int, bits: Int) -> Bool {
+  agree(@present.sum(), error, bits) and @returned.spare(bits)
+}
+
+// The same, once `put_in` has forgotten the returned losses of a value that it widens.
+pub spec fn Ledger.can_explain(self, error: Int, format: Format) -> Bool {
+  agree(@present.sum(), error, format.width) and (@returned.spare(format.width) or @is_settled())
+}
+
+// Whether the returned losses are all above the format that the value was last put in.
+pub spec fn Ledger.is_settled(self) -> Bool { @returned.spare(@format?.width else 128) }
 
 pub fn Ledger.is_empty(self) -> Bool {
   @present.items.is_empty() and @offset.items.is_empty() and @returned.items.is_empty()
@@ -27,13 +42,32 @@ pub fn Ledger.is_empty(self) -> Bool {
 pub fn Ledger.is_in(self, format: Format) -> Bool { @format == format or @is_empty() }
 
 pub fn Ledger.times(take self, factor: i128) -> Ledger {
+  claim every format: Format {
+    if (old self).returned.spare(format.width) {
+      result.explains((old self).present.sum() * factor, format.width)
+    }
+  }
+
+  proof {
+    low_bits.amounts_agree(@offset.sum(), 0)
+    low_bits.zeros_scale(@offset.sum(), factor, 128)
+    low_bits.amounts_agree(@offset.sum() * factor, 0)
+  }
+
   @present.scale(factor)
   @offset.scale(factor)
   @returned.scale(factor)
+  proof low_bits.amounts_agree(@present.sum(), (old self).present.sum() * factor)
   self
 }
 
 pub fn Ledger.plus(take self, other: Ledger) -> Ledger {
+  claim every bits in 0..=128 {
+    if (old self).returned.spare(bits) and other.returned.spare(bits) {
+      result.explains((old self).present.sum() + other.present.sum(), bits)
+    }
+  }
+
   if other.is_empty() { return self }
   @offset.add_all(other.offset)
   offset_sites = @offset.sites(_ => true)
@@ -45,53 +79,121 @@ pub fn Ledger.plus(take self, other: Ledger) -> Ledger {
 
   // Losses that canceled together come back together.
   if is_upset { @restore_offset() }
-  @present.add_all(@returned.split_off(loss => undone.has(loss.returned_at)))
+  back = @returned.split_off(loss => undone.has(loss.returned_at))
+  @present.add_all(back)
   @present.add_all(other.present)
   @present.remove_idle_carriers()
+
+  spec expected = (old self).present.sum() + other.present.sum()
+  prove same_amount(@present.sum() - expected, back.sum())
+  prove every bits in 0..=128 {
+    if back.spare(bits) { agree(@present.sum(), expected, bits) }
+  } by {
+    losses.sum_spares(back, bits)
+    low_bits.zeros_add_wrapping(back.sum(), 0, @present.sum() - expected, bits)
+  }
+
   self
 }
 
 // Adds in a format, where the two sides' wraps can cancel each other even if the sum doesn't fit.
 pub fn Ledger.plus_in(take self, other: Ledger, format: Format, here: Overflow) -> Ledger {
+  claim if (old self).returned.spare(format.width) and other.returned.spare(format.width) {
+    result.explains((old self).present.sum() + other.present.sum(), format.width)
+  }
+
   other_wraps = other.present.total(loss => not loss.reaches(format)) else 0
   var sum = @plus(other)
   if other_wraps != 0 and sum.present.total(loss => not loss.reaches(format)) == 0 {
+    spec (before, expected) = (sum.present.sum(), (old self).present.sum() + other.present.sum())
     sum.cancel(format, here, loss => not loss.reaches(format))
+    proof if agree(before, expected, format.width) {
+      low_bits.agree_through(sum.present.sum(), before, expected, format.width)
+    }
   }
 
   sum
 }
 
-fn Ledger.returns_undone_by(self, losses: Losses) -> List<Int> {
+fn Ledger.returns_undone_by(self, taken: Losses) -> List<Int> {
   if @returned.items.is_empty() { return [] }
-  losses.items.filter_map(loss => @returned.return_undone_by(loss))
+  taken.items.filter_map(loss => @returned.return_undone_by(loss))
 }
 
 pub fn Ledger.used_whole(self) -> Ledger {
   Ledger { present: @present.used_whole(), offset: @offset.used_whole() }
 }
 
-fn Ledger.restore_offset(edit self) { @present.add_all(replace(edit @offset, Losses.new())) }
+fn Ledger.restore_offset(edit self) {
+  claim same_amount(@present.sum(), (old @present).sum())
+
+  @present.add_all(replace(edit @offset, Losses.new()))
+}
 
 // Cancels the losses that don't matter now that `format` has `actual` in place of `exact`.
 pub fn Ledger.put_in(edit self, format: Format, actual: i128, exact: i128, here: Overflow) {
+  proved require @can_explain(actual - exact, format)
+  claim @explains(actual - exact, format.width) and @is_settled()
+  claim every loss in @present.items { not loss.is_back_in_range(format, exact) }
+  claim if actual == format.wrap(exact) { @present.spare(format.width) }
+
   if @format is some(last) and last.width < format.width { @returned = Losses.new() }
   @format = format
   if not @offset.items.all(loss => loss.persists(format, exact)) { @restore_offset() }
+  spec restored = @present.sum()
   count = @present.items.size
   @cancel(format, here, loss => not loss.persists(format, exact))
-  if actual == format.wrap(exact) {
-    var offset = @present.split_off(loss => loss.reaches(format))
-    offset.remove_where(loss => format.wrap(loss.amount) == 0)
-    offset.absorb(0)
-    @offset.add_all(offset)
+  proof {
+    low_bits.amounts_agree(restored, (old @present).sum())
+    low_bits.agree_through(restored, (old @present).sum(), actual - exact, format.width)
+    low_bits.agree_through(@present.sum(), restored, actual - exact, format.width)
   }
 
+  if actual == format.wrap(exact) {
+    proof low_bits.wrap_agrees(format, exact)
+    proof low_bits.agree_through(@present.sum(), actual - exact, 0, format.width)
+    @offset_corruption(format)
+    proof low_bits.agree_through(@present.sum(), 0, actual - exact, format.width)
+  }
+
+  spec kept = @present.sum()
   if @present.items.size < count { @present.promote_idle_carriers(format) }
+  proof low_bits.amounts_agree(@present.sum(), kept)
+  proof low_bits.agree_through(@present.sum(), kept, actual - exact, format.width)
+}
+
+// For when the format's bits are right: the losses that reach them must offset each other.
+fn Ledger.offset_corruption(edit self, format: Format) {
+  proved require agree(@present.sum(), 0, format.width)
+  claim agree(@present.sum(), 0, format.width)
+  claim @present.items == (old @present).items.filter(loss => not loss.reaches(format))
+
+  var offset = @present.split_off(loss => loss.reaches(format))
+  proof losses.sum_spares(@present, format.width)
+  proof low_bits.zeros_add((old @present).sum(), @present.sum(), format.width)
+  spec reaching = offset.sum()
+  offset.remove_above(format)
+  proof low_bits.agree_through(offset.sum(), reaching, 0, format.width)
+  proof losses.can_absorb(offset, format, 0)
+  offset.absorb(0)
+  @offset.add_all(offset)
 }
 
 inline fn Ledger.cancel(edit self, format: Format, here: Overflow, is_canceled: fn(Loss) -> Bool) {
-  for loss in @present.split_off(is_canceled).items {
+  proved require every loss in @present.items {
+    if is_canceled(loss) and loss.reaches(format) { format.wrap(loss.amount) == 0 }
+  }
+
+  claim agree(@present.sum(), (old @present).sum(), format.width)
+  claim every loss in @present.items { not is_canceled(loss) }
+  claim if (old @returned).spare(format.width) { @returned.spare(format.width) }
+
+  canceled = @present.split_off(is_canceled)
+  proof losses.sum_is_discarded(canceled, format)
+  proof low_bits.zeros_add(0, canceled.sum(), format.width)
+  for loss in canceled.items {
+    invariant if (old @returned).spare(format.width) { @returned.spare(format.width) }
+
     // A line that undoes its own wraparound leaves nothing to take away.
     if not loss.reaches(format) and loss.first.site != here.site {
       @returned.add_returned(loss, here.step)
@@ -101,8 +203,20 @@ inline fn Ledger.cancel(edit self, format: Format, here: Overflow, is_canceled: 
 
 // Accounts for an instruction's result. It keeps the losses that still matter, and adds its own.
 pub fn Ledger.settle(edit self, format: Format, actual: i128, exact: i128, here: Overflow) {
+  proved require format.holds(actual) and @can_explain(actual - exact, format)
+  claim same_amount(@present.sum(), actual - exact) and @is_settled()
+  claim if actual == exact { @present.items.is_empty() }
+  claim every loss in @present.items { not loss.is_back_in_range(format, exact) }
+
   @put_in(format, actual, exact, here)
   if format.holds(exact) {
+    prove every loss in @present.items { loss.reaches(format) } by {
+      losses.narrower_is_in_range(loss, format, exact)
+    }
+
+    prove if actual == exact { @present.items.first() is none }
+    proof low_bits.wraps_alike(format, exact, actual)
+    proof losses.can_absorb(@present, format, actual - exact)
     @present.absorb(actual -% exact)
   } else {
     @present.add_overflow(here, format, actual, exact)

@@ -237,6 +237,18 @@ pub inline fn Losses.remove_where(edit self, is_removed: fn(Loss) -> Bool) {
   @items.retain(loss => not is_removed(loss))
 }
 
+// Removes the losses that lie wholly above a format's bits.
+pub fn Losses.remove_above(edit self, format: Format) {
+  claim agree(@sum(), (old self).sum(), format.width)
+  claim @items == (old @items).filter(loss => format.wrap(loss.amount) != 0)
+
+  spec removed = Losses { items: @items.filter(loss => format.wrap(loss.amount) == 0) }
+  proof sum_is_discarded(removed, format)
+  proof low_bits.zeros_add(0, removed.sum(), format.width)
+  @remove_where(loss => format.wrap(loss.amount) == 0)
+  prove @sum() == (old self).sum() - removed.sum()
+}
+
 pub inline fn Losses.split_off(edit self, is_moved: fn(Loss) -> Bool) -> Losses {
   claim @sum() + result.sum() == (old self).sum()
   claim result.items == (old @items).filter(is_moved)
@@ -327,7 +339,7 @@ pub fn Losses.used_whole(self) -> Losses {
 pub fn Losses.absorb(edit self, error: i128) {
   proved require @sum() != 0 or error == 0
   proved require every loss in @items { agree(@sum(), error, loss.intact_bits()) }
-  claim same_amount(@sum(), error)
+  claim same_amount(@sum(), error) and @items.size == old @items.size
   claim every kept in @items { kept.has_format_in(old @items) }
 
   wrap = error -% (@total(_ => true) else 0)

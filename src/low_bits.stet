@@ -38,7 +38,14 @@ pub proof fn fewer_zeros(number: Int, bits: Int, fewer: Int) {
   zeros_scale(1 << fewer, (1 << (bits - fewer)) * (number / (1 << bits)), fewer)
 }
 
-pub proof fn amounts_agree(a: Int, b: Int) { claim same_amount(a, b) == agree(a, b, 128) }
+pub proof fn amounts_agree(a: Int, b: Int) {
+  claim same_amount(a, b) == agree(a, b, 128)
+  claim every bits in 0..=128 {
+    if same_amount(a, b) { agree(a, b, bits) }
+  } by {
+    fewer_zeros(a - b, 128, bits)
+  }
+}
 
 pub proof fn zeros_add_wrapping(a: Int, b: Int, total: Int, bits: Int) {
   require 0 <= bits <= 128, ends_in_zeros(a, bits), ends_in_zeros(b, bits)

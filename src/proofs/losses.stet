@@ -80,3 +80,9 @@ proof fn sum_scales(items: [Loss], scaled: [Loss], factor: i128) {
       == scaled[..last].sum(loss => loss.counted()) + scaled[last].counted()
   }
 }
+
+// A number that a format holds is in range for any wraparound that's at least as wide.
+pub proof fn narrower_is_in_range(loss: Loss, format: Format, exact: i128) {
+  require format.holds(exact)
+  claim loss.reaches(format) or loss.is_back_in_range(format, exact)
+}
