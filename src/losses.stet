@@ -351,7 +351,7 @@ pub fn Losses.absorb(edit self, error: i128) {
 
   edit furthest = @items.max_by(
     loss => (loss.role.is_counted, if wrap < 0 { loss.amount } else { 0 -% loss.amount })
-  ) else panic("only an overflow can make a value wrong")
+  ) else never
   prove furthest.role.is_counted
   proof low_bits.zeros_add_wrapping(
     furthest.amount,

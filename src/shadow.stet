@@ -1,10 +1,15 @@
 // A machine value with its wider shadow, and the rules that tell wraparound from damage.
 
+must not panic
+
 import ./causes { Cause, Overflow, Site, Sites }
 import ./formats { Format, fits }
 import ./ledgers { Ledger }
 import ./losses { Loss, Losses, has_line, is_earliest }
+import ./low_bits { agree, ends_in_zeros, same_amount }
 import ./operations { Operation, Trap }
+
+part proofs/shadow
 
 pub type Value {
   pub readonly actual: i128,
@@ -12,6 +17,13 @@ pub type Value {
   ledger: Frozen<Ledger>? = none,
 }
   claim (@ledger is some(kept) and not kept.present.items.is_empty()) == (@actual != @exact)
+
+  // The losses add up to the whole error, so a wrong value can't run out of lines to blame.
+  claim if @ledger is some(kept) {
+    same_amount(kept.present.sum(), @actual - @exact) and kept.is_settled()
+  }
+
+spec fn Value.error(self) -> Int { @actual - @exact }
 
 pub inline fn Value.of(number: i128) -> Value {
   claim result.actual == number and result.exact == number
@@ -33,21 +45,25 @@ pub spec fn Value.remaining(self) -> [Loss] {
   if @ledger is some(kept) { kept.present.items } else { [] }
 }
 
+pub spec fn Value.has_no_canceled_wraparound(self, format: Format) -> Bool {
+  every loss in @remaining() { not loss.is_back_in_range(format, @exact) }
+}
+
 pub fn Value.cause(self) -> Cause? {
   // Every wrong value is blamed on an overflow, and no right one is.
   claim (result is none) == (@actual == @exact)
 
   // Of the errors that remain, the earliest is first.
-  claim if result is some(cause) and any loss in @remaining() { not loss.is_carrier() } {
-    is_earliest(cause.first, @remaining())
-  }
+  claim if result is some(cause) { is_earliest(cause.first, @remaining()) }
 
   // The lines with a loss that remains share the blame, and no others do.
   claim if result is some(cause) {
     every site: Site { cause.sites.has(site) == has_line(@remaining(), site) }
   }
 
-  (try @ledger).present.cause()
+  present = (try @ledger).present
+  proof if not @is_right() { losses.has_counted_loss(present) }
+  present.cause()
 }
 
 // The lines that have corrupted a value in this format, and not merely wrapped it.
@@ -57,6 +73,17 @@ pub fn Value.corrupted_by(self, format: Format) -> Sites {
 }
 
 fn Value.losses(self, is_used_whole: Bool) -> Losses {
+  claim same_amount(result.sum(), @error())
+  claim every bits in 1..=64 {
+    if origins_spare(result.items, bits) {
+      if is_used_whole { @is_right() } else { agree(@actual, @exact, bits) }
+    }
+  } by {
+    losses.sum_spares(result, bits)
+    low_bits.zeros_add_wrapping(result.sum(), 0, @error(), bits)
+    if not @is_right() { losses.has_counted_loss(result) }
+  }
+
   ledger = @ledger else return Losses.new()
   if is_used_whole { ledger.present.used_whole() } else { ledger.present }
 }
@@ -65,17 +92,36 @@ fn Value.copy_ledger(self) -> Ledger { @ledger?.value else Ledger() }
 
 // Its ledger, as an instruction in this format finds it.
 fn Value.ledger_in(self, format: Format, here: Overflow) -> Ledger {
+  claim result.explains(@error(), format.width)
+
   var ledger = @copy_ledger()
+  proof can_be_read(self, ledger, format)
   if not ledger.is_in(format) { ledger.put_in(format, format.wrap(@actual), @exact, here) }
+  proof low_bits.agree_through(
+    ledger.present.sum(),
+    format.wrap(@actual) - @exact,
+    @error(),
+    format.width,
+  )
   ledger
 }
 
-fn Value.new(actual: i128, exact: i128, take ledger: Ledger) -> Value {
-  claim result.actual == actual and result.exact == exact
+fn Value.scaled_ledger(self, factor: i128, format: Format, here: Overflow) -> Ledger {
+  claim result.explains(@error() * factor, format.width)
 
-  if ledger.present.items.is_empty() != (actual == exact) {
-    panic("a value has an overflow to blame just when it's wrong")
-  }
+  ledger = @ledger_in(format, here)
+  spec sum = ledger.present.sum()
+  scaled = ledger.times(factor)
+  proof low_bits.products_agree(sum, @error(), factor, factor, format.width)
+  proof low_bits.agree_through(scaled.present.sum(), sum * factor, @error() * factor, format.width)
+  scaled
+}
+
+fn Value.new(actual: i128, exact: i128, take ledger: Ledger) -> Value {
+  proved require same_amount(ledger.present.sum(), actual - exact) and ledger.is_settled()
+  proved require if actual == exact { ledger.present.items.is_empty() }
+  claim result.actual == actual and result.exact == exact
+  claim result.remaining() == (old ledger).present.items
 
   Value { actual, exact, ledger: if ledger.is_empty() { none } else { Frozen.of(ledger) } }
 }
@@ -89,8 +135,11 @@ pub fn Value.read_as(self, format: Format, here: Overflow) -> Value {
     result.is_right() == fits(@exact, format.sign, format.width)
   }
 
+  claim result.has_no_canceled_wraparound(format)
+
   actual = format.wrap(@actual)
   var ledger = @copy_ledger()
+  proof can_be_read(self, ledger, format)
   ledger.settle(format, actual, @exact, here)
   Value(actual, @exact, ledger)
 }
@@ -113,6 +162,18 @@ pub fn compute(
     result.actual == operation.wrapped(format, format.wrap(first.actual), b)
   }
 
+  // Operands that have only wrapped leave nothing to blame, if the exact result fits.
+  claim if succeeds
+      and fits(result.exact, format.sign, format.width)
+      and operation.passes_low_bits(
+        format.width, first.exact, second.exact, first.actual, second.actual,
+      ) {
+    result.is_right() and result.remaining().size == 0
+  }
+
+  // Nor is wraparound that came back into range blamed when something else is wrong.
+  claim if succeeds { result.has_no_canceled_wraparound(format) }
+
   exact = operation.exact(first.exact, second.exact) catch trap { fail Trapped { trap } }
   b = if operation.is_shift() { second.actual } else { format.wrap(second.actual) }
   actual = operation.wrapped(format, format.wrap(first.actual), b) catch trap {
@@ -121,7 +182,19 @@ pub fn compute(
 
   var ledger = linear_ledger(operation, format, first, second, here)
     else Ledger(mixed_losses(operation, format, first, second, here, actual, exact))
+  proof if is_linear(operation, second)
+      and ledger.explains(linear_error(operation, format, first, second), format.width) {
+    linear_error_is_right(operation, format, first, second, actual, exact)
+    low_bits.agree_through(
+      ledger.present.sum(),
+      linear_error(operation, format, first, second),
+      actual - exact,
+      format.width,
+    )
+  }
+
   ledger.settle(format, actual, exact, here)
+  proof wrapped_operands_are_harmless(operation, format, first, second, actual, exact)
   Value(actual, exact, ledger)
 }
 
@@ -138,27 +211,70 @@ fn linear_ledger(
   b: Value,
   here: Overflow,
 ) -> Ledger? {
+  require not operation.is_shift() or 0 <= b.exact < formats.max_width
+  claim if result is some(ledger) {
+    is_linear(operation, b) and ledger.explains(linear_error(operation, format, a, b), format.width)
+  }
+
   match operation {
     :move => a.ledger_in(format, here)
-    :negate => a.ledger_in(format, here).times(-1)
-    :add => a.ledger_in(format, here).plus_in(b.ledger_in(format, here), format, here)
-    :subtract =>
-      a.ledger_in(format, here).plus_in(b.ledger_in(format, here).times(-1), format, here)
-    :multiply => match (a.is_right_factor(format), b.is_right_factor(format)) {
-      (true, true) =>
-        a.ledger_in(format, here).times(b.exact).plus(b.ledger_in(format, here).times(a.exact))
-      (true, false) => b.ledger_in(format, here).times(a.exact)
-      (false, true) => a.ledger_in(format, here).times(b.exact)
-      (false, false) => none
-    }
-    :shift_left if b.is_right() => a.ledger_in(format, here).times(i128(1) << Int(b.exact))
+    :negate => a.scaled_ledger(-1, format, here)
+    :add | :subtract => sum_ledger(format, a, b, here, is_difference: operation is :subtract)
+    :multiply => product_ledger(format, a, b, here)
+    :shift_left if b.is_right() => a.scaled_ledger(i128(1) << Int(b.exact), format, here)
     :minimum | :maximum if format.holds(a.exact) and format.holds(b.exact) => {
       (first, second) = (a.read_as(format, here), b.read_as(format, here))
-      if is_passed_over(operation, first, second) { return second.copy_ledger().used_whole() }
-      if is_passed_over(operation, second, first) { first.copy_ledger().used_whole() } else { none }
+      if is_passed_over(operation, first, second) { return second.used_ledger() }
+      if is_passed_over(operation, second, first) { first.used_ledger() } else { none }
     }
     else => none
   }
+}
+
+fn sum_ledger(format: Format, a: Value, b: Value, here: Overflow, is_difference: Bool) -> Ledger {
+  spec added = if is_difference { -b.error() } else { b.error() }
+  claim result.explains(a.error() + added, format.width)
+
+  left = a.ledger_in(format, here)
+  right = if is_difference { b.scaled_ledger(-1, format, here) } else { b.ledger_in(format, here) }
+  spec (x, y) = (left.present.sum(), right.present.sum())
+  sum = left.plus_in(right, format, here)
+  proof low_bits.sums_agree(x, a.error(), y, added, format.width)
+  proof low_bits.agree_through(sum.present.sum(), x + y, a.error() + added, format.width)
+  sum
+}
+
+// A product is linear in one factor if the other is right.
+fn product_ledger(format: Format, a: Value, b: Value, here: Overflow) -> Ledger? {
+  spec error = a.actual * b.actual - a.exact * b.exact
+  claim if result is some(ledger) { ledger.explains(error, format.width) }
+
+  spec (from_a, from_b) = (a.error() * b.exact, b.error() * a.exact)
+  ledger = match (a.is_right_factor(format), b.is_right_factor(format)) {
+    (true, true) => {
+      left = a.scaled_ledger(b.exact, format, here)
+      right = b.scaled_ledger(a.exact, format, here)
+      spec (x, y) = (left.present.sum(), right.present.sum())
+      sum = left.plus(right)
+      proof low_bits.sums_agree(x, from_a, y, from_b, format.width)
+      proof low_bits.agree_through(sum.present.sum(), x + y, from_a + from_b, format.width)
+      sum
+    }
+    (true, false) => b.scaled_ledger(a.exact, format, here)
+    (false, true) => a.scaled_ledger(b.exact, format, here)
+    (false, false) => return none
+  }
+
+  proof product_is_explained(format, a, b, ledger.present.sum())
+  ledger
+}
+
+fn Value.used_ledger(self) -> Ledger {
+  claim every format: Format { result.explains(@error(), format.width) }
+
+  ledger = @copy_ledger().used_whole()
+  proof low_bits.amounts_agree(ledger.present.sum(), @error())
+  ledger
 }
 
 // Whether the value brings no error of its own to a product in this format.
@@ -176,8 +292,32 @@ fn mixed_losses(
   actual: i128,
   exact: i128,
 ) -> Losses {
+  proved require is_outcome(operation, format, a, b, actual, exact)
+  claim agree(result.sum(), actual - exact, format.width)
+
+  proof mere_wraparound(operation, format, a, b, actual, exact)
   if actual == exact or errors_cancel(operation, a, b, exact) { return Losses.new() }
   (first, second) = (a.read_as(format, here), read_second(operation, format, b, here))
+  var parts = operand_losses(operation, first, second)
+  is_corrupted = actual != format.wrap(exact)
+  proof if is_corrupted {
+    corruption_has_an_origin(operation, format, first, second, actual, exact, parts)
+  }
+
+  parts.retain(loss => if loss.reaches(format) {
+    is_corrupted
+  } else {
+    loss.persists(format, exact)
+  })
+
+  Losses.mix(parts, actual -% exact)
+}
+
+fn operand_losses(operation: Operation, first: Value, second: Value) -> List<Loss> {
+  claim every bits in 1..=64 {
+    if origins_spare(result, bits) { has_right_operands(operation, first, second, bits) }
+  }
+
   var parts = List<Loss>()
   if not is_passed_over(operation, first, second) {
     parts += first.losses(is_used_whole: not operation.is_modular).items
@@ -187,14 +327,7 @@ fn mixed_losses(
     parts += second.losses(is_used_whole: not operation.is_modular or operation.is_shift()).items
   }
 
-  is_corrupted = actual != format.wrap(exact)
-  parts.retain(loss => if loss.reaches(format) {
-    is_corrupted
-  } else {
-    loss.persists(format, exact)
-  })
-
-  Losses.mix(parts, actual -% exact)
+  parts
 }
 
 // An operation can discard its operands' errors, as a mask does. If the result is wrong all the
@@ -220,14 +353,18 @@ fn is_passed_over(operation: Operation, operand: Value, other: Value) -> Bool {
 // The result when a wrong condition or index, `steering`, gives the machine one value where the
 // exact routine has another. The machine never reads `wanted`, so its errors aren't passed on.
 pub fn misrouted(taken: Value, wanted: Value, steering: Value) -> Value {
-  require not steering.is_right()
+  proved require not steering.is_right()
   claim result.actual == taken.actual and result.exact == wanted.exact
 
   if taken.actual == wanted.exact { return Value.of(wanted.exact) }
   steered = steering.losses(is_used_whole: true).items
+  prove not origins_spare(steered, 1)
   var ledger = Ledger(taken.losses(is_used_whole: false))
   if taken.exact != wanted.exact {
-    ledger = ledger.plus(Ledger(Losses.mix(steered, taken.exact -% wanted.exact)))
+    detour = Losses.mix(steered, taken.exact -% wanted.exact)
+    spec expected = ledger.present.sum() + detour.sum()
+    ledger = ledger.plus(Ledger(detour))
+    proof low_bits.amounts_agree(ledger.present.sum(), expected)
   } else if taken.actual != wanted.actual {
     // The choice matters only because the value that was taken is wrong.
     ledger = Ledger(Losses.mix(ledger.present.items + steered, taken.actual -% taken.exact))

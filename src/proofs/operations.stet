@@ -88,6 +88,12 @@ proof fn exact_results_agree(operation: Operation, bits: Int, a: i128, b: i128, 
   }
 }
 
-proof fn low_product_agrees(a: i128, b: i128) {
+pub proof fn low_product_agrees(a: i128, b: i128) {
   claim agree(i128(u64.wrap(a) *% u64.wrap(b)), a * b, 64)
+}
+
+pub proof fn left_shift_multiplies(a: i128, count: i128) {
+  claim if Operation.shift_left.exact(a, count) returns shifted {
+    0 <= count < max_width and shifted == a * (1 << Int(count))
+  }
 }
