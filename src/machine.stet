@@ -2,6 +2,7 @@
 
 import ./causes { Overflow, Site }
 import ./formats { Format }
+import ./losses { has_line, is_earliest }
 import ./operations { Operation }
 import ./profiles { Output, Profile }
 import ./routines { Action, Element, Loop, Register, Routine }
@@ -17,6 +18,11 @@ pub type Machine {
   pub readonly trapped: Trapped? = none,
   pub readonly profile: Profile,
 }
+  // However much has wrapped, nothing is blamed until an output is wrong or the run traps.
+  claim if @profile.wrong_outputs == 0 and @trapped is none {
+    every site: Site { not @profile.is_blamed(site) }
+  }
+
   // A value stays in its instruction's record for the rest of the run.
   claim every method { @profile.keeps(old @profile) }
 
@@ -110,6 +116,12 @@ inline fn Machine.execute(
       and (operation is :shift_right or operands.has((old @registers)[b].exact))
   }
 
+  // Every wrong output is counted, and no other instruction adds to the blame.
+  spec is_wrong_output = action is :output(from)
+    and format.wrap((old @registers)[from].actual) != (old @registers)[from].exact
+  claim @profile.wrong_outputs == old @profile.wrong_outputs + Int(is_wrong_output)
+  claim is_wrong_output or @profile.adds_blame(none, old @profile)
+
   match action {
     :input(to) => @registers[to] = @convert(Value.of(sample), format)
     :output(from) => emit(@output(from, format))
@@ -146,6 +158,19 @@ inline fn Machine.compute(
   a: Register,
   b: Register,
 ) {
+  // The shortcut for clean operands gives the same numbers as the whole calculation.
+  claim if succeeds {
+    value = @registers[to]
+    shadow.is_outcome(
+      operation,
+      format,
+      (old @registers)[a],
+      (old @registers)[b],
+      value.actual,
+      value.exact,
+    )
+  }
+
   first = @registers[a].exact
   second = @registers[b].exact
   var operands_fit = true
@@ -157,6 +182,7 @@ inline fn Machine.compute(
   if operands_fit and @registers[a].is_clean() and @registers[b].is_clean() {
     exact = operation.exact(first, second) catch trap { fail Trapped { trap } }
     if format.holds(exact) {
+      proof operations.right_operands_give_exact_result(operation, format, first, second)
       @profile.add_result(@site, exact)
       @registers[to] = Value.of(exact)
       return
@@ -204,10 +230,19 @@ inline fn Machine.positions(self, element: Element) -> (Size, Size) {
 
 fn Machine.output(edit self, from: Register, format: Format) -> Output {
   claim result.actual == format.wrap((old @registers)[from].actual)
-  claim result.exact == (old @registers)[from].exact
+  claim result.exact == (old @registers)[from].exact and result.site == @site
 
   // An output is counted as wrong if it differs from the exact one, and only then.
   claim @profile.wrong_outputs == old @profile.wrong_outputs + Int(result.actual != result.exact)
+
+  // It's traced to the earliest of the errors that remain in it, and only their lines are blamed.
+  claim if (old @registers)[from].read_as(format, (old self).here()) returns sent
+      and sent.cause() returns some(cause) {
+    is_earliest(cause.first, sent.remaining())
+      and @profile.adds_trace(result, cause.first, old @profile)
+      and @profile.adds_blame(cause, old @profile)
+      and every site: Site { cause.sites.has(site) == has_line(sent.remaining(), site) }
+  }
 
   value = @convert(@registers[from], format)
   output = Output { site: @site, actual: value.actual, exact: value.exact }
@@ -239,6 +274,8 @@ fn Machine.here(self) -> Overflow {
 }
 
 fn Machine.stop(edit self, take trapped: Trapped) {
+  claim @profile.adds_blame(old trapped.cause, old @profile)
+
   if trapped.cause is some(cause) { @profile.blame(cause) }
   @trapped = trapped
 }

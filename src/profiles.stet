@@ -74,6 +74,9 @@ pub type Profile {
   contributing: Sites = Sites.new(),
   damaging: Sites = Sites.new(),
 }
+  // Every wrong output is counted in one of the traces.
+  claim @wrong_outputs == @traces.values().sum(each => each.count) and @wrong_outputs >= 0
+
   // Nothing that has been recorded is ever lost.
   claim every method { @keeps(old self) }
 
@@ -108,12 +111,41 @@ pub fn Profile.add_overflow(edit self, site: Site) { @tallies[site].overflows +=
 
 pub fn Profile.add_corruption(edit self, sites: Sites) { @corrupting.add_all(sites) }
 
+pub spec fn Profile.is_damage(self, site: Site) -> Bool { @damaging.has(site) }
+
+pub spec fn Profile.is_blamed(self, site: Site) -> Bool {
+  @is_damage(site) or @contributing.has(site)
+}
+
+// Whether it blames the same lines as before, plus just those of the cause, if there is one.
+pub spec fn Profile.adds_blame(self, cause: Cause?, earlier: Profile) -> Bool {
+  every site: Site {
+    is_first = cause?.first.site == site
+    is_in_cause = is_first or (cause is some(blamed) and blamed.sites.has(site))
+    @is_damage(site) == (earlier.is_damage(site) or is_first)
+      and @is_blamed(site) == (earlier.is_blamed(site) or is_in_cause)
+  }
+}
+
+// Whether a wrong output has joined the group for its first overflow, or else has begun that group.
+pub spec fn Profile.adds_trace(self, output: Output, first: Overflow, earlier: Profile) -> Bool {
+  group = @traces.get((first.site, output.site)) else return false
+  match earlier.traces.get((first.site, output.site)) {
+    some(before) =>
+      group.count == before.count + 1 and Trace { ..group, count: before.count } == before
+    none => group == Trace { example: output, output_number: @outputs, overflow: first, count: 1 }
+  }
+}
+
 // `cause` is none for an output that's right.
 pub fn Profile.add_output(edit self, output: Output, cause: Cause?) {
+  claim @adds_blame(cause, old self)
+  claim if cause is some(blamed) { @adds_trace(output, blamed.first, old self) }
+
   @outputs += 1
   blamed = cause else return
-  @wrong_outputs += 1
   @blame(blamed)
+  @wrong_outputs += 1
   first = Trace { example: output, output_number: @outputs, overflow: blamed.first }
   @traces.get_or_insert((blamed.first.site, output.site), first).count += 1
 }
@@ -128,6 +160,9 @@ pub fn Profile.traces(self) -> List<Trace> { @traces.values() }
 
 // Returns none for an instruction that never overflowed.
 pub fn Profile.verdict(self, site: Site) -> Verdict? {
+  claim (result is some(:damage)) == @is_damage(site)
+  claim (result is some(:damage | :contributes)) == @is_blamed(site)
+
   if @damaging.has(site) { return :damage }
   if @contributing.has(site) { return :contributes }
   if @corrupting.has(site) { return :masked }

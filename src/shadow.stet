@@ -147,6 +147,20 @@ pub fn Value.read_as(self, format: Format, here: Overflow) -> Value {
 // A trap has a cause if the exact routine wouldn't have met it, as when a divisor wraps to zero.
 pub data Trapped { trap: Trap, cause: Cause? = none }
 
+// Whether `actual` and `exact` are what the machine and the shadow make of these operands.
+pub spec fn is_outcome(
+  operation: Operation,
+  format: Format,
+  a: Value,
+  b: Value,
+  actual: i128,
+  exact: i128,
+) -> Bool {
+  y = if operation.is_shift() { b.actual } else { format.wrap(b.actual) }
+  (operation.exact(a.exact, b.exact) catch _ { return false }) == exact
+    and (operation.wrapped(format, format.wrap(a.actual), y) catch _ { return false }) == actual
+}
+
 // Runs an operation on the machine and in the shadow.
 pub fn compute(
   operation: Operation,

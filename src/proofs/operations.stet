@@ -27,6 +27,27 @@ pub proof fn wraparound_cancels(
   }
 }
 
+// The machine gives the exact result, if the format holds that and any operands that are used
+// whole.
+pub proof fn right_operands_give_exact_result(
+  operation: Operation,
+  format: Format,
+  a: i128,
+  b: i128,
+) {
+  y = if operation.is_shift() { b } else { format.wrap(b) }
+
+  require operation.is_modular or (format.holds(a) and y == b)
+
+  claim if operation.exact(a, b) returns exact and format.holds(exact) {
+    operation.wrapped(format, format.wrap(a), y) == exact
+  }
+
+  if operation.is_modular {
+    wraparound_cancels(operation, format, a, b, format.wrap(a), y)
+  }
+}
+
 // However many of a modular operation's low bits are right in its operands, they're right in the
 // machine's result.
 pub proof fn low_bits_stay_right(

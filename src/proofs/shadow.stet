@@ -1,19 +1,5 @@
 part of shadow
 
-// Whether `actual` and `exact` are what the machine and the shadow make of these operands.
-spec fn is_outcome(
-  operation: Operation,
-  format: Format,
-  a: Value,
-  b: Value,
-  actual: i128,
-  exact: i128,
-) -> Bool {
-  y = if operation.is_shift() { b.actual } else { format.wrap(b.actual) }
-  (operation.exact(a.exact, b.exact) catch _ { return false }) == exact
-    and (operation.wrapped(format, format.wrap(a.actual), y) catch _ { return false }) == actual
-}
-
 proof fn can_be_read(value: Value, ledger: Ledger, format: Format) {
   require same_amount(ledger.present.sum(), value.error())
   claim agree(ledger.present.sum(), format.wrap(value.actual) - value.exact, format.width)
