@@ -78,9 +78,9 @@ fn Loss.can_account_for(self, error: i128) -> Bool {
   own.wrap(error) == 0
 }
 
-fn Loss.is_idle(self, origins: Sites) -> Bool {
-  @role == :carrier and not @carried.has_any(origins)
-}
+fn Loss.is_carrying(self, origins: Sites) -> Bool { @is_carrier() and @carried.has_any(origins) }
+
+fn Loss.is_idle(self, origins: Sites) -> Bool { @is_carrier() and not @is_carrying(origins) }
 
 fn Loss.merge_history(edit self, other: Loss) {
   claim @first == old @first or @first == other.first
@@ -91,9 +91,17 @@ fn Loss.merge_history(edit self, other: Loss) {
   @returned_at = max(@returned_at, other.returned_at)
 }
 
-// They're in order of site. A line has at most two losses in each role, one that was used whole and
-// one that wasn't, however often it has overflowed.
 pub type Losses { pub readonly items: List<Loss> = [] }
+  // They're in order of site. A line has one loss at most for each role and format, however often
+  // it has overflowed, so they don't pile up over a long recording.
+  claim every later in 0..@items.size {
+    every earlier in 0..later { @items[earlier].can_precede(@items[later]) }
+  }
+
+spec fn Loss.can_precede(self, next: Loss) -> Bool {
+  @first.site < next.first.site
+    or (@first.site == next.first.site and (@role != next.role or @format != next.format))
+}
 
 pub fn Losses.new() -> Losses { Losses {} }
 
@@ -130,6 +138,16 @@ pub fn Losses.add(edit self, loss: Loss) {
   }
 
   claim every other in old @items { other.first.site == loss.first.site or @items.has(other) }
+
+  // A loss that's wholly taken away is gone.
+  claim every earlier in old @items {
+    if earlier.is_like(loss)
+        and earlier.format == loss.format
+        and loss.amount != 0
+        and earlier.amount + loss.amount == 0 {
+      every kept in @items { not (kept.is_like(loss) and kept.format == loss.format) }
+    }
+  }
 
   // Unless something cancels, every error keeps its place in the order of overflows.
   claim if loss.amount != 0 and @items.size >= old @items.size {
@@ -170,11 +188,25 @@ pub fn Losses.add(edit self, loss: Loss) {
 }
 
 fn Losses.start_of(self, site: Site) -> Size {
+  claim result <= @items.size
+    and every at, loss in @items { (at < result) == (loss.first.site < site) }
+
   @items.partition_point(loss => loss.first.site < site)
+}
+
+spec fn Loss.is_like(self, other: Loss) -> Bool {
+  @first.site == other.first.site and @role == other.role
 }
 
 // Searches the losses with the same line and role as `like`, given where that line's losses start.
 inline fn Losses.find_from(self, start: Size, like: Loss, is_wanted: fn(Loss) -> Bool) -> Size? {
+  proved require every at, loss in @items { (at < start) == (loss.first.site < like.first.site) }
+  claim if result is some(at) {
+    at < @items.size and @items[at].is_like(like) and is_wanted(@items[at])
+  } else {
+    every loss in @items { not (loss.is_like(like) and is_wanted(loss)) }
+  }
+
   for at in start..@items.size {
     if @items[at].first.site != like.first.site { break }
     if @items[at].role == like.role and is_wanted(@items[at]) { return at }
@@ -282,12 +314,16 @@ inline fn Losses.origins(self, is_included: fn(Loss) -> Bool) -> Sites {
 }
 
 pub inline fn Losses.sites(self, is_included: fn(Loss) -> Bool) -> Sites {
+  sites_of(@items, is_included)
+}
+
+inline fn sites_of(losses: [Loss], is_included: fn(Loss) -> Bool) -> Sites {
   claim every site: Site {
-    result.has(site) == any loss in @items { loss.first.site == site and is_included(loss) }
+    result.has(site) == any loss in losses { loss.first.site == site and is_included(loss) }
   }
 
   var sites = Sites.new()
-  for loss in @items {
+  for loss in losses {
     if is_included(loss) { sites.add(loss.first.site) }
   }
 
@@ -423,25 +459,33 @@ pub fn Losses.mix(take parts: List<Loss>, error: i128) -> Losses {
   claim every part in old parts { part.is_kept_in(result.items) }
   claim every kept in result.items { has_overflow(old parts, kept.first) }
 
-  parts.sort_by(loss => (loss.first.site, loss.role == :carrier))
-  sorted = Losses { items: parts }
-  origins = sorted.origins(_ => true)
+  origins = sites_of(parts, part => not part.is_carrier())
+  parts.sort_by(part => (part.first.site, part.is_carrying(origins)))
   var items = List<Loss>()
-  for at, part in sorted.items {
-    invariant every done in sorted.items[..at] { done.is_kept_in(items) }
-    invariant every kept in items { has_overflow(sorted.items, kept.first) }
+  for at, part in parts {
+    invariant every done in parts[..at] { done.is_kept_in(items) }
+    invariant every later in 0..items.size {
+      every earlier in 0..later {
+        (items[earlier].first.site, items[earlier].is_carrier())
+          < (items[later].first.site, items[later].is_carrier())
+      }
+    }
+
+    invariant if items.last() is some(last) {
+      at > 0
+        and last.first.site == parts[at - 1].first.site
+        and last.is_carrier() == parts[at - 1].is_carrying(origins)
+    }
+
+    invariant every kept in items { has_overflow(parts, kept.first) }
     invariant every kept in items { not kept.role.is_counted and kept.amount == error }
-    invariant every done in sorted.items[..at] {
+    invariant every done in parts[..at] {
       done.is_carrier() or any kept in items {
         not kept.is_carrier() and kept.intact_bits() <= done.intact_bits()
       }
     }
 
-    role: Role = if part.role == :carrier and not part.is_idle(origins) {
-      :carrier
-    } else {
-      :partner
-    }
+    role: Role = if part.is_carrying(origins) { :carrier } else { :partner }
 
     if edit items.last() is some(same)
         and same.first.site == part.first.site
