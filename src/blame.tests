@@ -150,6 +150,81 @@ test "errors that offset each other aren't blamed for a later one" {
   expect ran.verdicts() == [(2, :harmless), (3, :harmless), (5, :damage)]
 }
 
+test "of two errors that offset each other, one that's added again is blamed alone" {
+  source = "a = in s8\nb = in s8\nc = add s10 a, b\nd = add s8 c, a\nout s16 d"
+  expect run(source, [-200, 200]).verdicts() == [(1, :damage), (2, :harmless), (4, :contributes)]
+}
+
+test "an offset error comes back whichever operand takes its opposite away" {
+  sum = each("c, b", "b, c")
+  ran = run("{two_wraps}c = sub s16 a, b\nd = add s16 {sum}\nout s16 d", [100])
+  expect ran.verdicts() == [(2, :damage), (3, :harmless)]
+}
+
+test "wraparound passes through every modular operation, and is damage only if it's used" {
+  (operation, exact): (Str, Int) = each(
+    ("mov s8 a", 200),
+    ("neg s8 a", -200),
+    ("shl s8 a, 1", 400),
+    ("and s8 a, -16", 192),
+    ("and s8 -16, a", 192),
+    ("or s8 a, 1", 201),
+    ("or s8 1, a", 201),
+    ("xor s8 a, 9", 193),
+    ("xor s8 9, a", 193),
+  )
+
+  source = "a = in s8\nb = {operation}\n"
+  canceled = run("{source}c = sub s8 b, {exact - 7}\nout s16 c", [200])
+  expect canceled.actual() == [7] and canceled.verdicts() == [(1, :harmless), (2, :harmless)]
+  expect run("{source}out s16 b", [200]).verdicts() == [(1, :damage), (2, :contributes)]
+}
+
+test "a mask that discards its operand's error answers for its own overflow" {
+  ran = run("a = in s8\nb = and s8 a, 0xff\nout s16 b", [200])
+  expect ran.verdicts() == [(1, :harmless), (2, :damage)]
+}
+
+test "a line that undoes its own wraparound is blamed when it wraps again" {
+  // Each pass leaves t at -255, because line 3 reads 255 as -1.
+  ran = run("var t = 0\nx = in s8\ne = add s8 255, t\nt = sub s8 t, e\nout s8 t", [0, 0])
+  expect ran.traced() == [(2, 1, 3, 1)]
+}
+
+test "wraparound that came back twice is blamed once it's all that's left" {
+  // The output is a - 100.
+  source = """
+    a = in s8
+    b = in s8
+    c = add s8 a, b
+    c = add s8 c, c
+    d = sub s8 c, a
+    d = add u8 d, 100
+    e = sub s8 c, d
+    out s8 e
+    """
+  ran = run(source, [300, -200])
+  expect ran.traced() == [(1, 1, 1, 1)] and not ran.blames(1)
+}
+
+test "a line that carried two errors contributes while either is left" {
+  source = """
+    array t[2]
+    var sum = 0
+    a = in s8
+    b = in s8
+    store s16 t[0], a
+    store s16 t[1], b
+    repeat 2 as i
+      x = load s9 t[i]
+      sum = add s16 sum, x
+    end
+    y = sub s16 sum, {each("a", "b")}
+    out s16 y
+    """
+  expect run(source, [300, 300]).verdicts().last() == (8, :contributes)
+}
+
 test "an error cancels against its own copy, however that was made" {
   copied = each("mov s8 a", "mov s16 a", "max s16 a, -999", "div s16 a, 1", "select s8 1, a, b")
   ran = run("{two_wraps}e = {copied}\nc = add s16 e, b\nd = sub s16 c, a\nout s16 d", [100])

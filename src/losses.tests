@@ -28,3 +28,17 @@ test "a line has one loss however often it overflows, until they cancel" (
 
   expect losses.items == totals.filter(loss => loss.amount != 0)
 }
+
+test "a wrap that the losses caused goes to the one that pushed furthest" {
+  direction: i128 = each(1, -1)
+  var losses = Losses.new()
+  for site, amount in [100, 120, -10] { losses.add(loss_at(0, site, direction * amount)) }
+  losses.absorb(direction * (210 - 256))
+  expect losses.items.map(loss => direction * loss.amount) == [100, 120 - 256, -10]
+}
+
+test "whether a format discards an error depends on its sign" {
+  loss = loss_at(0, 0, 256)
+  expect not loss.persists(Format { sign: :unsigned, width: 8 }, 200)
+  expect loss.persists(Format { sign: :signed, width: 8 }, 200)
+}
