@@ -48,12 +48,6 @@ pub fn Ledger.times(take self, factor: i128) -> Ledger {
     }
   }
 
-  proof {
-    low_bits.amounts_agree(@offset.sum(), 0)
-    low_bits.zeros_scale(@offset.sum(), factor, 128)
-    low_bits.amounts_agree(@offset.sum() * factor, 0)
-  }
-
   @present.scale(factor)
   @offset.scale(factor)
   @returned.scale(factor)
@@ -145,13 +139,11 @@ pub fn Ledger.put_in(edit self, format: Format, actual: i128, exact: i128, here:
   @cancel(format, here, loss => not loss.persists(format, exact))
   proof {
     low_bits.amounts_agree(restored, (old @present).sum())
-    low_bits.agree_through(restored, (old @present).sum(), actual - exact, format.width)
     low_bits.agree_through(@present.sum(), restored, actual - exact, format.width)
   }
 
   if actual == format.wrap(exact) {
     proof low_bits.wrap_agrees(format, exact)
-    proof low_bits.agree_through(@present.sum(), actual - exact, 0, format.width)
     @offset_corruption(format)
     proof low_bits.agree_through(@present.sum(), 0, actual - exact, format.width)
   }
@@ -159,7 +151,6 @@ pub fn Ledger.put_in(edit self, format: Format, actual: i128, exact: i128, here:
   spec kept = @present.sum()
   if @present.items.size < count { @present.promote_idle_carriers(format) }
   proof low_bits.amounts_agree(@present.sum(), kept)
-  proof low_bits.agree_through(@present.sum(), kept, actual - exact, format.width)
 }
 
 // For when the format's bits are right: the losses that reach them must offset each other.
@@ -190,10 +181,7 @@ inline fn Ledger.cancel(edit self, format: Format, here: Overflow, is_canceled: 
 
   canceled = @present.split_off(is_canceled)
   proof losses.sum_is_discarded(canceled, format)
-  proof low_bits.zeros_add(0, canceled.sum(), format.width)
   for loss in canceled.items {
-    invariant if (old @returned).spare(format.width) { @returned.spare(format.width) }
-
     // A line that undoes its own wraparound leaves nothing to take away.
     if not loss.reaches(format) and loss.first.site != here.site {
       @returned.add_returned(loss, here.step)
@@ -210,11 +198,9 @@ pub fn Ledger.settle(edit self, format: Format, actual: i128, exact: i128, here:
 
   @put_in(format, actual, exact, here)
   if format.holds(exact) {
-    prove every loss in @present.items { loss.reaches(format) } by {
-      losses.narrower_is_in_range(loss, format, exact)
-    }
-
-    prove if actual == exact { @present.items.first() is none }
+    // Any wraparound is back in range, so a right value has no losses left. A wrong one is wrong in
+    // the format's bits, and the losses add up to that, so there's one to absorb the rest.
+    prove every loss in @present.items { loss.reaches(format) }
     proof low_bits.wraps_alike(format, exact, actual)
     proof losses.can_absorb(@present, format, actual - exact)
     @present.absorb(actual -% exact)

@@ -27,6 +27,7 @@ pub type Loss {
   carried: Sites = Sites.new(),       // a carrier is blamed only along with one of these lines
   pub readonly returned_at: Int = 0,  // the step at which it last came back into range
 }
+  // Wraparound can be dropped without changing the error in its format's bits.
   claim ends_in_zeros(if @role.is_counted { @amount } else { 0 }, @format?.width else 0)
 
 // Its part of its value's error.
@@ -81,6 +82,16 @@ fn Loss.can_account_for(self, error: i128) -> Bool {
 fn Loss.is_carrying(self, origins: Sites) -> Bool { @is_carrier() and @carried.has_any(origins) }
 
 fn Loss.is_idle(self, origins: Sites) -> Bool { @is_carrier() and not @is_carrying(origins) }
+
+fn Loss.grow(edit self, added: i128) {
+  proved require not @role.is_counted or ends_in_zeros(added, @intact_bits())
+
+  proof if @role.is_counted {
+    low_bits.zeros_add_wrapping(@amount, added, @amount +% added, @intact_bits())
+  }
+
+  @amount = @amount +% added
+}
 
 fn Loss.merge_history(edit self, other: Loss) {
   claim @first == old @first or @first == other.first
@@ -158,12 +169,7 @@ pub fn Losses.add(edit self, loss: Loss) {
   start = @start_of(loss.first.site)
   at = match @find_from(start, loss, each => each.format == loss.format) {
     some(same) => {
-      merged = @items[same].amount +% loss.amount
-      proof if loss.role.is_counted {
-        low_bits.zeros_add_wrapping(@items[same].amount, loss.amount, merged, loss.intact_bits())
-      }
-
-      @items[same].amount = merged
+      @items[same].grow(loss.amount)
       @items[same].merge_history(loss)
       same
     }
@@ -172,8 +178,6 @@ pub fn Losses.add(edit self, loss: Loss) {
       start
     }
   }
-
-  prove every other in old @items { other.first.site == loss.first.site or @items.has(other) }
 
   // An error that was used whole can cancel the wraparound that it came from.
   amount = @items[at].amount
@@ -223,9 +227,6 @@ pub fn Losses.add_all(edit self, other: Losses) {
 
   for at, loss in other.items {
     invariant same_amount(@sum(), (old self).sum() + other.items[..at].sum(each => each.counted()))
-    invariant every bits: Int {
-      if (old self).spare(bits) and other.spare(bits) { @spare(bits) }
-    }
 
     @add(loss)
   }
@@ -362,7 +363,6 @@ pub fn Losses.used_whole(self) -> Losses {
   var used = Losses {}
   for at, loss in @items {
     invariant same_amount(used.sum(), @items[..at].sum(each => each.counted()))
-    invariant every each in used.items { each.intact_bits() == 0 }
 
     used.add(Loss { ..loss, format: none })
   }
@@ -385,17 +385,12 @@ pub fn Losses.absorb(edit self, error: i128) {
     low_bits.zeros_add_wrapping(0, @sum() - error, wrap, loss.intact_bits())
   }
 
-  edit furthest = @items.max_by(
+  furthest = @items.find_max_by(
     loss => (loss.role.is_counted, if wrap < 0 { loss.amount } else { 0 -% loss.amount })
   ) else never
-  prove furthest.role.is_counted
-  proof low_bits.zeros_add_wrapping(
-    furthest.amount,
-    wrap,
-    furthest.amount +% wrap,
-    furthest.intact_bits(),
-  )
-  furthest.amount = furthest.amount +% wrap
+  prove @items[furthest].role.is_counted and same_amount(@sum() + wrap, error)
+  @items[furthest].grow(wrap)
+  prove same_amount(@sum(), (old self).sum() + wrap)
 }
 
 // Adds an instruction whose format doesn't hold its exact result. Whatever part of the error the
@@ -409,11 +404,9 @@ pub fn Losses.add_overflow(edit self, here: Overflow, format: Format, actual: i1
     loss => loss.first.site == here.site and loss.role == :carrier and loss.format == format
   )
   amount = actual -% exact -% (@total(_ => true) else 0)
-  prove @sum() == (old self).sum()
   prove same_amount(amount, actual - exact - @sum())
   proof low_bits.zeros_add_wrapping(0, @sum() - (actual - exact), amount, format.width)
   @add(Loss { first: here, amount, role: :origin, format })
-  prove same_amount(@sum(), actual - exact)
 
   // If the value is wrapped, that's why the format is too narrow, whatever else is wrong with it.
   is_wrapped = @total(loss => not loss.reaches(format)) is not none

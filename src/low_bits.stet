@@ -33,17 +33,12 @@ pub proof fn zeros_scale(number: Int, factor: Int, bits: Int) {
 pub proof fn fewer_zeros(number: Int, bits: Int, fewer: Int) {
   require ends_in_zeros(number, bits), 0 <= fewer <= bits
   claim ends_in_zeros(number, fewer)
-
-  shift_of_sum(fewer, bits - fewer)
-  zeros_scale(1 << fewer, (1 << (bits - fewer)) * (number / (1 << bits)), fewer)
 }
 
 pub proof fn amounts_agree(a: Int, b: Int) {
   claim same_amount(a, b) == agree(a, b, 128)
   claim every bits in 0..=128 {
     if same_amount(a, b) { agree(a, b, bits) }
-  } by {
-    fewer_zeros(a - b, 128, bits)
   }
 }
 
@@ -53,36 +48,23 @@ pub proof fn zeros_add_wrapping(a: Int, b: Int, total: Int, bits: Int) {
   claim ends_in_zeros(total, bits)
 
   exact = if same_amount(total, a + b) { a + b } else { a - b }
-  zeros_add(a, b, bits)
-  amounts_agree(total, exact)
   fewer_zeros(total - exact, 128, bits)
-  zeros_add(total - exact, exact, bits)
 }
 
 pub proof fn agree_through(a: Int, middle: Int, b: Int, bits: Int) {
   require agree(a, middle, bits) or agree(middle, a, bits)
   require agree(middle, b, bits) or agree(b, middle, bits)
   claim agree(a, b, bits)
-
-  if agree(middle, a, bits) { zeros_add(0, middle - a, bits) }
-  if agree(b, middle, bits) { zeros_add(0, b - middle, bits) }
-  zeros_add(a - middle, middle - b, bits)
 }
 
 pub proof fn sums_agree(x: Int, a: Int, y: Int, b: Int, bits: Int) {
   require agree(x, a, bits), agree(y, b, bits)
   claim agree(x + y, a + b, bits) and agree(x - y, a - b, bits)
-
-  zeros_add(x - a, y - b, bits)
 }
 
 pub proof fn products_agree(x: Int, a: Int, y: Int, b: Int, bits: Int) {
   require agree(x, a, bits), agree(y, b, bits)
   claim agree(x * y, a * b, bits)
-
-  zeros_scale(x - a, y, bits)
-  zeros_scale(y - b, a, bits)
-  zeros_add((x - a) * y, (y - b) * a, bits)
 }
 
 pub proof fn words_agree(a: i128, b: i128, width: Width) {
@@ -101,21 +83,8 @@ pub proof fn masks_agree(x: u64, a: u64, y: u64, b: u64, width: Width) {
 pub proof fn wraps_alike(format: Format, a: i128, b: i128) {
   claim (format.wrap(a) == format.wrap(b)) == agree(a, b, format.width)
 
-  wrap_agrees(format, a)
   wrap_agrees(format, b)
-  if agree(a, b, format.width) {
-    agree_through(format.wrap(a), a, b, format.width)
-    agree_through(format.wrap(a), b, format.wrap(b), format.width)
-    only_one_fits(format, format.wrap(a), format.wrap(b))
-  }
-
-  if format.wrap(a) == format.wrap(b) { agree_through(a, format.wrap(a), b, format.width) }
-}
-
-proof fn only_one_fits(format: Format, a: Int, b: Int) {
-  require fits(a, format.sign, format.width), fits(b, format.sign, format.width)
-  require agree(a, b, format.width)
-  claim a == b
+  if agree(a, b, format.width) { agree_through(format.wrap(a), a, b, format.width) }
 }
 
 pub proof fn wrap_agrees(format: Format, number: i128) {

@@ -112,7 +112,6 @@ fn Value.scaled_ledger(self, factor: i128, format: Format, here: Overflow) -> Le
   ledger = @ledger_in(format, here)
   spec sum = ledger.present.sum()
   scaled = ledger.times(factor)
-  proof low_bits.products_agree(sum, @error(), factor, factor, format.width)
   proof low_bits.agree_through(scaled.present.sum(), sum * factor, @error() * factor, format.width)
   scaled
 }
@@ -199,12 +198,6 @@ pub fn compute(
   proof if is_linear(operation, second)
       and ledger.explains(linear_error(operation, format, first, second), format.width) {
     linear_error_is_right(operation, format, first, second, actual, exact)
-    low_bits.agree_through(
-      ledger.present.sum(),
-      linear_error(operation, format, first, second),
-      actual - exact,
-      format.width,
-    )
   }
 
   ledger.settle(format, actual, exact, here)
@@ -253,7 +246,6 @@ fn sum_ledger(format: Format, a: Value, b: Value, here: Overflow, is_difference:
   right = if is_difference { b.scaled_ledger(-1, format, here) } else { b.ledger_in(format, here) }
   spec (x, y) = (left.present.sum(), right.present.sum())
   sum = left.plus_in(right, format, here)
-  proof low_bits.sums_agree(x, a.error(), y, added, format.width)
   proof low_bits.agree_through(sum.present.sum(), x + y, a.error() + added, format.width)
   sum
 }

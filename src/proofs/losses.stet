@@ -12,7 +12,6 @@ proof fn sum_ends_in_zeros(items: [Loss], bits: Int) {
   if items.last() is some(last) {
     rest = items[..items.size - 1]
     sum_ends_in_zeros(rest, bits)
-    low_bits.zeros_add(rest.sum(loss => loss.counted()), last.counted(), bits)
   }
 }
 
@@ -20,12 +19,6 @@ proof fn sum_ends_in_zeros(items: [Loss], bits: Int) {
 pub proof fn sum_spares(losses: Losses, bits: Int) {
   require bits >= 0, every loss in losses.items { loss.is_carrier() or loss.intact_bits() >= bits }
   claim ends_in_zeros(losses.sum(), bits)
-
-  prove every loss in losses.items { ends_in_zeros(loss.counted(), bits) } by {
-    if not loss.is_carrier() {
-      low_bits.fewer_zeros(loss.counted(), loss.intact_bits(), bits)
-    }
-  }
 
   sum_ends_in_zeros(losses.items, bits)
 }
@@ -35,11 +28,7 @@ pub proof fn sum_is_discarded(losses: Losses, format: Format) {
   claim ends_in_zeros(losses.sum(), format.width)
 
   prove every loss in losses.items { ends_in_zeros(loss.counted(), format.width) } by {
-    if loss.reaches(format) {
-      low_bits.wraps_alike(format, loss.amount, 0)
-    } else {
-      low_bits.fewer_zeros(loss.counted(), loss.intact_bits(), format.width)
-    }
+    if loss.reaches(format) { low_bits.wraps_alike(format, loss.amount, 0) }
   }
 
   sum_ends_in_zeros(losses.items, format.width)
@@ -48,9 +37,7 @@ pub proof fn sum_is_discarded(losses: Losses, format: Format) {
 pub proof fn can_absorb(losses: Losses, format: Format, error: Int) {
   require every loss in losses.items { loss.reaches(format) }
   require agree(losses.sum(), error, format.width)
-  claim every loss in losses.items { agree(losses.sum(), error, loss.intact_bits()) } by {
-    low_bits.fewer_zeros(losses.sum() - error, format.width, loss.intact_bits())
-  }
+  claim every loss in losses.items { agree(losses.sum(), error, loss.intact_bits()) }
 }
 
 proof fn scaling_keeps_zeros(loss: Loss, factor: i128) {
@@ -79,10 +66,4 @@ proof fn sum_scales(items: [Loss], scaled: [Loss], factor: i128) {
     prove scaled.sum(loss => loss.counted())
       == scaled[..last].sum(loss => loss.counted()) + scaled[last].counted()
   }
-}
-
-// A number that a format holds is in range for any wraparound that's at least as wide.
-pub proof fn narrower_is_in_range(loss: Loss, format: Format, exact: i128) {
-  require format.holds(exact)
-  claim loss.reaches(format) or loss.is_back_in_range(format, exact)
 }

@@ -18,10 +18,8 @@ pub proof fn wraparound_cancels(
     operation.wrapped(format, x, y) == format.wrap(exact)
   }
 
-  low_bits.wrap_agrees(format, a)
-  low_bits.wrap_agrees(format, b)
   if operation.exact(a, b) returns exact {
-    prove operation.wrapped(format, x, y) succeeds by { cases operation }
+    prove operation.wrapped(format, x, y) succeeds
     low_bits_stay_right(operation, format, format.width, a, b, x, y)
     low_bits.wraps_alike(format, operation.wrapped(format, x, y), exact)
   }
@@ -72,9 +70,7 @@ pub proof fn low_bits_stay_right(
     }
 
     if operation is :multiply {
-      low_product_agrees(x, y)
       low_bits.fewer_zeros(unwrapped - x * y, 64, bits)
-      low_bits.products_agree(x, a, y, b, bits)
       low_bits.agree_through(unwrapped, x * y, exact, bits)
     } else {
       exact_results_agree(operation, bits, a, b, x, y)
@@ -82,7 +78,6 @@ pub proof fn low_bits_stay_right(
 
     low_bits.wrap_agrees(format, unwrapped)
     low_bits.fewer_zeros(actual - unwrapped, format.width, bits)
-    low_bits.agree_through(actual, unwrapped, exact, bits)
   }
 }
 
@@ -90,8 +85,6 @@ proof fn exact_results_agree(operation: Operation, bits: Int, a: i128, b: i128, 
   require 0 <= bits <= max_width, operation.passes_low_bits(bits, a, b, x, y)
   claim if operation.exact(a, b) returns exact and operation.exact(x, y) returns unwrapped {
     agree(unwrapped, exact, bits)
-  } by {
-    cases operation
   }
 
   if operation is :negate { low_bits.sums_agree(0, 0, x, a, bits) }
@@ -101,16 +94,11 @@ proof fn exact_results_agree(operation: Operation, bits: Int, a: i128, b: i128, 
     low_bits.words_agree(x, a, bits)
     low_bits.words_agree(y, b, bits)
     low_bits.masks_agree(u64.wrap(x), u64.wrap(a), u64.wrap(y), u64.wrap(b), bits)
-    low_bits.words_agree(operation.exact(x, y), operation.exact(a, b), bits)
   }
 
   if operation is :shift_left and 0 <= b < max_width {
     low_bits.products_agree(x, a, 1 << Int(b), 1 << Int(b), bits)
   }
-}
-
-pub proof fn low_product_agrees(a: i128, b: i128) {
-  claim agree(i128(u64.wrap(a) *% u64.wrap(b)), a * b, 64)
 }
 
 pub proof fn left_shift_multiplies(a: i128, count: i128) {

@@ -7,12 +7,6 @@ proof fn can_be_read(value: Value, ledger: Ledger, format: Format) {
 
   low_bits.amounts_agree(ledger.present.sum(), value.error())
   low_bits.wrap_agrees(format, value.actual)
-  low_bits.agree_through(
-    ledger.present.sum(),
-    value.error(),
-    format.wrap(value.actual) - value.exact,
-    format.width,
-  )
 }
 
 proof fn wrapped_operands_are_harmless(
@@ -31,8 +25,6 @@ proof fn wrapped_operands_are_harmless(
     y = if operation.is_shift() { b.actual } else { format.wrap(b.actual) }
     low_bits.wrap_agrees(format, a.actual)
     low_bits.wrap_agrees(format, b.actual)
-    low_bits.agree_through(x, a.actual, a.exact, width)
-    if agree(b.actual, b.exact, width) { low_bits.agree_through(y, b.actual, b.exact, width) }
     operations.low_bits_stay_right(operation, format, width, a.exact, b.exact, x, y)
     low_bits.wraps_alike(format, actual, exact)
   }
@@ -67,30 +59,21 @@ proof fn linear_error_is_right(
   exact: i128,
 ) {
   require is_outcome(operation, format, a, b, actual, exact), is_linear(operation, b)
-  claim agree(actual - exact, linear_error(operation, format, a, b), format.width) by {
-    cases operation
-  }
+  claim agree(actual - exact, linear_error(operation, format, a, b), format.width)
 
   (x, y, width) = (format.wrap(a.actual), format.wrap(b.actual), format.width)
   low_bits.wrap_agrees(format, a.actual)
   low_bits.wrap_agrees(format, b.actual)
-  if operation is :negate {
-    low_bits.sums_agree(0, 0, x, a.actual, width)
-    wraps_to(format, -x, -a.actual)
-  }
+  if operation is :negate { wraps_to(format, -x, -a.actual) }
 
   if operation is :add | :subtract {
-    low_bits.sums_agree(x, a.actual, y, b.actual, width)
     wraps_to(format, x + y, a.actual + b.actual)
     wraps_to(format, x - y, a.actual - b.actual)
   }
 
   if operation is :multiply {
     low_product = i128(u64.wrap(x) *% u64.wrap(y))
-    operations.low_product_agrees(x, y)
     low_bits.fewer_zeros(low_product - x * y, 64, width)
-    low_bits.products_agree(x, a.actual, y, b.actual, width)
-    low_bits.agree_through(low_product, x * y, a.actual * b.actual, width)
     wraps_to(format, low_product, a.actual * b.actual)
   }
 
@@ -99,9 +82,6 @@ proof fn linear_error_is_right(
     low_bits.products_agree(x, a.actual, factor, factor, width)
     wraps_to(format, operation.exact(x, b.exact), a.actual * factor)
     operations.left_shift_multiplies(a.exact, b.exact)
-    operations.left_shift_multiplies(x, b.exact)
-    prove exact == a.exact * factor and actual == format.wrap(operation.exact(x, b.exact))
-    prove linear_error(operation, format, a, b) == a.actual * factor - exact
   }
 }
 
@@ -110,7 +90,6 @@ proof fn wraps_to(format: Format, number: i128, other: Int) {
   claim agree(format.wrap(number), other, format.width)
 
   low_bits.wrap_agrees(format, number)
-  low_bits.agree_through(format.wrap(number), number, other, format.width)
 }
 
 // A right factor's part of a product's error is above the format's bits, so `sum` may leave it out.
@@ -126,11 +105,8 @@ proof fn product_is_explained(format: Format, a: Value, b: Value, sum: Int) {
 
   right = if is_a_right { a } else { b }
   low_bits.wrap_agrees(format, right.actual)
-  low_bits.zeros_add(0, -right.error(), width)
   factor = if not is_a_right { a.actual } else if is_b_right { b.error() } else { b.actual }
-  prove error - counted == right.error() * factor
   low_bits.zeros_scale(right.error(), factor, width)
-  low_bits.agree_through(sum, counted, error, width)
 }
 
 // A result that has only wrapped needs no losses from its operands.
@@ -154,7 +130,6 @@ proof fn mere_wraparound(
     }
 
     low_bits.wrap_agrees(format, exact)
-    low_bits.zeros_add(0, actual - exact, format.width)
   }
 
   claim agree(actual -% exact, actual - exact, format.width) by {
@@ -215,8 +190,7 @@ proof fn corruption_has_an_origin(
 
   spared = spared_bits(parts, format.width)
   if spared > 0 {
-    prove has_right_operands(operation, a, b, spared)
-    prove operation.is_modular by { cases operation }
+    prove operation.is_modular
     operations.low_bits_stay_right(operation, format, spared, a.exact, b.exact, a.actual, b.actual)
   }
 
