@@ -122,6 +122,17 @@ inline fn Machine.execute(
   claim @profile.wrong_outputs == old @profile.wrong_outputs + Int(is_wrong_output)
   claim is_wrong_output or @profile.adds_blame(none, old @profile)
 
+  // A wrong output is traced to the earliest of its remaining errors, and blames only their lines.
+  claim if action is :output(from)
+      and (old @registers)[from].read_as(format, (old self).here()) returns sent
+      and sent.cause() returns some(cause) {
+    output = Output { site: old @site, actual: sent.actual, exact: sent.exact }
+    is_earliest(cause.first, sent.remaining())
+      and @profile.adds_trace(output, cause.first, old @profile)
+      and @profile.adds_blame(cause, old @profile)
+      and every site: Site { cause.sites.has(site) == has_line(sent.remaining(), site) }
+  }
+
   match action {
     :input(to) => @registers[to] = @convert(Value.of(sample), format)
     :output(from) => emit(@output(from, format))
@@ -234,15 +245,6 @@ fn Machine.output(edit self, from: Register, format: Format) -> Output {
 
   // An output is counted as wrong if it differs from the exact one, and only then.
   claim @profile.wrong_outputs == old @profile.wrong_outputs + Int(result.actual != result.exact)
-
-  // It's traced to the earliest of the errors that remain in it, and only their lines are blamed.
-  claim if (old @registers)[from].read_as(format, (old self).here()) returns sent
-      and sent.cause() returns some(cause) {
-    is_earliest(cause.first, sent.remaining())
-      and @profile.adds_trace(result, cause.first, old @profile)
-      and @profile.adds_blame(cause, old @profile)
-      and every site: Site { cause.sites.has(site) == has_line(sent.remaining(), site) }
-  }
 
   value = @convert(@registers[from], format)
   output = Output { site: @site, actual: value.actual, exact: value.exact }
