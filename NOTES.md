@@ -16,12 +16,17 @@
 5. A bit that's reported as always zero or always one never had the other value.
 6. If I apply all the suggested widths, the same data gives exact outputs.
 7. Memory doesn't grow with the length of the recording.
+8. Every wrong value has an overflow to blame, and no right one has. Of the errors that remain in a
+   value, the earliest is the one reported as first.
 
 ## Other rules
 - An error that a narrower format discards has canceled, if the exact value doesn't need those bits,
   or if the result is just what that format would have made of the exact value.
 - When a wrong condition or index makes the machine take another value, the errors in the value that
   it should have taken aren't blamed.
+- A narrow product of two wrapped values can lose lower bits than they had lost. It shares the blame
+  with them, and is blamed alone if their wraparound then cancels.
+- The step that traps isn't counted under `overflows`, even if that line is blamed for the trap.
 - Verdicts cover only what ran. An accumulator that's still wrapped when the samples end, and hasn't
   been used, is harmless. The report says so if they ended partway through the routine.
 - Wrong outputs are grouped by their `out` and the instruction of their first overflow, and the

@@ -115,23 +115,46 @@ There are two limits:
 ## How far it's checked
 
 Proved, for every input:
-- A recorded range holds each number that was added to it. The width suggested for a range holds
-  all of it, and no narrower one of the same sign does. The format that `resize` chooses for a range
-  wraps nothing in it.
-- A bit is recorded as always zero or always one just as long as every number added agrees.
-- An `out` counts as wrong exactly when the machine's value differs from the shadow.
-- If the operands of `add`, `sub` or `mul` are right in their format's bits, so is the result. A
-  value that's right in those bits is judged right exactly when the format that reads it, signed or
-  unsigned, holds the exact number.
-- When two errors from one line are merged, the earlier overflow is kept.
-
-Checked as it runs: every wrong value has an overflow to blame, and no right one has.
+- **Records.** Each instruction that completes puts its exact result in its own record, along with
+  the operands that it needs whole. It changes no other's record, and no later step loses a value
+  from one. A bit is recorded as always zero or always one just as long as every result agrees.
+- **Widths.** A suggested width holds every result and operand in its record. The width worked out
+  for a range is the narrowest of its sign, and the format that `resize` chooses for a range wraps
+  nothing in it.
+- **Wraparound.** If the operands of `mov`, `neg`, `add`, `sub`, `mul`, `and`, `or`, `xor` or `shl`
+  are right in its format's bits, and a shift count is wholly right, the result is right in those
+  bits. If the exact result also fits, the value is right and has nothing to blame. Wraparound that
+  comes back into its line's range, before it's widened or used, is dropped even when another error
+  keeps the value wrong.
+- **Signs.** A value that's right in a format's bits is judged right exactly when that format,
+  signed or unsigned, holds the exact number.
+- **Blame.** Every wrong value has an error to blame, and no right one has. Its lines' parts add up
+  to its whole error, modulo 2^128. The code that computes values and follows their errors can't
+  panic.
+- **The first overflow.** Of the errors that remain in a value, the earliest is first, leaving aside
+  lines that only carried one. When errors are mixed, or two from one line are merged, the earliest
+  date is kept.
+- **Outputs and verdicts.** An `out` counts as wrong exactly when the machine's value differs from
+  the shadow. It's then counted under its first overflow, whose line gets the verdict `damage`, and
+  just the lines that remain in it are blamed. No other instruction that completes adds to the blame,
+  so a run with no wrong output and no trap has no `damage` and no `contributes`.
+- **Memory.** A value keeps a bounded number of entries for each line and format, however often that
+  line overflows.
 
 Only tested:
-- That the machine and the shadow compute what the table says, and that every value reaches its
-  instruction's record. Random routines are compared with a separate model on big integers.
-- Which overflows are blamed, and so the verdicts, including that canceled wraparound isn't damage.
-  In random sums of three narrow lines, widening a blamed line has to change the output, and
-  widening all that are blamed has to make it right.
+- That each operation computes what the table says, that registers and arrays hold what was put in
+  them, and that instructions run in order, on the right samples. Random routines are compared with a
+  separate model on big integers. That also checks the counts of overflows, that records hold nothing
+  extra, and that a reported overflow really happened at that line and sample.
+- How an error is divided among lines, and so which of them remain in a wrong value. That includes a
+  line whose error is added and then taken away while another's stays, and the choice between
+  `harmless` and `masked`. In random sums of three narrow lines, widening a blamed line has to change
+  the output, and widening all that are blamed has to make it right.
+- Which overflow is blamed for a trap.
 - That a resized routine gives exact outputs on the same data.
 - Reading routines and samples, and printing the report.
+
+Checked as it runs: that the assembler names only registers and arrays that exist, and that no count
+outgrows 64 bits.
+
+That the whole program's memory doesn't grow with a recording was only measured by hand.
