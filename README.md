@@ -117,7 +117,8 @@ There are two limits:
 Proved, for every input:
 - **Records.** Each instruction that completes puts its exact result in its own record, along with
   the operands that it needs whole. It changes no other's record, and no later step loses a value
-  from one. A bit is recorded as always zero or always one just as long as every result agrees.
+  from one. A bit is recorded as always zero or always one just as long as every number added to the
+  record agrees.
 - **Widths.** A suggested width holds every result and operand in its record. The width worked out
   for a range is the narrowest of its sign, and the format that `resize` chooses for a range wraps
   nothing in it.
