@@ -12,6 +12,10 @@ test "only the formats change" {
     == "# s8 µV\r\n  s8 = in  s9 # s8\r\nout s9 s8"
 }
 
+test "a byte-order mark stays, and doesn't move the first line's format" {
+  expect resized("\u{feff}x = in s8\nout s8 x\n", [3]) == "\u{feff}x = in s3\nout s3 x\n"
+}
+
 test "a sign changes only if it has to" {
   expect resized("x = in u8", [3]) == "x = in u2"
   expect resized("x = in s8", [3]) == "x = in s3"
