@@ -16,6 +16,15 @@ test "a byte-order mark stays, and doesn't move the first line's format" {
   expect resized("\u{feff}x = in s8\nout s8 x\n", [3]) == "\u{feff}x = in s3\nout s3 x\n"
 }
 
+test "in any layout, resizing changes the formats and nothing else" {
+  start = "{each("", "\u{feff}")}{each("", "\n", "# µV\r\n", "\t ")}"
+  gap = each(" ", " \t")
+  between = each("\n", "\r\n", " # s16\n\n  ")
+  end = each("", "\n", "\r\n", "#")
+  expect resized("{start}x=in{gap}s16{between}out{gap}u1 x{end}", [1000])
+    == "{start}x=in{gap}s11{between}out{gap}u10 x{end}"
+}
+
 test "a sign changes only if it has to" {
   expect resized("x = in u8", [3]) == "x = in u2"
   expect resized("x = in s8", [3]) == "x = in s3"
