@@ -14,7 +14,8 @@ pub data Unsized { line: Int, obstacle: Obstacle }
 
 // Changes only the formats, so comments and spacing stay as they are.
 pub fn rewrite(source: Str, routine: Routine, profile: Profile) -> Text fails Unsized {
-  var lines: List<Text> = source.split('\n').map(line => "{line}")
+  body = source.trim_prefix("\u{feff}")  // A byte-order mark is no part of the first line.
+  var lines: List<Text> = body.split('\n').map(line => "{line}")
   for site, instruction in routine.instructions {
     line = instruction.line
     needed = profile.tallies[site].needed()
@@ -27,7 +28,7 @@ pub fn rewrite(source: Str, routine: Routine, profile: Profile) -> Text fails Un
     text = "{text[..start]}{format}{text[end..]}"
   }
 
-  lines.join("\n")
+  source.trim_suffix(body) + lines.join("\n")
 }
 
 // Keeps the sign that the author chose, unless only the other one will do.
