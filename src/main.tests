@@ -63,6 +63,13 @@ test "a trap keeps what came before it" with scenarios {
   })
 }
 
+test "a trap is reported though a later sample is bad" with scenarios {
+  with_tool(() => {
+    expect run_command("profile invert", input: "5 0 x\n")
+      == run_command("profile invert", input: "5 0\n")
+  })
+}
+
 test "resize prints a whole routine or nothing" with scenarios {
   with_tool(() => {
     expect run_command("resize invert", input: "5 20")
