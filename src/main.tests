@@ -1,6 +1,7 @@
 // These tests run the real main on a simulated machine.
 
-import server/scenarios { CommandResult, run_command }
+import tasks
+import server/scenarios { CommandResult, run_command, start_command }
 
 const mean =
   "a = in s8\nb = in s8\nsum = add s8 a, b  # too narrow\nmean = shr s8 sum, 1\nout s16 mean\n"
@@ -67,6 +68,21 @@ test "a trap is reported though a later sample is bad" with scenarios {
   with_tool(() => {
     expect run_command("profile invert", input: "5 0 x\n")
       == run_command("profile invert", input: "5 0\n")
+  })
+}
+
+test "a run ends the same way wherever its input pauses" with scenarios {
+  input = "5 20 {each("4", "0", "x")} {each("4", "0", "x")}\n"
+  pause = each(1..input.size)
+  with_tool(() => {
+    whole = run_command("run invert", input: input)
+    paused = start_command("run invert")
+    paused.type_text(input[..pause])
+    _ = tasks.sleep(1s)
+    paused.type_text(input[pause..])
+    paused.close_input()
+    expect paused.wait_for_exit(1s) == whole.exit_code
+    expect paused.stdout() == whole.stdout and paused.stderr() == whole.stderr
   })
 }
 
