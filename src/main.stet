@@ -96,8 +96,12 @@ fn execute(routine: Routine, job: Job, emit: fn(Output)) -> Machine {
   var input = io.reader_or_stdin(job.samples?.path()), decoder = Decoder.new(job.raw)
   if job.raw is none { skip_byte_order_mark(edit input) }
   while input.next() is some(piece) {
-    machine.feed(routine, decoder.decode(piece), emit)
+    // The samples before a bad one still run, so it doesn't matter where a piece ends.
+    var decoded = List<i128>(), problem: BadSamples? = none
+    decoder.decode(piece, edit decoded) catch e { problem = e }
+    machine.feed(routine, decoded, emit)
     if machine.trapped is not none { return machine }
+    if problem is some(bad) { fail bad }
   }
 
   machine.feed(routine, decoder.finish(), emit)

@@ -39,15 +39,19 @@ pub type Decoder {
 
 pub fn Decoder.new(raw: Raw?) -> Decoder { Decoder { raw } }
 
-pub fn Decoder.decode(edit self, piece: [u8]) -> List<i128> fails BadSamples {
-  if @raw is some(raw) { @decode_raw(raw, piece) } else { @decode_text(piece) }
+// Adds the piece's samples to `samples`. If one is bad, those before it are still added.
+pub fn Decoder.decode(edit self, piece: [u8], edit samples: List<i128>) fails BadSamples {
+  match @raw {
+    some(raw) => samples.append(@decode_raw(raw, piece))
+    none => @decode_text(piece, edit samples)
+  }
 }
 
 // Returns the last sample, if the stream ended right after its digits.
 pub fn Decoder.finish(edit self) -> List<i128> fails BadSamples {
-  if @raw is none { return @decode_text("\n") }
-  if not @partial.is_empty() { fail :cut_short }
-  []
+  if @partial.is_empty() { return [] }
+  if @raw is not none { fail :cut_short }
+  [@number(@partial)]
 }
 
 fn Decoder.decode_raw(edit self, raw: Raw, piece: [u8]) -> List<i128> {
@@ -67,8 +71,8 @@ fn Decoder.decode_raw(edit self, raw: Raw, piece: [u8]) -> List<i128> {
   samples
 }
 
-fn Decoder.decode_text(edit self, piece: [u8]) -> List<i128> fails BadSamples {
-  var samples = List<i128>(), rest = piece
+fn Decoder.decode_text(edit self, piece: [u8], edit samples: List<i128>) fails BadSamples {
+  var rest = piece
   while rest.find_in(word_ends) is some(end) {
     if not @partial.is_empty() {
       @partial.extend(rest[..end])
@@ -92,7 +96,6 @@ fn Decoder.decode_text(edit self, piece: [u8]) -> List<i128> fails BadSamples {
   // A number can only be this long by leading zeros. Checking its start refuses a raw recording
   // that has no separators before it fills the memory.
   if @partial.size > 32 { _ = @number(@partial[..32]) }
-  samples
 }
 
 fn Decoder.number(self, word: [u8]) -> i128 fails BadSamples {

@@ -1,6 +1,6 @@
 fn decode_all(raw: Raw?, stream: [u8], piece_size: Size) -> List<i128> {
   var decoder = Decoder.new(raw), samples = List<i128>()
-  for piece in stream.chunks(piece_size) { samples.append(decoder.decode(piece)) }
+  for piece in stream.chunks(piece_size) { decoder.decode(piece, edit samples) }
   samples + decoder.finish()
 }
 
@@ -14,8 +14,8 @@ test "a bad word is reported with its line" {
 }
 
 test "binary data isn't buffered as one endless word" {
-  var decoder = Decoder.new(none)
-  expect decoder.decode(List.filled(100, u8(0))) fails :not_a_number(1)
+  var decoder = Decoder.new(none), samples = List<i128>()
+  expect decoder.decode(List.filled(100, u8(0)), edit samples) fails :not_a_number(1)
 }
 
 test "each raw encoding, wherever it's cut" {
