@@ -18,6 +18,17 @@ test "binary data isn't buffered as one endless word" {
   expect decoder.decode(List.filled(100, u8(0)), edit samples) fails :not_a_number(1)
 }
 
+test "leading zeros aren't buffered without end" {
+  (start, number): (Str, i128) = each(("", 17), ("-", -17), ("0x", 23), ("-0x", -23))
+  var decoder = Decoder.new(none), samples = List<i128>()
+  for piece in "{start}{"0".repeat(1000)}17".bytes.chunks(each(1, 7, 100)) {
+    decoder.decode(piece, edit samples)
+    expect decoder.partial.size <= 32
+  }
+
+  expect decoder.finish() == [number]
+}
+
 test "each raw encoding, wherever it's cut" {
   stream: List<u8> = [0xfe, 0x01, 0x02, 0xff]
   size: Size = each(1..5)
