@@ -29,6 +29,9 @@ pub BadSamples is Shown {
 
 const word_ends = ascii_set(" \t\r\n,#")
 
+// A number can only be longer than this by leading zeros.
+const max_word_size = 32
+
 // With no `raw` encoding, the samples are text.
 pub type Decoder {
   raw: Raw?,
@@ -41,6 +44,9 @@ pub fn Decoder.new(raw: Raw?) -> Decoder { Decoder { raw } }
 
 // Adds the piece's samples to `samples`. If one is bad, those before it are still added.
 pub fn Decoder.decode(edit self, piece: [u8], edit samples: List<i128>) fails BadSamples {
+  // Whatever the recording holds, little of it is kept.
+  claim if succeeds { @partial.size <= max_word_size }
+
   match @raw {
     some(raw) => samples.append(@decode_raw(raw, piece))
     none => @decode_text(piece, edit samples)
