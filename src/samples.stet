@@ -99,9 +99,12 @@ fn Decoder.decode_text(edit self, piece: [u8], edit samples: List<i128>) fails B
 
   if not @is_in_comment { @partial.extend(rest) }
 
-  // A number can only be this long by leading zeros. Checking its start refuses a raw recording
-  // that has no separators before it fills the memory.
-  if @partial.size > 32 { _ = @number(@partial[..32]) }
+  // A word that goes on and on is refused, or else loses some of its leading zeros.
+  if @partial.size > max_word_size {
+    _ = @number(@partial)
+    past_prefix = "-0x".size
+    @partial.remove_range(past_prefix, past_prefix + @partial.size - max_word_size)
+  }
 }
 
 fn Decoder.number(self, word: [u8]) -> i128 fails BadSamples {
