@@ -46,6 +46,11 @@ test "a mistake is reported with its line" {
   expect mistake("x = in s8\nvar x = 1") == "2: `x` already has a value"
 }
 
+test "lines that end in a bare CR are refused, and never hidden in a comment" {
+  expect mistake("{each("# gain", "out s8 1 # gain", "out s8 1")}\rout s8 300\r")
+    == "1: a line has to end in LF or CR LF"
+}
+
 test "mistakes in arrays" {
   expect mistake("x = load s8 a[0]") == "1: there's no array named `a`"
   expect mistake("array a[2]\narray a = 1") == "2: there's already an array named `a`"

@@ -9,6 +9,11 @@ test "text has separators and comments, wherever it's cut" {
     == [12, -34, 31, 500]
 }
 
+test "a comment ends with its line, however lines end" {
+  end = each("\n", "\r\n", "\r")
+  expect decode_all(none, "# volts{end}1 # 2{end}300{end}", each(1..20)) == [1, 300]
+}
+
 test "a bad word is reported with its line" {
   expect decode_all(none, "1\n# x\n2 3.5", each(1..12)) fails :not_a_number(3)
 }
