@@ -32,6 +32,10 @@
 - Wrong outputs are grouped by their `out` and the instruction of their first overflow, and the
   report shows the earliest of each group.
 - A sample that doesn't fit its `in` is an overflow there. One that fits neither s64 nor u64 is refused.
+- The samples before a bad one are run, so `run` prints their outputs, and a trap among them is
+  reported in its place.
+- A routine's lines end in LF or CR LF. Among samples a bare CR ends a comment too, but messages
+  count lines by LF.
 - A run with no samples is refused, so that an empty recording can't pass as a clean one.
 - `resize` keeps each instruction's sign, unless only the other one holds its values in 64 bits.
 - A loop's count and an array's size run from 1 to 2^32 - 1. An element takes about 40 bytes, and a

@@ -14,6 +14,10 @@ pub fn assemble(source: Str) -> Routine fails Mistake {
   var assembler = Assembler {}
   for index, line in source.lines() {
     assembler.line = index + 1
+    if line.trim().has('\r') {
+      fail Mistake { line: index + 1, message: "a line has to end in LF or CR LF" }
+    }
+
     (code, _) = line.cut('#')
     if code.is_blank() { continue }
 

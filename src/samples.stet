@@ -89,11 +89,8 @@ fn Decoder.decode_text(edit self, piece: [u8], edit samples: List<i128>) fails B
     }
 
     if rest[end] == '#' { @is_in_comment = true }
-    if rest[end] == '\n' {
-      @is_in_comment = false
-      @line += 1
-    }
-
+    if rest[end] is '\r' | '\n' { @is_in_comment = false }
+    if rest[end] == '\n' { @line += 1 }
     rest = rest[end + 1..]
   }
 
