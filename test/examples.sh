@@ -74,4 +74,10 @@ if [ -w /dev/full ]; then
   "$PROGRAM" run "$examples/mean.fx" "$examples/pairs.txt" > /dev/full 2> out || code=$?
   [ "$code" = 2 ]
   expect_text 'the disk is full'
+
+  # A live stream never ends, so that can't wait for the last sample.
+  code=0
+  yes 1 | timeout 20 "$PROGRAM" run "$examples/mean.fx" > /dev/full 2> out || code=$?
+  [ "$code" = 2 ]
+  expect_text 'the disk is full'
 fi
