@@ -62,7 +62,7 @@ fn perform(command: Command, source: Str) -> u8 {
     }
     :run(job) => {
       machine = execute(routine, job, output => Console.print("{output.actual} {output.exact}"))
-      io.with_stdout(_ => {})  // This flushes the prints, and fails if any of them was lost.
+      flush_prints()
       if report.describe_trap(routine, machine) is some(trap) { io.print_error(trap) }
       exit_code(machine)
     }
@@ -100,6 +100,7 @@ fn execute(routine: Routine, job: Job, emit: fn(Output)) -> Machine {
     var decoded = List<i128>(), problem: BadSamples? = none
     decoder.decode(piece, edit decoded) catch e { problem = e }
     machine.feed(routine, decoded, emit)
+    flush_prints()
     if machine.trapped is not none { return machine }
     if problem is some(bad) { fail bad }
   }
@@ -107,6 +108,11 @@ fn execute(routine: Routine, job: Job, emit: fn(Output)) -> Machine {
   machine.feed(routine, decoder.finish(), emit)
   if machine.samples_read == 0 and machine.trapped is none { fail Mismatch.no_samples }
   machine
+}
+
+// Fails if any of them was lost.
+fn flush_prints() {
+  io.with_stdout(_ => {})
 }
 
 // Spreadsheets put one at the start of a CSV file.
