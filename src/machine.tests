@@ -56,6 +56,11 @@ test "a trap stops the run, and is blamed on an overflow only if one caused it" 
   expect zero.machine.trapped?.trap == :zero_divisor and zero.verdicts() == []
 }
 
+test "an overflow that causes a trap is counted" {
+  ran = run("x = in s16\ny = div u8 1, x", [256])
+  expect ran.verdicts() == [(2, :damage)] and ran.machine.profile.tallies[1].overflows == 1
+}
+
 test "verdicts stay apart in a long routine" {
   harmless = "x = add s8 x, 100\nx = sub s8 x, 100\n".repeat(100)
   ran = run("x = in s8\n{harmless}x = shl s8 x, 1\nout s16 x", [100])
