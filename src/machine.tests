@@ -152,8 +152,9 @@ test "random routines match the model, run once with wrapping and once without" 
   for site, line in lines {
     if ran.machine.trapped is none or site != ran.machine.site {
       check_tally(profile.tallies[site], line, exact.filter(step => step.site == site))
-      expect (profile.verdict(site) is none) == (profile.tallies[site].overflows == 0)
     }
+
+    expect (profile.verdict(site) is none) == (profile.tallies[site].overflows == 0)
   }
 
   wrong_outputs = ran.outputs.count(output => output.actual != output.exact)
