@@ -26,7 +26,6 @@
   it should have taken aren't blamed.
 - A narrow product of two wrapped values can lose lower bits than they had lost. It shares the blame
   with them, and is blamed alone if their wraparound then cancels.
-- The step that traps isn't counted under `overflows`, even if that line is blamed for the trap.
 - Verdicts cover only what ran. An accumulator that's still wrapped when the samples end, and hasn't
   been used, is harmless. The report says so if they ended partway through the routine.
 - Wrong outputs are grouped by their `out` and the instruction of their first overflow, and the

@@ -200,8 +200,10 @@ inline fn Machine.compute(
     }
   }
 
+  // A step overflows once at most. Its operands are counted first, since it may go on to trap.
+  if not operands_fit { @profile.add_overflow(@site) }
   value = shadow.compute(operation, format, @registers[a], @registers[b], @here())
-  @observe(value, format, overflowed: not (operands_fit and format.holds(value.exact)))
+  @observe(value, format, overflowed: operands_fit and not format.holds(value.exact))
   @registers[to] = value
 }
 
