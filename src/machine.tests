@@ -101,6 +101,12 @@ test "a store through a wrapped index spoils two elements" {
   expect ran.actual() == [9, 3] and ran.exact() == [1, 9] and ran.verdicts() == [(2, :damage)]
 }
 
+test "an index that spoiled elements is masked, even if they're never loaded" {
+  source = "array cells[4]\ni = in u1\nstore u8 cells[i], "
+  expect run("{source}9", [2]).verdicts() == [(2, :masked)]
+  expect run("{source}0", [2]).verdicts() == [(2, :harmless)]
+}
+
 test "an index outside its array traps" {
   source = "array cells[4]\ni = in s2\nx = load u8 cells[i]"
   expect run(source, [each(3, 4, -1)]).machine.trapped?.trap == :bad_index
