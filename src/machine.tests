@@ -107,6 +107,22 @@ test "an index that spoiled elements is masked, even if they're never loaded" {
   expect run("{source}0", [2]).verdicts() == [(2, :harmless)]
 }
 
+test "a wrapped value that's used is harmless just if nothing that it reached is wrong" {
+  use = each(
+    "store s16 cells[x], {each(5..=7)}",
+    "store s16 cells[0], x",
+    "y = load s16 cells[x]",
+    "y = select s16 x, 1, 2",
+    "y = {each("shl", "shr", "mul", "lt", "min")} s16 {each(0, 3)}, x",
+  )
+
+  source = "array cells = 5, 6, 7, 6\nvar y = 0\nx = in u1\n{use}\n"
+  samples: List<i128> = [each(2, 3)]
+  shown = run("{source}out s16 y\nrepeat 4 as i\ny = load s16 cells[i]\nout s16 y\nend", samples)
+  verdict: Verdict = if shown.actual() == shown.exact() { :harmless } else { :masked }
+  expect run(source, samples).verdicts() == [(3, verdict)]
+}
+
 test "an index outside its array traps" {
   source = "array cells[4]\ni = in s2\nx = load u8 cells[i]"
   expect run(source, [each(3, 4, -1)]).machine.trapped?.trap == :bad_index
