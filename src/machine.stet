@@ -227,8 +227,14 @@ inline fn Machine.store(edit self, to: Element, take value: Value) {
     array[exact] = value
   } else {
     // A wrong index spoils the element that's overwritten, and the one that should have been.
-    array[actual] = shadow.misrouted(value, array[actual], @registers[to.index])
-    array[exact] = shadow.misrouted(array[exact], value, @registers[to.index])
+    index = @registers[to.index]
+    if value.spoils(array[actual]) or array[exact].spoils(value) {
+      cause = index.cause() else never
+      @profile.add_corruption(cause.sites)
+    }
+
+    array[actual] = shadow.misrouted(value, array[actual], index)
+    array[exact] = shadow.misrouted(array[exact], value, index)
   }
 }
 

@@ -356,6 +356,11 @@ fn is_passed_over(operation: Operation, operand: Value, other: Value) -> Bool {
   }
 }
 
+// Whether having it in place of `wanted` changes the machine's number to a wrong one.
+pub fn Value.spoils(self, wanted: Value) -> Bool {
+  @actual != wanted.actual and @actual != wanted.exact
+}
+
 // The result when a wrong condition or index, `steering`, gives the machine one value where the
 // exact routine has another. The machine never reads `wanted`, so its errors aren't passed on.
 pub fn misrouted(taken: Value, wanted: Value, steering: Value) -> Value {
