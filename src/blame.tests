@@ -231,6 +231,19 @@ test "an error cancels against its own copy, however that was made" {
   expect not ran.blames(1) and not ran.blames(3) and ran.traced() == [(1, 1, 3, 1)]
 }
 
+test "a widened error that's taken away in a narrower format isn't blamed" {
+  // The output is 220 + b, whatever a is.
+  source = """
+    a = in s6
+    b = in s2
+    wide = sub s16 a, 220
+    c = add s16 a, b
+    d = sub s8 c, wide
+    out s16 d
+    """
+  expect run(source, [240, 4]).verdicts() == [(1, :masked), (2, :damage), (5, :contributes)]
+}
+
 test "a narrow copy that's taken away again isn't blamed along with the original" {
   ran = run("{two_wraps}e = mov s8 a\nc = add s16 a, e\nd = sub s16 c, e\nout s16 d", [100])
   expect ran.verdicts() == [(2, :damage), (3, :harmless), (4, :masked)]
