@@ -244,6 +244,22 @@ test "a widened error that's taken away in a narrower format isn't blamed" {
   expect run(source, [240, 4]).verdicts() == [(1, :masked), (2, :damage), (5, :contributes)]
 }
 
+test "an error that's taken away isn't blamed, whatever the widths" (seed: u64) {
+  var rng = random.new(seed)
+  for _ in 0..20 {
+    source = """
+      a = in s{rng.between(4, 8)}
+      b = in s2
+      wide = sub s16 a, {rng.between(-300, 300)}
+      c = add s16 a, b
+      d = sub s{rng.between(4, 10)} {if rng.chance(0.5) { "c, wide" } else { "wide, c" }}
+      out s16 d
+      """
+    ran = run(source, [rng.between(-300, 300), 4])
+    expect not ran.blames(0) and ran.blames(1)
+  }
+}
+
 test "a narrow copy that's taken away again isn't blamed along with the original" {
   ran = run("{two_wraps}e = mov s8 a\nc = add s16 a, e\nd = sub s16 c, e\nout s16 d", [100])
   expect ran.verdicts() == [(2, :damage), (3, :harmless), (4, :masked)]
