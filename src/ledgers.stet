@@ -26,7 +26,7 @@ pub spec fn Ledger.explains(self, error: Int, bits: Int) -> Bool {
   agree(@present.sum(), error, bits) and @returned.spare(bits)
 }
 
-// The same, once `put_in` has forgotten the returned losses of a value that it widens.
+// The same, once `enter` has forgotten the returned losses of a value that it widens.
 pub spec fn Ledger.can_explain(self, error: Int, format: Format) -> Bool {
   agree(@present.sum(), error, format.width) and (@returned.spare(format.width) or @is_settled())
 }
@@ -124,16 +124,41 @@ fn Ledger.restore_offset(edit self) {
   @present.add_all(replace(edit @offset, Losses.new()))
 }
 
+// Widening forgets the returned losses. Offset ones come back if the format could cancel any.
+inline fn Ledger.enter(edit self, format: Format, exact: i128) {
+  if @format is some(last) and last.width < format.width { @returned = Losses.new() }
+  @format = format
+  if not @offset.items.all(loss => loss.persists(format, exact)) { @restore_offset() }
+}
+
+// For an operand that's read in `format`: cancels the wraparound that's back in range. Any other
+// loss waits for the result, since the other operand may have its opposite.
+pub fn Ledger.read_in(edit self, format: Format, exact: i128, here: Overflow) {
+  proved require @is_settled()
+  claim @explains((old @present).sum(), format.width)
+
+  @enter(format, exact)
+  spec entered = @present.sum()
+  count = @present.items.size
+  @cancel(format, here, loss => not (loss.reaches(format) or loss.persists(format, exact)))
+  spec kept = @present.sum()
+  if @present.items.size < count { @present.promote_idle_carriers(format) }
+  proof {
+    low_bits.amounts_agree(entered, (old @present).sum())
+    low_bits.amounts_agree(@present.sum(), kept)
+    low_bits.agree_through(kept, entered, (old @present).sum(), format.width)
+    low_bits.agree_through(@present.sum(), kept, (old @present).sum(), format.width)
+  }
+}
+
 // Cancels the losses that don't matter now that `format` has `actual` in place of `exact`.
-pub fn Ledger.put_in(edit self, format: Format, actual: i128, exact: i128, here: Overflow) {
+fn Ledger.put_in(edit self, format: Format, actual: i128, exact: i128, here: Overflow) {
   proved require @can_explain(actual - exact, format)
   claim @explains(actual - exact, format.width) and @is_settled()
   claim every loss in @present.items { not loss.is_back_in_range(format, exact) }
   claim if actual == format.wrap(exact) { @present.spare(format.width) }
 
-  if @format is some(last) and last.width < format.width { @returned = Losses.new() }
-  @format = format
-  if not @offset.items.all(loss => loss.persists(format, exact)) { @restore_offset() }
+  @enter(format, exact)
   spec restored = @present.sum()
   count = @present.items.size
   @cancel(format, here, loss => not loss.persists(format, exact))

@@ -95,14 +95,10 @@ fn Value.ledger_in(self, format: Format, here: Overflow) -> Ledger {
   claim result.explains(@error(), format.width)
 
   var ledger = @copy_ledger()
-  proof can_be_read(self, ledger, format)
-  if not ledger.is_in(format) { ledger.put_in(format, format.wrap(@actual), @exact, here) }
-  proof low_bits.agree_through(
-    ledger.present.sum(),
-    format.wrap(@actual) - @exact,
-    @error(),
-    format.width,
-  )
+  spec sum = ledger.present.sum()
+  proof low_bits.amounts_agree(sum, @error())
+  if not ledger.is_in(format) { ledger.read_in(format, @exact, here) }
+  proof low_bits.agree_through(ledger.present.sum(), sum, @error(), format.width)
   ledger
 }
 
