@@ -288,6 +288,17 @@ test "an error is still blamed while the exact value needs the bits that it lost
   expect pushed.verdicts() == [(1, :damage), (2, :contributes), (4, :contributes)]
 }
 
+test "an overflow isn't harmless because the next line would have lost the same bits" {
+  (source, sample): (Str, i128) = each(
+    ("a = in s8\nb = abs s8 a", 280),
+    ("a = in s8\nb = max s8 a, 0", 280),
+    ("a = in s8\nb = shl s10 a, 2", 200),
+  )
+
+  ran = run("{source}\nout s16 b", [sample])
+  expect ran.verdicts() == [(1, :damage), (2, :contributes)] and ran.traced() == [(1, 1, 1, 1)]
+}
+
 test "a line that's too narrow stays blamed when the error that it carried is discarded" {
   ran = run("a = in s8\nc = shr s5 a, 1\nout s4 c", [100])
   expect ran.verdicts() == [(2, :damage), (3, :contributes)]
