@@ -461,3 +461,41 @@ test "where every sum wraps, a line is blamed only if it alone would spoil the o
     }
   }
 }
+
+// A sample that goes through narrow lines, one after another, to a wide output.
+fn chain(edit rng: Rng, length: Size, mnemonics: Str) -> List<Line> {
+  steps = List.filled_by(length, _ => {
+    mnemonic = pick(edit rng, mnemonics.words().list())
+    signed("a", mnemonic, rng.between(5, 10), "a", "{rng.between(1, 4)}")
+  })
+
+  [signed("a", "in", rng.between(5, 10), "0")] + steps + [signed("a", "out", 64, "a")]
+}
+
+test "of two narrow lines, giving the blamed ones their widths mends the output" (seed: u64) {
+  var rng = random.new(seed)
+  for _ in 0..20 {
+    var lines = chain(edit rng, 1, "mov neg abs add sub mul and or xor shl shr div rem min max lt")
+    samples: List<i128> = [rng.between(-600, 600)]
+    ran = run(model.source(lines), samples)
+    for site, tally in ran.machine.profile.tallies {
+      if ran.blames(site) {
+        lines[site].width = tally.suggested_width(:signed) else panic("it ran")
+      }
+    }
+
+    expect last_output(lines, samples) == ran.exact().last()
+  }
+}
+
+// None of these steps can undo a wrap, as `abs` does when the machine has 128 as -128.
+test "if a value never comes back into range, every line that it overflows is blamed" (seed: u64) {
+  var rng = random.new(seed)
+  for _ in 0..20 {
+    lines = chain(edit rng, 4, "mov add mul shl")
+    ran = run(model.source(lines), [rng.between(1, 600)])
+    for rank, (_, verdict) in ran.verdicts() {
+      expect verdict == if rank == 0 { :damage } else { :contributes }
+    }
+  }
+}
