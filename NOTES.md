@@ -20,8 +20,8 @@
    value, the earliest is the one reported as first.
 
 ## Other rules
-- An error that a narrower format discards has canceled, if the exact value doesn't need those bits,
-  or if the result is just what that format would have made of the exact value.
+- An error that a narrower format discards has canceled, if the exact value doesn't need those bits.
+  If it does, the line that lost them first is blamed, and the narrower one contributes.
 - When a wrong condition or index makes the machine take another value, the errors in the value that
   it should have taken aren't blamed.
 - A narrow product of two wrapped values can lose lower bits than they had lost. It shares the blame

@@ -299,6 +299,16 @@ test "an overflow isn't harmless because the next line would have lost the same 
   expect ran.verdicts() == [(1, :damage), (2, :contributes)] and ran.traced() == [(1, 1, 1, 1)]
 }
 
+test "wraparound that's used without changing the result's bits can still cancel" {
+  ran = run("a = in s8\nb = abs s8 a\nc = sub s8 b, 200\nout s16 c", [280])
+  expect ran.actual() == [80] and ran.verdicts() == [(1, :harmless), (2, :harmless)]
+}
+
+test "widened errors that offset each other aren't blamed for their sum's own overflow" {
+  ran = run("a = in s8\nb = in s8\nc = add s16 a, 300\nd = sub s9 c, b\nout s16 d", [200, 200])
+  expect ran.verdicts() == [(1, :masked), (2, :harmless), (4, :damage)]
+}
+
 test "a line that's too narrow stays blamed when the error that it carried is discarded" {
   ran = run("a = in s8\nc = shr s5 a, 1\nout s4 c", [100])
   expect ran.verdicts() == [(2, :damage), (3, :contributes)]

@@ -156,7 +156,7 @@ fn Ledger.put_in(edit self, format: Format, actual: i128, exact: i128, here: Ove
   proved require @can_explain(actual - exact, format)
   claim @explains(actual - exact, format.width) and @is_settled()
   claim every loss in @present.items { not loss.is_back_in_range(format, exact) }
-  claim if actual == format.wrap(exact) { @present.spare(format.width) }
+  claim if actual == exact and format.holds(exact) { @present.spare(format.width) }
 
   @enter(format, exact)
   spec restored = @present.sum()
@@ -167,7 +167,8 @@ fn Ledger.put_in(edit self, format: Format, actual: i128, exact: i128, here: Ove
     low_bits.agree_through(@present.sum(), restored, actual - exact, format.width)
   }
 
-  if actual == format.wrap(exact) {
+  // A wrong value keeps its losses, even if this format would have lost the same bits by itself.
+  if actual == format.wrap(exact) and (actual == exact or @is_balanced(format)) {
     proof low_bits.wrap_agrees(format, exact)
     @offset_corruption(format)
     proof low_bits.agree_through(@present.sum(), 0, actual - exact, format.width)
@@ -176,6 +177,11 @@ fn Ledger.put_in(edit self, format: Format, actual: i128, exact: i128, here: Ove
   spec kept = @present.sum()
   if @present.items.size < count { @present.promote_idle_carriers(format) }
   proof low_bits.amounts_agree(@present.sum(), kept)
+}
+
+// Whether the losses all reach the format and add up to nothing, so that any error is a new one.
+fn Ledger.is_balanced(self, format: Format) -> Bool {
+  @present.items.all(loss => loss.reaches(format)) and @present.total(_ => true) == 0
 }
 
 // For when the format's bits are right: the losses that reach them must offset each other.

@@ -68,6 +68,7 @@ pub fn Value.cause(self) -> Cause? {
 
 // The lines that have corrupted a value in this format, and not merely wrapped it.
 pub fn Value.corrupted_by(self, format: Format) -> Sites {
+  if @actual == format.wrap(@exact) { return Sites.new() }
   ledger = @ledger else return Sites.new()
   ledger.present.sites(loss => loss.reaches(format))
 }
@@ -301,17 +302,11 @@ fn mixed_losses(
   if actual == exact or errors_cancel(operation, a, b, exact) { return Losses.new() }
   (first, second) = (a.read_as(format, here), read_second(operation, format, b, here))
   var parts = operand_losses(operation, first, second)
-  is_corrupted = actual != format.wrap(exact)
-  proof if is_corrupted {
+  proof if actual != format.wrap(exact) {
     corruption_has_an_origin(operation, format, first, second, actual, exact, parts)
   }
 
-  parts.retain(loss => if loss.reaches(format) {
-    is_corrupted
-  } else {
-    loss.persists(format, exact)
-  })
-
+  parts.retain(loss => loss.reaches(format) or loss.persists(format, exact))
   Losses.mix(parts, actual -% exact)
 }
 
