@@ -357,6 +357,25 @@ test "mixed errors share the blame, and cancel together" {
   expect run(source, [200, 200, 0, 0, 0, each(200, -400)]).traced() == [(1, 1, 3, 1), (1, 2, 5, 6)]
 }
 
+test "taking away one of two mixed errors doesn't clear it" {
+  // The halved sum is off by just as much as a is, but only half of that is a's.
+  rest = "c = add s16 a, b\nc = shr s16 c, 1\ne = mul s8 x, 5\nc = add s16 c, e\nd = sub s16 c, a"
+  expect run("{two_wraps}{rest}\nout s16 d", [100]).verdicts()
+    == [(2, :damage), (3, :contributes), (6, :contributes)]
+}
+
+test "a line whose wrap offsets its operand's still contributes when the sum is doubled" {
+  ran = run("a = in s8\nb = min s8 a, a\nb = add s8 b, a\nb = add s8 b, b\nout s16 b", [140])
+  expect ran.verdicts() == [(1, :damage), (2, :contributes), (3, :contributes), (4, :contributes)]
+}
+
+test "a line that only carries an error doesn't bring back wraparound that has canceled" {
+  // The second output is twice the first sample.
+  source = "var b = 0\nx = in s8\na = shl s8 x, 1\nb = add s8 a, b\na = sub s8 b, a\nout s16 a"
+  expect run(source, [150, -210]).verdicts()
+    == [(2, :damage), (3, :contributes), (4, :harmless), (5, :contributes)]
+}
+
 test "a wrong choice isn't blamed on the value that the machine never read" {
   choice = each("select s16 c, 5, a", "load s16 cells[c]")
   source = "{two_wraps}array cells = 0, 5\nstore s16 cells[0], a\nc = lt s16 b, 99\n"

@@ -37,6 +37,14 @@ test "a wrap that the losses caused goes to the one that pushed furthest" {
   expect losses.items.map(loss => direction * loss.amount) == [100, 120 - 256, -10]
 }
 
+test "a loss that's scaled to nothing is gone" {
+  var losses = Losses.new()
+  losses.add(loss_at(0, 0, 1 << 100))
+  losses.add(loss_at(1, 1, 3))
+  losses.scale(1 << 28)
+  expect losses.items == [loss_at(1, 1, 3 << 28)]
+}
+
 test "whether a format discards an error depends on its sign" {
   loss = loss_at(0, 0, 256)
   expect not loss.persists(Format { sign: :unsigned, width: 8 }, 200)
