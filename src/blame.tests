@@ -336,6 +336,11 @@ test "a limit that isn't reached doesn't mix the errors that pass it" {
   expect not ran.blames(1) and ran.traced() == [(1, 1, 3, 1)]
 }
 
+test "a narrow shift still contributes after a limit that isn't reached" {
+  ran = run("a = in s9\nb = shr s8 a, 1\nc = min s9 b, 11\nout s16 c", [-502])
+  expect ran.verdicts() == [(1, :damage), (2, :contributes)]
+}
+
 test "mixed errors share the blame, and cancel together" {
   source = """
     var total = 0
