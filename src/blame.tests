@@ -533,3 +533,18 @@ test "if a value never comes back into range, every line that it overflows is bl
     }
   }
 }
+
+test "a limit that isn't reached changes no verdict" (seed: u64) {
+  var rng = random.new(seed)
+  for _ in 0..20 {
+    var lines = chain(edit rng, 1, "add mul xor shr div rem abs max")
+    samples: List<i128> = [rng.between(-600, 600)]
+    ran = run(model.source(lines), samples)
+
+    // It's the top of the narrowest format that holds both the machine's value and the exact one.
+    needed = ran.machine.profile.tallies[2].suggested_width(:signed) else panic("it ran")
+    width = max(needed, lines[1].width)
+    lines.insert(2, signed("a", "min", width, "a", "{(1 << (width - 1)) - 1}"))
+    expect run(model.source(lines), samples).verdicts() == ran.verdicts()
+  }
+}
