@@ -65,6 +65,10 @@ pub fn Loss.persists(self, format: Format, exact: i128) -> Bool {
     return not (own.holds(exact) or Format { ..own, sign: format.sign }.holds(exact))
   }
 
+  // A carrier that was used whole may have the sum of what it would lose of an operand and of a
+  // result. That doesn't say which bits it loses, so it stays as long as what it carries does.
+  if @is_carrier() and @format is none { return true }
+
   // Any other error is gone if it's wholly above the bits of the format and of the exact number.
   lowest_bit = @amount & (0 -% @amount)
   limit = if format.sign is :signed { lowest_bit / 2 } else { lowest_bit }
