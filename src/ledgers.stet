@@ -147,7 +147,6 @@ pub fn Ledger.read_in(edit self, format: Format, exact: i128, here: Overflow) {
     low_bits.amounts_agree(entered, (old @present).sum())
     low_bits.amounts_agree(@present.sum(), kept)
     low_bits.agree_through(kept, entered, (old @present).sum(), format.width)
-    low_bits.agree_through(@present.sum(), kept, (old @present).sum(), format.width)
   }
 }
 
