@@ -4,6 +4,14 @@
 - **Have two lines' errors canceled when they add up to nothing?** We say yes, if that leaves the
   value right. They aren't blamed for a later error from a third line, though widening just one of
   them would change the output. Once either is taken away, the other is blamed again.
+- **Should a line be blamed if its error would only show once another line is widened?** We say no.
+  That's an operand that `min`, `max` or a wrong choice passes over, or bits that a narrow line
+  discards. Blaming it would save a second run, but name lines whose errors aren't in the output.
+- **Should a routine with no `in`, even an empty file, be refused when samples are piped to it?** It
+  runs once and ignores them, so an empty routine exits with 0. A named file of samples is refused.
+- **Is an empty field, as in `1,,2`, a mistake?** It's skipped, which shifts interleaved channels.
+- **Should arrays have a lower limit?** One of 20 million elements takes 760 MB, and the largest
+  that's accepted would take 170 GB. A limit would turn running out of memory into a message.
 
 ## Rules that must always hold
 1. A suggested width holds every value observed at that instruction.

@@ -60,6 +60,7 @@ from standard input if there's no file. For a binary recording, add `--raw` and 
 | 1 | An output was wrong |
 | 2 | The command line, the routine or the samples couldn't be read, or output couldn't be written |
 | 3 | A trap stopped the run, or `resize` couldn't size an instruction |
+| 141 | Whatever was reading the output closed it, as `head` does |
 
 Samples are streamed, so memory doesn't grow with a recording. Expect some 50 to 80 million
 instructions a second, or about 5 million when nearly every value is wrapped. A value with errors
@@ -112,6 +113,9 @@ There are two limits:
 - Where one line has overflowed into a running sum more than once, its error may be dated and ranked
   by the earliest of those.
 
+Verdicts are about the routine as it's written. Widening one line can uncover an error that it had
+discarded or offset, so profile again after a change.
+
 ## How far it's checked
 
 Proved, for every input:
@@ -140,7 +144,7 @@ Proved, for every input:
   just the lines that remain in it are blamed. No other instruction that completes adds to the blame,
   so a run with no wrong output and no trap has no `damage` and no `contributes`.
 - **Memory.** A value keeps a bounded number of entries for each line and format, however often that
-  line overflows.
+  line overflows. At most 32 bytes of an unfinished sample are kept from one read to the next.
 
 Only tested:
 - That each operation computes what the table says, that registers and arrays hold what was put in
@@ -150,7 +154,9 @@ Only tested:
 - How an error is divided among lines, and so which of them remain in a wrong value. That includes a
   line whose error is added and then taken away while another's stays, and the choice between
   `harmless` and `masked`. In random sums of three narrow lines, widening a blamed line has to change
-  the output, and widening all that are blamed has to make it right.
+  the output, and widening all that are blamed has to make it right. That has to mend two narrow
+  lines in a row too, and a value that only grows has to blame every line that it overflows. The
+  proofs alone would let one line take over another's error.
 - Which overflow is blamed for a trap.
 - That a resized routine gives exact outputs on the same data.
 - Reading routines and samples, and printing the report.
