@@ -15,6 +15,7 @@ fn with_tool(scene: fn()) {
       ("count", "repeat 3 as i\nout u1 i\nend"),
       ("invert", "x = in u8\nx = div u8 100, x\nout u8 x"),
       ("typo", "x = in s8\nout s8 y"),
+      ("pair", "a = in s8\nb = in s8\nout s8 a\nout s8 b\n"),
       ("quiet", "10 20\n-4 -8"),
     ],
     scene,
@@ -112,5 +113,22 @@ test "bad input is refused with no report" with scenarios {
     expect run_command("profile count quiet")
       == refusal("samples were given, but the routine has no `in`")
     expect run_command("profile mean gone") == refusal("\"gone\": no such file or folder")
+  })
+}
+
+test "an empty field is a bad sample, and the samples before it are run" with scenarios {
+  with_tool(() => {
+    refused = refusal("samples: line 2: empty field")
+    expect run_command("profile pair", input: "1,100\n,101\n3,102\n4,103\n") == refused
+    expect run_command("run pair", input: "1,100\n2, ,102\n4,103\n")
+      == CommandResult { ..refused, stdout: "1 1\n100 100\n" }
+  })
+}
+
+test "a comma may end a line, and commas in comments don't count" with scenarios {
+  with_tool(() => {
+    input = "# left,,right\r\n1, 100,  # ,,\r\n\r\n2 ,\t101,\r\n3,102,"
+    expect run_command("run pair", input: input)
+      == CommandResult { stdout: "1 1\n100 100\n2 2\n101 101\n3 3\n102 102\n" }
   })
 }
