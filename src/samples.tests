@@ -49,3 +49,43 @@ test "each raw encoding, wherever it's cut" {
   expect decode_all(:u32be, stream, size) == [0xfe0102ff]
   expect decode_all(:s16le, stream[..3], size) fails :cut_short
 }
+
+// The samples that are read from a text, and the message that stops it, if any.
+fn outcome(text: Str, piece_size: Size) -> (List<i128>, Text?) {
+  var decoder = Decoder.new(none), samples = List<i128>()
+  for piece in text.bytes.chunks(piece_size) {
+    decoder.decode(piece, edit samples) catch e { return (samples, "{e}") }
+  }
+
+  (samples + decoder.finish(), none)
+}
+
+// What that should be: every field that a comma ends has a sample in it.
+fn outcome_by_fields(text: Str) -> (List<i128>, Text?) {
+  var samples = List<i128>()
+  for index, line in text.split('\n').list() {
+    for row in line.split('\r') {
+      fields = row.cut('#').0.split(',').list()
+      for at, field in fields {
+        if field.is_blank() and at < fields.size - 1 {
+          return (samples, "line {index + 1}: empty field")
+        }
+
+        for word in field.words() { samples.push(word.to_int() else panic("it has only digits")) }
+      }
+    }
+  }
+
+  (samples, none)
+}
+
+test "no short text has an empty field that's skipped, wherever it's cut" {
+  var texts: List<Text> = [""]
+  for size in 1..=6 {
+    texts = texts.flat_map(text => "7, \t\r\n#".char_list().map(next => "{text}{next}"))
+    for text in texts {
+      expected = outcome_by_fields(text)
+      for piece_size in 1..=size { expect (text, outcome(text, piece_size)) == (text, expected) }
+    }
+  }
+}
