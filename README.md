@@ -46,8 +46,12 @@ while it's wrapped.
     rangeprof resize ROUTINE [SAMPLES]    # prints the routine with the suggested widths
 
 Samples are integers, with white space or commas between them and comments after `#`. They come
-from standard input if there's no file. For a binary recording, add `--raw` and one of `s8`, `u8`,
-`s16le`, `s16be`, `u16le`, `u16be`, `s32le`, `s32be`, `u32le` and `u32be`:
+from standard input if there's no file. A comma must follow a sample on its own line. Any other, as
+in `1,,2` or `,101`, marks an empty field, which is a bad sample. One comma may follow a line's last
+sample, so **a line's missing last field goes unnoticed**, and shifts interleaved channels.
+
+For a binary recording, add `--raw` and one of `s8`, `u8`, `s16le`, `s16be`, `u16le`, `u16be`,
+`s32le`, `s32be`, `u32le` and `u32be`:
 
     head -c 65536 /dev/urandom | tmp/rangeprof profile examples/cic.fx --raw s8
     head -c 65536 /dev/urandom | tmp/rangeprof resize examples/power.fx --raw s8

@@ -73,7 +73,7 @@ test "a trap is reported though a later sample is bad" with scenarios {
 }
 
 test "a run ends the same way wherever its input pauses" with scenarios {
-  input = "5 20 {each("4", "0", "x")} {each("4", "0", "x")}\n"
+  input = "5 20 {each("4", "0", "x", ",")} {each("4", "0", "x", ",")}\n"
   pause = each(1..input.size)
   with_tool(() => {
     whole = run_command("run invert", input: input)

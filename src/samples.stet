@@ -16,12 +16,13 @@ pub table Raw | sign: Sign | width: Width | is_big_endian: Bool {
   u32be       | :unsigned  | 32           | true
 }
 
-pub type BadSamples = not_a_number(line: Int) | cut_short
+pub type BadSamples = not_a_number(line: Int) | empty_field(line: Int) | cut_short
 
 pub BadSamples is Shown {
   fn text(self) -> LogLine {
     match self {
       :not_a_number(line) => "line {line}: expected an integer of up to 64 bits"
+      :empty_field(line) => "line {line}: empty field"
       :cut_short => "the last sample is cut short"
     }
   }
@@ -38,6 +39,7 @@ pub type Decoder {
   partial: List<u8> = [],  // the start of a sample that the last piece didn't finish
   line: Int = 1,
   is_in_comment: Bool = false,
+  field_has_sample: Bool = false,  // since the last comma, or the start of the line
 }
 
 pub fn Decoder.new(raw: Raw?) -> Decoder { Decoder { raw } }
@@ -84,10 +86,14 @@ fn Decoder.decode_text(edit self, piece: [u8], edit samples: List<i128>) fails B
       @partial.extend(rest[..end])
       samples.push(@number(@partial))
       @partial.clear()
+      @field_has_sample = true
     } else if end > 0 and not @is_in_comment {
       samples.push(@number(rest[..end]))
+      @field_has_sample = true
     }
 
+    if rest[end] == ',' and not (@field_has_sample or @is_in_comment) { fail :empty_field(@line) }
+    if rest[end] is ',' | '\r' | '\n' { @field_has_sample = false }
     if rest[end] == '#' { @is_in_comment = true }
     if rest[end] is '\r' | '\n' { @is_in_comment = false }
     if rest[end] == '\n' { @line += 1 }
