@@ -16,6 +16,8 @@ fn with_tool(scene: fn()) {
       ("invert", "x = in u8\nx = div u8 100, x\nout u8 x"),
       ("typo", "x = in s8\nout s8 y"),
       ("pair", "a = in s8\nb = in s8\nout s8 a\nout s8 b\n"),
+      ("empty", ""),
+      ("declarations", "# A filter.\nvar sum = 0\narray taps = 1, 2, 1\n"),
       ("quiet", "10 20\n-4 -8"),
     ],
     scene,
@@ -131,4 +133,17 @@ test "a comma may end a line, and commas in comments don't count" with scenarios
     expect run_command("run pair", input: input)
       == CommandResult { stdout: "1 1\n100 100\n2 2\n101 101\n3 3\n102 102\n" }
   })
+}
+
+test "every command refuses a routine that has no instructions" with scenarios {
+  (command, file) = (each("profile", "run", "resize"), each("empty", "declarations"))
+  with_tool(() => {
+    refused = refusal("{file}: the routine has no instructions")
+    expect run_command("{command} {file}", input: "1 2 3\n") == refused
+    expect run_command("{command} {file} quiet") == refused
+  })
+}
+
+test "a routine with no input doesn't wait for any" with scenarios {
+  with_tool(() => { expect start_command("run count").wait_for_exit(1s) == 1 })
 }
