@@ -11,6 +11,9 @@ const name_bytes = ascii_set_where(c => c.is_letter() or c.is_digit() or c == '_
 const number_bytes = ascii_set_where(c => c.is_letter() or c.is_digit() or c is '-' | '+')
 
 pub fn assemble(source: Str) -> Routine fails Mistake {
+  // A routine that does nothing would pass as clean.
+  claim if succeeds { not result.instructions.is_empty() }
+
   var assembler = Assembler {}
   for index, line in source.lines() {
     assembler.line = index + 1
