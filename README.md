@@ -73,7 +73,10 @@ from many lines is slower still: a sum that 128 lines keep overflowing into ran 
 ## The machine
 
 A routine runs from top to bottom, again and again, until the samples run out. One with no `in` runs
-once. Every instruction has a format F, from `s1` to `s64` or from `u1` to `u64`. It wraps its
+once, without reading standard input. One with no instructions is refused, and comments, `var` and
+`array` aren't instructions.
+
+Every instruction has a format F, from `s1` to `s64` or from `u1` to `u64`. It wraps its
 operands into F, computes, and wraps the result into F. Indexes, shift counts and conditions are
 read as they are. An operand is a name, or a number such as `-12` or `0xff`. Names keep their
 values from one pass to the next, and `#` starts a comment.
@@ -149,6 +152,7 @@ Proved, for every input:
   so a run with no wrong output and no trap has no `damage` and no `contributes`.
 - **Memory.** A value keeps a bounded number of entries for each line and format, however often that
   line overflows. At most 32 bytes of an unfinished sample are kept from one read to the next.
+- **Routines.** The assembler never accepts a routine that has no instructions.
 
 Only tested:
 - That each operation computes what the table says, that registers and arrays hold what was put in

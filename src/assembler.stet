@@ -6,11 +6,12 @@ import ./operations { Operation }
 import ./routines { Action, Element, Instruction, Loop, Register, Routine }
 
 pub data Mistake { line: Int, message: Text }
+pub data NoInstructions {}
 
 const name_bytes = ascii_set_where(c => c.is_letter() or c.is_digit() or c == '_')
 const number_bytes = ascii_set_where(c => c.is_letter() or c.is_digit() or c is '-' | '+')
 
-pub fn assemble(source: Str) -> Routine fails Mistake {
+pub fn assemble(source: Str) -> Routine fails Mistake | NoInstructions {
   // A routine that does nothing would pass as clean.
   claim if succeeds { not result.instructions.is_empty() }
 
@@ -32,6 +33,7 @@ pub fn assemble(source: Str) -> Routine fails Mistake {
     fail Mistake { line: open.line, message: "this `repeat` has no `end`" }
   }
 
+  if assembler.routine.instructions.is_empty() { fail NoInstructions {} }
   assembler.routine
 }
 

@@ -1,5 +1,5 @@
 fn mistake(source: Str) -> Text {
-  _ = assemble(source) catch e { return "{e.line}: {e.message}" }
+  _ = assemble(source) catch Mistake(e) { return "{e.line}: {e.message}" }
   "none"
 }
 

@@ -1,7 +1,7 @@
 import cli
 import io
 import system
-import ./assembler { Mistake }
+import ./assembler { Mistake, NoInstructions }
 import ./machine { Machine }
 import ./profiles { Output }
 import ./report
@@ -43,6 +43,7 @@ fn main() -> u8 {
     message: LogLine = match e {
       Mistake(mistake) =>
         "{job.routine}: line {mistake.line}: {system.unquoted_line(mistake.message)}"
+      NoInstructions(_) => "{job.routine}: the routine has no instructions"
       BadSamples(problem) => "samples: {problem}"
       Mismatch(mismatch) => mismatch.message
       io.Error(error) => "{error}"
