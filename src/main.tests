@@ -18,6 +18,8 @@ fn with_tool(scene: fn()) {
       ("pair", "a = in s8\nb = in s8\nout s8 a\nout s8 b\n"),
       ("empty", ""),
       ("declarations", "# A filter.\nvar sum = 0\narray taps = 1, 2, 1\n"),
+      ("crowded", "array taps = 1, 2, 1\narray history[16777214]\nx = in s8\nout s8 x\n"),
+      ("huge", "array t[4294967295]\nx = in s8\nout s8 x\n"),
       ("quiet", "10 20\n-4 -8"),
     ],
     scene,
@@ -146,4 +148,12 @@ test "every command refuses a routine that has no instructions" with scenarios {
 
 test "a routine with no input doesn't wait for any" with scenarios {
   with_tool(() => { expect start_command("run count").wait_for_exit(1s) == 1 })
+}
+
+test "arrays that are too large are refused" with scenarios {
+  with_tool(() => {
+    message = "a routine's arrays may have up to 16,777,216 elements in all"
+    expect run_command("profile crowded", input: "1\n") == refusal("crowded: line 2: {message}")
+    expect run_command("run huge", input: "1\n") == refusal("huge: line 1: {message}")
+  })
 }
