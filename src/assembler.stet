@@ -15,6 +15,9 @@ pub fn assemble(source: Str) -> Routine fails Mistake | NoInstructions {
   // A routine that does nothing would pass as clean.
   claim if succeeds { not result.instructions.is_empty() }
 
+  // However they're declared, its arrays fit in memory.
+  claim if succeeds { result.arrays.sum(array => array.size) <= 16_777_216 }
+
   var assembler = Assembler {}
   for index, line in source.lines() {
     assembler.line = index + 1
