@@ -7,8 +7,6 @@
 - **Should a line be blamed if its error would only show once another line is widened?** We say no.
   That's an operand that `min`, `max` or a wrong choice passes over, or bits that a narrow line
   discards. Blaming it would save a second run, but name lines whose errors aren't in the output.
-- **Should arrays have a lower limit?** One of 20 million elements takes 760 MB, and the largest
-  that's accepted would take 170 GB. A limit would turn running out of memory into a message.
 
 ## Rules that must always hold
 1. A suggested width holds every value observed at that instruction.
@@ -24,7 +22,8 @@
 8. Every wrong value has an overflow to blame, and no right one has. Of the errors that remain in a
    value, the earliest is the one reported as first.
 9. A comma with no sample before it is never skipped, wherever the input pauses.
-10. A routine that has no instructions is refused with a message, and never passes as clean.
+10. A routine that has no instructions, or too many elements, is refused with a message, and never
+    passes as clean.
 
 ## Other rules
 - An error that a narrower format discards has canceled, if the exact value doesn't need those bits.
@@ -45,5 +44,5 @@
 - A run with no samples is refused, so that an empty recording can't pass as a clean one.
 - A routine with no `in` is refused if a file of samples is named.
 - `resize` keeps each instruction's sign, unless only the other one holds its values in 64 bits.
-- A loop's count and an array's size run from 1 to 2^32 - 1. An element takes about 40 bytes, and a
-  few hundred more for each line whose error it holds.
+- A loop's count runs from 1 to 2^32 - 1, and an array has at least one element. An element takes
+  about 40 bytes, and a few hundred more for each line whose error it holds.

@@ -95,6 +95,9 @@ values from one pass to the next, and `#` starts a comment.
 | `x = div F a, b`, and `rem` | Division, which rounds toward zero |
 | `x = lt F a, b`, and `le`, `eq` | 1 if a < b, a ≤ b or a = b, and otherwise 0 |
 
+All of a routine's arrays together, in either form, may have up to 16,777,216 elements. That many
+take about 640 MB.
+
 Wraparound can still cancel after `mov`, `neg`, `add`, `sub`, `mul`, `and`, `or`, `xor`, `shl`,
 `select`, `load` and `store`. A wrapped value is *used* when it's widened, when it's an index, a
 shift count or a condition, and by every other instruction. If a value is meant to wrap, as a phase
@@ -152,7 +155,8 @@ Proved, for every input:
   so a run with no wrong output and no trap has no `damage` and no `contributes`.
 - **Memory.** A value keeps a bounded number of entries for each line and format, however often that
   line overflows. At most 32 bytes of an unfinished sample are kept from one read to the next.
-- **Routines.** The assembler never accepts a routine that has no instructions.
+- **Routines.** The assembler never accepts a routine that has no instructions, or more than
+  16,777,216 elements.
 
 Only tested:
 - That each operation computes what the table says, that registers and arrays hold what was put in

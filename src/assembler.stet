@@ -8,6 +8,9 @@ import ./routines { Action, Element, Instruction, Loop, Register, Routine }
 pub data Mistake { line: Int, message: Text }
 pub data NoInstructions {}
 
+// In all of a routine's arrays together.
+const max_elements = 16_777_216
+
 const name_bytes = ascii_set_where(c => c.is_letter() or c.is_digit() or c == '_')
 const number_bytes = ascii_set_where(c => c.is_letter() or c.is_digit() or c is '-' | '+')
 
@@ -15,7 +18,7 @@ pub fn assemble(source: Str) -> Routine fails Mistake | NoInstructions {
   // A routine that does nothing would pass as clean.
   claim if succeeds { not result.instructions.is_empty() }
 
-  // However they're declared, its arrays fit in memory.
+  // However they're declared, its arrays are within the limit.
   claim if succeeds { result.arrays.sum(array => array.size) <= 16_777_216 }
 
   var assembler = Assembler {}
@@ -66,8 +69,10 @@ type Assembler {
   line: Int = 0,
   registers: Map<Text, Register> = Map(),
   arrays: Map<Text, Size> = Map(),
+  elements: Size = 0,
   open_loops: List<OpenLoop> = [],
 }
+  claim @elements == @routine.arrays.sum(array => array.size) and @elements <= max_elements
 
 fn Assembler.statement(edit self, edit words: Scanner) {
   first = read_name(edit words)
@@ -109,20 +114,35 @@ fn Assembler.declare_array(edit self, edit words: Scanner) {
   if @arrays.has(name) { fail words.error("there's already an array named `{name}`") }
   var numbers = List<i128>()
   if words.eat_token("[") {
-    numbers.grow_by(read_count(edit words), 0)
+    size = read_number(edit words)
+    @check_room(size, words)
+    numbers.grow_by(to_count(size, words), 0)
     words.expect_token("]")
   } else {
     words.expect_token("=")
-    numbers.push(read_number(edit words))
-    while words.eat_token(",") { numbers.push(read_number(edit words)) }
+    loop {
+      number = read_number(edit words)
+      @check_room(numbers.size + 1, words)
+      numbers.push(number)
+      if not words.eat_token(",") { break }
+    }
   }
 
   @arrays[name] = @routine.arrays.size
+  @elements += numbers.size
   @routine.arrays.push(numbers)
 }
 
+fn Assembler.check_room(self, array_size: i128, words: Scanner) {
+  if array_size > max_elements - @elements {
+    fail words.error(
+      "a routine's arrays may have up to {max_elements.with_commas()} elements in all"
+    )
+  }
+}
+
 fn Assembler.begin_loop(edit self, edit words: Scanner) {
-  count = read_count(edit words)
+  count = to_count(read_number(edit words), words)
   counter = @new_register(0)
   counter_name = if words.eat_keyword("as", name_bytes) {
     some(@read_new_name(edit words))
@@ -246,8 +266,7 @@ fn read_number(edit words: Scanner) -> i128 {
     else fail words.error("expected an integer of up to 64 bits")
 }
 
-fn read_count(edit words: Scanner) -> Size {
-  count = read_number(edit words)
+fn to_count(count: i128, words: Scanner) -> Size {
   if not 1 <= count <= u32.max_value() {
     fail words.error("expected a positive count of up to 32 bits")
   }

@@ -54,9 +54,30 @@ test "lines that end in a bare CR are refused, and never hidden in a comment" {
 test "mistakes in arrays" {
   expect mistake("x = load s8 a[0]") == "1: there's no array named `a`"
   expect mistake("array a[2]\narray a = 1") == "2: there's already an array named `a`"
-  expect mistake(each("array a[0]", "array a[0x100000000]"))
+  expect mistake(each("array a[0]", "array a[-1]"))
     == "1: expected a positive count of up to 32 bits"
   expect mistake("array a = 1,") == "1: expected an integer of up to 64 bits"
+}
+
+const too_many = "a routine's arrays may have up to 16,777,216 elements in all"
+
+test "an array is refused, however far past the limit it is" {
+  expect mistake("array a[{each("16777217", "0x100000000", "0xffffffffffffffff")}]")
+    == "1: {too_many}"
+}
+
+test "arrays of either form share the limit, and the one that passes it is the mistake" {
+  small = each("array b[3]", "array b = 1, 2, 1")
+  expect mistake("array a[16777213]\n{small}\nout s8 1") == "none"
+  expect mistake("{small}\narray a[16777213]\nout s8 1") == "none"
+  expect mistake("array a[16777214]\n{small}\narray c[1]") == "2: {too_many}"
+  expect mistake("{small}\nout s8 1\narray a[16777214]") == "3: {too_many}"
+}
+
+test "a loop's count has its own limit" {
+  expect mistake("repeat 0xffffffff\nout s8 1\nend") == "none"
+  expect mistake("repeat {each("0", "0x100000000")}")
+    == "1: expected a positive count of up to 32 bits"
 }
 
 test "mistakes in loops" {

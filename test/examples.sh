@@ -68,6 +68,18 @@ expect_exit 1 profile channels.fx bursts
 [ "$(grep -c ' = mul .* damage$' out)" = 2 ]
 [ "$(grep -c ' harmless$' out)" = 2 ]
 
+# A routine with as many elements as it may have runs.
+cat > largest.fx <<'END'
+array taps = 1, 2, 1
+array history[16777213]
+x = in s8
+store s8 history[16777212], x
+x = load s8 history[16777212]
+out s8 x
+END
+echo 7 | expect_exit 0 run largest.fx
+expect_text '7 7'
+
 # Lost output has its own exit code, so that it isn't taken for a finding.
 if [ -w /dev/full ]; then
   code=0
