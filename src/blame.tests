@@ -265,6 +265,32 @@ test "a narrow copy that's taken away again isn't blamed along with the original
   expect ran.verdicts() == [(2, :damage), (3, :harmless), (4, :masked)]
 }
 
+// Given 280, line 1 loses 256, and line 2 is too narrow for it as well.
+const wrapped_copy = "a = in s8\nb = mov s8 a\n"
+
+test "a copy that's subtracted and added back is harmless" {
+  copied = each("mov s8 a", "add s8 a, 5")
+  steps = each("c = sub s16 a, b\nd = add s16 c, b", "c = sub s16 b, a\nd = sub s16 b, c")
+  ran = run("a = in s8\nb = {copied}\n{steps}\nout s16 d", [280])
+  expect ran.verdicts() == [(1, :damage), (2, :harmless)]
+}
+
+test "a copy that's subtracted and added back in its own format is harmless" {
+  ran = run("{wrapped_copy}c = sub s8 a, b\nd = add s8 c, b\nout s16 d", [280])
+  expect ran.verdicts() == [(1, :damage), (2, :harmless), (4, :contributes)]
+}
+
+test "a copy that's added back still contributes if the output depends on it" {
+  steps = each(
+    "c = sub s16 a, b\nc = add s16 c, b",
+    "c = sub s16 a, b\nc = mul s16 c, 2",
+    "c = sub s8 a, b",  // This discards what the copy loses, before that's added back.
+  )
+
+  ran = run("{wrapped_copy}{steps}\nd = add s16 c, b\nout s16 d", [280])
+  expect ran.verdicts() == [(1, :damage), (2, :contributes)]
+}
+
 test "an error that a narrower format discards isn't blamed, though another stays" {
   source = """
     x = in s8

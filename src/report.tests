@@ -50,3 +50,26 @@ test "a trap is traced like a wrong output" {
       Its first overflow was at line 1 (x = in u8) after 1 sample.
     """)
 }
+
+test "the report of a copy that's subtracted and added back" {
+  source = "a = in s8\nb = mov s8 a\nc = sub s16 a, b\nd = add s16 c, b\nout s16 d\n"
+  expect report_of(source, [280]) == """
+    1 sample, 1 output, 1 wrong.
+
+    line  instruction       results  operands              bits  signed  unsigned  overflows  verdict
+       1  a = in s8             280                    00011000     s10        u9          1  damage
+       2  b = mov s8 a          280                    00011000     s10        u9          1  harmless
+       3  c = sub s16 a, b        0            0000000000000000      s1        u1          0
+       4  d = add s16 c, b      280            0000000100011000     s10        u9          0
+       5  out s16 d             280            0000000100011000     s10        u9          0
+
+    1 wrong output at line 5 (out s16 d).
+      Output 1 is 24, and should be 280.
+      Its first overflow was at line 1 (a = in s8) after 1 sample.
+
+    bits: 0 always zero, 1 always one, s the sign or a copy of it, x varies
+    harmless: its wraparound never changed a result that used it
+    damage: it was the first overflow behind a wrong output or a trap
+
+    """
+}
