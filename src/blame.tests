@@ -574,3 +574,44 @@ test "a limit that isn't reached changes no verdict" (seed: u64) {
     expect run(model.source(lines), samples).verdicts() == ran.verdicts()
   }
 }
+
+// Two lines that leave x in d, by subtracting and adding y in some order.
+fn round_trip(edit rng: Rng, width: Size, x: Str, y: Str) -> List<Line> {
+  match rng.below(4) {
+    0 => [signed("c", "sub", width, x, y), signed("d", "add", width, "c", y)]
+    1 => [signed("c", "sub", width, x, y), signed("d", "add", width, y, "c")]
+    2 => [signed("c", "sub", width, y, x), signed("d", "sub", width, y, "c")]
+    else => [signed("c", "add", width, x, y), signed("d", "sub", width, "c", y)]
+  }
+}
+
+test "subtracting a value and adding it back whole changes nobody's blame" (seed: u64) {
+  var rng = random.new(seed)
+  mnemonics = "mov mov mov neg abs add sub mul and or xor shl shr div rem min max".words().list()
+  names: List<Text> = ["a", "g", "h"]
+  for _ in 0..20 {
+    var lines = [signed("a", "in", 8, "0")] + List.filled_by(2, at => {
+      (mnemonic, from) = (pick(edit rng, mnemonics), pick(edit rng, names[..at + 1]))
+      signed(names[at + 1], mnemonic, rng.between(7, 9), from, "{rng.between(1, 4)}")
+    })
+
+    (x, y) = (pick(edit rng, names), pick(edit rng, names))
+    samples: List<i128> = [rng.between(-600, 600)]
+    direct = run(model.source(lines + [signed("d", "out", 32, x)]), samples)
+    lines += round_trip(edit rng, 32, x, y) + [signed("d", "out", 32, "d")]
+    ran = run(model.source(lines), samples)
+    for site in 0..names.size { expect ran.blames(site) == direct.blames(site) }
+  }
+}
+
+test "where every sum wraps, a value that's subtracted and added back isn't blamed" (seed: u64) {
+  var rng = random.new(seed)
+  mnemonics = "mov neg add sub mul shl".words().list()
+  for _ in 0..20 {
+    made = signed("b", pick(edit rng, mnemonics), 8, "a", "{rng.between(1, 5)}")
+    lines = [signed("a", "in", 8, "0"), made]
+      + round_trip(edit rng, 8, "a", "b")
+      + [signed("d", "out", 16, "d")]
+    expect not run(model.source(lines), [rng.between(-600, 600)]).blames(1)
+  }
+}
