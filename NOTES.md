@@ -1,12 +1,10 @@
 # Notes
 
 ## Open questions about the spec
-- **Have two lines' errors canceled when they add up to nothing?** We say yes, if that leaves the
-  value right. They aren't blamed for a later error from a third line, though widening just one of
-  them would change the output. Once either is taken away, the other is blamed again.
-- **Should a line be blamed if its error would only show once another line is widened?** We say no.
-  That's an operand that `min`, `max` or a wrong choice passes over, or bits that a narrow line
-  discards. Blaming it would save a second run, but name lines whose errors aren't in the output.
+- **Is a value subtracted "whole" by a line that's too narrow for its error?** We say no. With
+  `a = in s16`, `b = mov s6 a`, `c = sub s8 a, b` and `d = add s8 c, b` on 469, b's error makes c
+  wrap, and b's line is blamed along with d's. Widening b's alone changes nothing, but widening d's
+  alone leaves the output wrong. Letting b's line off would usually cost a second profile.
 
 ## Rules that must always hold
 1. A suggested width holds every value observed at that instruction.
@@ -14,7 +12,7 @@
    something else is wrong with that value.
 3. Signed and unsigned uses are judged separately.
 4. No wrong output goes unreported, and each is traced to a line whose error is really in it. A line
-   whose error is in a wrong output is never called harmless or masked. README.md gives the two
+   whose error is in a wrong output is never called harmless or masked. README.md gives the
    limits on this tracing.
 5. A bit that's reported as always zero or always one never had the other value.
 6. If I apply all the suggested widths, the same data gives exact outputs.
@@ -24,8 +22,15 @@
 9. A comma with no sample before it is never skipped, wherever the input pauses.
 10. A routine that has no instructions, or too many elements, is refused with a message, and never
     passes as clean.
+11. A line whose value is subtracted and added back whole isn't blamed for that, and a line whose
+    error is really in a wrong output still is.
 
 ## Other rules
+- Two lines' errors that add up to nothing, and leave a value right, have canceled. They aren't
+  blamed for a later error from a third line. Once either is taken away, the other is blamed again.
+- A line needn't be blamed if its error would only show once another line is widened. That's an
+  operand that `min`, `max` or a wrong choice passes over, bits that a narrow line discards, or a
+  narrow copy b of a wrapped a in `(a - b) + a`. In `(b - a) + a`, which is b, the copy contributes.
 - An error that a narrower format discards has canceled, if the exact value doesn't need those bits.
   If it does, the line that lost them first is blamed, and the narrower one contributes.
 - When a wrong condition or index makes the machine take another value, the errors in the value that

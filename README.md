@@ -112,16 +112,20 @@ Each line's part of an error is followed on its own, through sums, differences, 
 arrays and `select`, and through products and left shifts by a right value. Once that part has
 canceled, the line isn't blamed, even if another line's error keeps the value wrong. The same goes
 for an error that was widened, squared or otherwise used, and then added and taken away again.
+The order makes no difference: neither `(a + b) - b` nor `(a - b) + b` blames the line that makes b,
+even if b is a narrow copy of a.
 
 The errors that remain share the blame, and the earliest is first. A line that's too narrow for a
 wrong value that passes through it contributes. A line whose overflows reach no wrong output and no
 trap is `harmless`, or `masked` if it corrupted a value on the way.
 
-There are two limits:
+There are three limits:
 - Errors from two lines that any other step mixes, such as a right shift of their sum, may go on
   sharing the blame. Taking away the whole result clears them, but taking away one of them doesn't.
 - Where one line has overflowed into a running sum more than once, its error may be dated and ranked
   by the earliest of those.
+- A value isn't subtracted whole by a line that's too narrow for its error. Its own line may then
+  still be blamed, mostly when it's added back in a wider format or in a sum that overflows.
 
 Verdicts are about the routine as it's written. Widening one line can uncover an error that it had
 discarded or offset, so profile again after a change.
@@ -164,14 +168,15 @@ Only tested:
   separate model on big integers. That also checks the counts of overflows, that records hold nothing
   extra, and that a reported overflow really happened at that line and sample.
 - How an error is divided among lines, and so which of them remain in a wrong value. That includes a
-  line whose error is added and then taken away while another's stays, and the choice between
-  `harmless` and `masked`. In random sums of three narrow lines, widening a blamed line has to change
-  the output, and widening all that are blamed has to make it right. That has to mend two narrow
-  lines in a row too, and a value that only grows has to blame every line that it overflows. The
-  proofs alone would let one line take over another's error.
+  line whose error is added and then taken away while another's stays, one whose value is subtracted
+  and added back, and the choice between `harmless` and `masked`. In random sums of three narrow
+  lines, widening a blamed line has to change the output, and widening all that are blamed has to
+  make it right. That has to mend two narrow lines in a row too, and a value that only grows has to
+  blame every line that it overflows. The proofs alone would let one line take over another's error.
 - Which overflow is blamed for a trap.
 - That a resized routine gives exact outputs on the same data.
-- Reading routines and samples, and printing the report.
+- Reading routines and samples, and printing the report. The rule for commas is tried on every text
+  of up to six digits, separators and `#`, read in pieces of every size.
 
 Checked as it runs: that the assembler names only registers and arrays that exist, and that no count
 outgrows 64 bits.

@@ -291,6 +291,52 @@ test "a copy that's added back still contributes if the output depends on it" {
   expect ran.verdicts() == [(1, :damage), (2, :contributes)]
 }
 
+test "a copy is blamed again when what was subtracted from it is added back" {
+  taken = each("a", "e")
+  steps = "e = add s8 a, 5\nc = sub s16 b, {taken}\nd = add s16 c, {taken}"
+  expect run("{wrapped_copy}{steps}\nout s16 d", [280]).verdicts()
+    == [(1, :damage), (2, :contributes), (3, :harmless)]
+}
+
+test "a copy that has canceled isn't blamed when its original is added again" {
+  steps = each(
+    "c = sub s16 a, b",
+    "e = add s8 a, 5\nc = sub s16 b, e",
+    "c = sub s8 b, a",
+    "e = add s8 a, 5\nc = sub s8 e, b\na = mov s16 e",
+  )
+
+  ran = run("{wrapped_copy}{steps}\nd = add s16 c, a\nout s16 d", [280])
+  expect ran.blames(0) and not ran.blames(1)
+}
+
+test "a copy cancels, whatever linear steps come before it's added back" {
+  steps = each(
+    "c = mul s16 c, 4\nb = shl s16 b, 2",
+    "c = add s16 c, 7\nc = min s16 c, 999",
+    "store s16 t[0], c\nc = load s32 t[0]",
+    "c = sub s16 c, b\nc = add s16 c, b",
+    "e = in s8\nc = add s16 c, e",
+  )
+
+  source = "{wrapped_copy}array t[1]\nc = sub s16 a, b\n{steps}\nd = add s32 c, b\nout s32 d"
+  ran = run(source, [280, 300])
+  expect ran.blames(0) and not ran.blames(1)
+}
+
+test "a copy cancels when it's added back in a later pass" {
+  source = """
+    var held = 0
+    var b = 0
+    d = add s16 held, b
+    out s16 d
+    a = in s8
+    b = mov s8 a
+    held = sub s16 a, b
+    """
+  expect run(source, [280, -600, 130]).verdicts() == [(5, :damage), (6, :harmless)]
+}
+
 test "an error that a narrower format discards isn't blamed, though another stays" {
   source = """
     x = in s8
@@ -575,17 +621,17 @@ test "a limit that isn't reached changes no verdict" (seed: u64) {
   }
 }
 
-// Two lines that leave x in d, by subtracting and adding y in some order.
-fn round_trip(edit rng: Rng, width: Size, x: Str, y: Str) -> List<Line> {
-  match rng.below(4) {
-    0 => [signed("c", "sub", width, x, y), signed("d", "add", width, "c", y)]
-    1 => [signed("c", "sub", width, x, y), signed("d", "add", width, y, "c")]
-    2 => [signed("c", "sub", width, y, x), signed("d", "sub", width, y, "c")]
-    else => [signed("c", "add", width, x, y), signed("d", "sub", width, "c", y)]
-  }
+// The ways in which two lines can leave x in d, by subtracting and adding y.
+fn round_trips(width: Size, x: Str, y: Str) -> List<List<Line>> {
+  [
+    [signed("c", "sub", width, x, y), signed("d", "add", width, "c", y)],
+    [signed("c", "sub", width, x, y), signed("d", "add", width, y, "c")],
+    [signed("c", "sub", width, y, x), signed("d", "sub", width, y, "c")],
+    [signed("c", "add", width, x, y), signed("d", "sub", width, "c", y)],
+  ]
 }
 
-test "subtracting a value and adding it back whole changes nobody's blame" (seed: u64) {
+test "subtracting a value and adding it back whole blames no other line" (seed: u64) {
   var rng = random.new(seed)
   mnemonics = "mov mov mov neg abs add sub mul and or xor shl shr div rem min max".words().list()
   names: List<Text> = ["a", "g", "h"]
@@ -598,9 +644,30 @@ test "subtracting a value and adding it back whole changes nobody's blame" (seed
     (x, y) = (pick(edit rng, names), pick(edit rng, names))
     samples: List<i128> = [rng.between(-600, 600)]
     direct = run(model.source(lines + [signed("d", "out", 32, x)]), samples)
-    lines += round_trip(edit rng, 32, x, y) + [signed("d", "out", 32, "d")]
+    lines += pick(edit rng, round_trips(32, x, y)) + [signed("d", "out", 32, "d")]
     ran = run(model.source(lines), samples)
-    for site in 0..names.size { expect ran.blames(site) == direct.blames(site) }
+    for site in 0..names.size {
+      // A line may be let off only if its error wouldn't show until another is widened.
+      is_excused = not ran.blames(site) and error_from(site, lines, samples) == 0
+      expect ran.blames(site) == direct.blames(site) or is_excused
+    }
+  }
+}
+
+test "among copies of a sample, subtracting one and adding it back changes nobody's blame" {
+  copies = [
+    signed("a", "in", 8, "0"),
+    signed("g", "mov", 8, "a"),
+    signed("h", each("add", "neg"), 8, "a", "5"),
+  ]
+
+  (x, y) = (each("a", "g", "h"), each("a", "g", "h"))
+  for sample in -600..=600 by 3 {
+    direct = run(model.source(copies + [signed("d", "out", 16, x)]), [sample])
+    for steps in round_trips(16, x, y) {
+      ran = run(model.source(copies + steps + [signed("d", "out", 16, "d")]), [sample])
+      for site in 0..copies.size { expect ran.blames(site) == direct.blames(site) }
+    }
   }
 }
 
@@ -610,7 +677,7 @@ test "where every sum wraps, a value that's subtracted and added back isn't blam
   for _ in 0..20 {
     made = signed("b", pick(edit rng, mnemonics), 8, "a", "{rng.between(1, 5)}")
     lines = [signed("a", "in", 8, "0"), made]
-      + round_trip(edit rng, 8, "a", "b")
+      + pick(edit rng, round_trips(8, "a", "b"))
       + [signed("d", "out", 16, "d")]
     expect not run(model.source(lines), [rng.between(-600, 600)]).blames(1)
   }

@@ -15,6 +15,10 @@ pub type Ledger {
   // Wraparound that has come back into range. It's remembered until the value is widened or used
   // whole, so that taking it away again doesn't look like an error.
   returned: Losses = Losses.new(),
+
+  // Carriers whose errors have been taken away. They aren't blamed, but they're remembered, since
+  // what was subtracted may be added back.
+  idle: Losses = Losses.new(),
   format: Format? = none,  // the one that the value was last put in
 }
   claim same_amount(@offset.sum(), 0)
@@ -35,7 +39,10 @@ pub spec fn Ledger.can_explain(self, error: Int, format: Format) -> Bool {
 pub spec fn Ledger.is_settled(self) -> Bool { @returned.spare(@format?.width else 128) }
 
 pub fn Ledger.is_empty(self) -> Bool {
-  @present.items.is_empty() and @offset.items.is_empty() and @returned.items.is_empty()
+  @present.items.is_empty()
+    and @offset.items.is_empty()
+    and @returned.items.is_empty()
+    and @idle.items.is_empty()
 }
 
 // Whether putting it in the format would change nothing.
@@ -51,6 +58,7 @@ pub fn Ledger.times(take self, factor: i128) -> Ledger {
   @present.scale(factor)
   @offset.scale(factor)
   @returned.scale(factor)
+  @idle.scale(factor)
   proof low_bits.amounts_agree(@present.sum(), (old self).present.sum() * factor)
   self
 }
@@ -76,7 +84,8 @@ pub fn Ledger.plus(take self, other: Ledger) -> Ledger {
   back = @returned.split_off(loss => undone.has(loss.returned_at))
   @present.add_all(back)
   @present.add_all(other.present)
-  @present.remove_idle_carriers()
+  @idle.add_all(other.idle)
+  @idle.add_all(@present.split_off_idle_carriers())
 
   spec expected = (old self).present.sum() + other.present.sum()
   prove same_amount(@present.sum() - expected, back.sum())
@@ -98,8 +107,15 @@ pub fn Ledger.plus_in(take self, other: Ledger, format: Format, here: Overflow) 
 
   other_wraps = other.present.total(loss => not loss.reaches(format)) else 0
   var sum = @plus(other)
+  spec (added, expected) = (sum.present.sum(), (old self).present.sum() + other.present.sum())
+  if not sum.idle.items.is_empty() { sum.present.take_back_carriers(edit sum.idle, format) }
+  spec before = sum.present.sum()
+  proof if agree(added, expected, format.width) {
+    low_bits.amounts_agree(before, added)
+    low_bits.agree_through(before, added, expected, format.width)
+  }
+
   if other_wraps != 0 and sum.present.total(loss => not loss.reaches(format)) == 0 {
-    spec (before, expected) = (sum.present.sum(), (old self).present.sum() + other.present.sum())
     sum.cancel(format, here, loss => not loss.reaches(format))
     proof if agree(before, expected, format.width) {
       low_bits.agree_through(sum.present.sum(), before, expected, format.width)
@@ -115,7 +131,7 @@ fn Ledger.returns_undone_by(self, taken: Losses) -> List<Int> {
 }
 
 pub fn Ledger.used_whole(self) -> Ledger {
-  Ledger { present: @present.used_whole(), offset: @offset.used_whole() }
+  Ledger { present: @present.used_whole(), offset: @offset.used_whole(), idle: @idle }
 }
 
 fn Ledger.restore_offset(edit self) {
@@ -124,9 +140,14 @@ fn Ledger.restore_offset(edit self) {
   @present.add_all(replace(edit @offset, Losses.new()))
 }
 
-// Widening forgets the returned losses. Offset ones come back if the format could cancel any.
+// Widening forgets the returned losses, and the idle ones that the last format discarded. Offset
+// ones come back if the format could cancel any.
 inline fn Ledger.enter(edit self, format: Format, exact: i128) {
-  if @format is some(last) and last.width < format.width { @returned = Losses.new() }
+  if @format is some(last) and last.width < format.width {
+    @returned = Losses.new()
+    @idle.remove_above(last)
+  }
+
   @format = format
   if not @offset.items.all(loss => loss.persists(format, exact)) { @restore_offset() }
 }
