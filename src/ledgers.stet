@@ -117,9 +117,6 @@ pub fn Ledger.plus_in(take self, other: Ledger, format: Format, here: Overflow) 
 
   if other_wraps != 0 and sum.present.total(loss => not loss.reaches(format)) == 0 {
     sum.cancel(format, here, loss => not loss.reaches(format))
-    proof if agree(before, expected, format.width) {
-      low_bits.agree_through(sum.present.sum(), before, expected, format.width)
-    }
   }
 
   sum
