@@ -298,6 +298,12 @@ test "a copy is blamed again when what was subtracted from it is added back" {
     == [(1, :damage), (2, :contributes), (3, :harmless)]
 }
 
+test "two lines' errors stay canceled when a third line's is added back" {
+  // Given 191, line 2 gains 128 and line 3 loses it, so c is right.
+  source = "a = in s8\nb = mov s7 a\nb = add s7 b, 4\nc = sub s16 b, a\nd = add s16 c, a\nout s16 d"
+  expect run(source, [191]).verdicts() == [(1, :damage), (2, :harmless), (3, :harmless)]
+}
+
 test "a copy that has canceled isn't blamed when its original is added again" {
   steps = each(
     "c = sub s16 a, b",
@@ -646,9 +652,13 @@ test "subtracting a value and adding it back whole blames no other line" (seed: 
     direct = run(model.source(lines + [signed("d", "out", 32, x)]), samples)
     lines += pick(edit rng, round_trips(32, x, y)) + [signed("d", "out", 32, "d")]
     ran = run(model.source(lines), samples)
+    halfway = run(model.source(lines + [signed("c", "out", 32, "c")]), samples)
+    is_c_right = halfway.actual().last() == halfway.exact().last()
     for site in 0..names.size {
-      // A line may be let off only if its error wouldn't show until another is widened.
-      is_excused = not ran.blames(site) and error_from(site, lines, samples) == 0
+      // A line may be let off only if its error wouldn't show until another is widened, or if g's
+      // and h's canceled and left c right.
+      has_canceled = site > 0 and is_c_right and not (ran.blames(1) or ran.blames(2))
+      is_excused = not ran.blames(site) and (error_from(site, lines, samples) == 0 or has_canceled)
       expect ran.blames(site) == direct.blames(site) or is_excused
     }
   }
