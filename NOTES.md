@@ -1,10 +1,9 @@
 # Notes
 
 ## Open questions about the spec
-- **Is a value subtracted "whole" by a line that's too narrow for its error?** We say no. With
-  `a = in s16`, `b = mov s6 a`, `c = sub s8 a, b` and `d = add s8 c, b` on 469, b's error makes c
-  wrap, and b's line is blamed along with d's. Widening b's alone changes nothing, but widening d's
-  alone leaves the output wrong. Letting b's line off would usually cost a second profile.
+- **Should `narrow` go on when an exact value outgrows the 128-bit shadow?** We say no, since that's
+  a trap. So the ticket's hash (case 5) is narrowed on three samples and refused on five, although
+  only its low bits are needed. Masking it with `and` on each pass avoids the trap.
 
 ## Rules that must always hold
 1. A suggested width holds every value observed at that instruction.
@@ -24,6 +23,9 @@
     passes as clean.
 11. A line whose value is subtracted and added back whole isn't blamed for that, and a line whose
     error is really in a wrong output still is.
+12. On the same samples, a narrowed routine gives exact outputs, with no trap, and no verdict but
+    `harmless`.
+13. `narrow` never makes a line wider than `resize` does, with the same guard.
 
 ## Other rules
 - Two lines' errors that add up to nothing, and leave a value right, have canceled. They aren't
@@ -49,5 +51,9 @@
 - A run with no samples is refused, so that an empty recording can't pass as a clean one.
 - A routine with no `in` is refused if a file of samples is named.
 - `resize` keeps each instruction's sign, unless only the other one holds its values in 64 bits.
+- A `repeat 1` has no later turn, and a routine with no `in` has no later pass, so neither gives a
+  line more readers. A `load` reads every `store` to its array all the same.
+- `narrow` refuses a trap in the routine as it's written, even one that its new widths would avoid.
+- A line whose values need more than 64 bits is never `full`, even where its readers give it 64.
 - A loop's count runs from 1 to 2^32 - 1, and an array has at least one element. An element takes
   about 40 bytes, and a few hundred more for each line whose error it holds.
