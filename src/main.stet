@@ -5,7 +5,7 @@ import ./assembler { Mistake, NoInstructions }
 import ./machine { Machine }
 import ./profiles { Output }
 import ./report
-import ./resize { Unsized }
+import ./resize { Guard, Unsized }
 import ./routines { Routine }
 import ./samples { BadSamples, Decoder, Raw }
 
@@ -15,9 +15,9 @@ const exit_incomplete: u8 = 3
 
 // Runs an integer routine on samples, to find the bits it needs and the overflows that matter.
 type Command =
-  | profile(Job)  // report ranges, widths and overflows
-  | run(Job)      // print each output, and beside it the exact one
-  | resize(Job)   // print the routine with the suggested widths
+  | profile(Job)           // report ranges, widths and overflows
+  | run(Job)               // print each output, and beside it the exact one
+  | resize(Job, Headroom)  // print the routine with the suggested widths
 
 data Job {
   routine: cli.File,
@@ -25,8 +25,13 @@ data Job {
   raw: Raw?,                 // read binary samples in place of text
 }
 
+data Headroom {
+  guard: Guard = 0,  // add N bits to the widths that the samples need
+}
+
 Command is cli.Cli
 Job is cli.Cli { routine as "ROUTINE", samples as "SAMPLES", raw as "--raw" }
+Headroom is cli.Cli { guard as "--guard N" }
 
 table Mismatch | message: LogLine {
   no_samples   | "there are no samples"
@@ -36,7 +41,7 @@ table Mismatch | message: LogLine {
 fn main() -> u8 {
   command = cli.read<Command>("rangeprof") catch e { return cli.report(e) }
   job = match command {
-    :profile(job) | :run(job) | :resize(job) => job
+    :profile(job) | :run(job) | :resize(job, _) => job
   }
 
   perform(command, io.read_text(job.routine.path())) catch e {
@@ -67,22 +72,23 @@ fn perform(command: Command, source: Str) -> u8 {
       if report.describe_trap(routine, machine) is some(trap) { io.print_error(trap) }
       exit_code(machine)
     }
-    :resize(job) => print_resized(source, routine, execute(routine, job, _ => {}))
+    :resize(job, headroom) =>
+      print_resized(source, routine, execute(routine, job, _ => {}), headroom.guard)
   }
 }
 
-fn print_resized(source: Str, routine: Routine, machine: Machine) -> u8 {
+fn print_resized(source: Str, routine: Routine, machine: Machine, guard: Guard) -> u8 {
   // Widths from a run that stopped early might not hold the rest of the data.
   if report.describe_trap(routine, machine) is some(trap) {
     io.print_error(trap)
     return exit_incomplete
   }
 
-  resized = resize.rewrite(source, routine, machine.profile) catch Unsized { line, obstacle } {
+  formats = resize.full_formats(routine, machine.profile, guard) catch Unsized { line, obstacle } {
     return io.report(exit_incomplete, "rangeprof: can't resize line {line}: {obstacle.message}")
   }
 
-  io.with_stdout(add => add(resized))
+  io.with_stdout(add => add(resize.rewrite(source, routine, formats)))
   0
 }
 

@@ -6,12 +6,16 @@ import server/scenarios { CommandResult, run_command, start_command }
 const mean =
   "a = in s8\nb = in s8\nsum = add s8 a, b  # too narrow\nmean = shr s8 sum, 1\nout s16 mean\n"
 
+const square =
+  "x = in s8\nbig = shl s64 x, 56\nback = shr s64 big, 56\nsq = mul u8 back, back\nout u32 sq\n"
+
 fn with_tool(scene: fn()) {
   scenarios.run(
     main,
     autostart: false,
     files: [
       ("mean", mean),
+      ("square", square),
       ("count", "repeat 3 as i\nout u1 i\nend"),
       ("invert", "x = in u8\nx = div u8 100, x\nout u8 x"),
       ("typo", "x = in s8\nout s8 y"),
@@ -99,6 +103,29 @@ test "resize prints a whole routine or nothing" with scenarios {
       is CommandResult { exit_code: 3, stdout: "", .. }
     expect run_command("resize mean", input: "1")
       == CommandResult { exit_code: 3, stderr: "rangeprof: can't resize line 2: it never ran\n" }
+  })
+}
+
+test "resize leaves headroom if it's asked to" with scenarios {
+  with_tool(() => {
+    expect run_command("resize square --guard 2", input: "-50 12 63\n") == CommandResult {
+      stdout: "x = in s9\nbig = shl s64 x, 56\nback = shr s64 big, 56\nsq = mul u14 back, back\nout u14 sq\n",
+    }
+
+    expect run_command("resize mean quiet --guard 0") == run_command("resize mean quiet")
+    expect run_command("resize mean quiet --guard 63").stdout.count("s64") == 5
+  })
+}
+
+test "a guard is from 0 to 63, and only for a command that sets widths" with scenarios {
+  arguments = each(
+    "resize mean quiet --guard {each("64", "-1", "1.5", "x", "")}",
+    "{each("profile", "run")} mean quiet --guard 0",
+  )
+
+  with_tool(() => {
+    refused = run_command(arguments.trim())
+    expect refused.exit_code == 2 and refused.stdout == "" and refused.stderr.contains("--guard")
   })
 }
 

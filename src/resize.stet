@@ -1,9 +1,9 @@
 // Rewrites a routine's source with the suggested widths.
 
-import ./formats { Format, Sign, Width }
+import ./formats { Format, Sign, Width, max_width }
 import ./observed { Range }
-import ./profiles { Profile }
-import ./routines { Routine }
+import ./profiles { Profile, Tally }
+import ./routines { Instruction, Routine }
 
 pub table Obstacle | message: LogLine {
   never_ran        | "it never ran"
@@ -12,20 +12,41 @@ pub table Obstacle | message: LogLine {
 
 pub data Unsized { line: Int, obstacle: Obstacle }
 
+// Bits of headroom, for a louder recording.
+pub type Guard = Int where 0 <= it < max_width, "has to be from 0 to 63"
+
+pub fn full_formats(routine: Routine, profile: Profile, guard: Guard) -> List<Format>
+    fails Unsized {
+  var formats = List<Format>()
+  for site, instruction in routine.instructions {
+    formats.push(full_format(instruction, profile.tallies[site], guard)
+      else fail Unsized { line: instruction.line, obstacle: :too_wide })
+  }
+
+  formats
+}
+
+// The format that holds all of an instruction's values, or none if they need more than 64 bits.
+pub fn full_format(instruction: Instruction, tally: Tally, guard: Guard) -> Format? fails Unsized {
+  needed = tally.needed()
+  if needed.is_empty() {
+    fail Unsized { line: instruction.line, obstacle: :never_ran }
+  }
+
+  format = try choose_format(needed, instruction.format.sign)
+  Format { ..format, width: min(format.width + guard, max_width) }
+}
+
 // Changes only the formats, so comments and spacing stay as they are.
-pub fn rewrite(source: Str, routine: Routine, profile: Profile) -> Text fails Unsized {
+pub fn rewrite(source: Str, routine: Routine, formats: [Format]) -> Text {
+  require formats.size == routine.instructions.size
+
   body = source.trim_prefix("\u{feff}")  // A byte-order mark is no part of the first line.
   var lines: List<Text> = body.split('\n').map(line => "{line}")
   for site, instruction in routine.instructions {
-    line = instruction.line
-    needed = profile.tallies[site].needed()
-    if needed.is_empty() { fail Unsized { line, obstacle: :never_ran } }
-    format = choose_format(needed, instruction.format.sign)
-      else fail Unsized { line, obstacle: :too_wide }
-
     (start, end) = instruction.format_columns
-    edit text = lines[line - 1]
-    text = "{text[..start]}{format}{text[end..]}"
+    edit text = lines[instruction.line - 1]
+    text = "{text[..start]}{formats[site]}{text[end..]}"
   }
 
   source.trim_suffix(body) + lines.join("\n")

@@ -2,9 +2,9 @@ import random
 import ./model
 import ./runs { run }
 
-fn resized(source: Str, samples: [i128]) -> Text {
+fn resized(source: Str, samples: [i128], guard: Guard = 0) -> Text {
   ran = run(source, samples)
-  rewrite(source, ran.routine, ran.machine.profile)
+  rewrite(source, ran.routine, full_formats(ran.routine, ran.machine.profile, guard))
 }
 
 test "only the formats change" {
@@ -32,6 +32,14 @@ test "a sign changes only if it has to" {
   expect resized("x = in s8", [1 << 63]) == "x = in u64"
 }
 
+test "a guard adds bits up to 64, and changes no sign" {
+  expect resized("x = in u8", [3], guard: 1) == "x = in u3"
+  expect resized("x = in u8", [-3], guard: 60) == "x = in s63"
+  expect resized("x = in u8", [-3], guard: each(61, 62, 63)) == "x = in s64"
+  expect resized("x = in s8", [1 << 62], guard: 1) == "x = in s64"
+  expect resized("x = in s8", [1 << 63], guard: 1) == "x = in u64"
+}
+
 test "an instruction that can't be sized is named" {
   expect resized("x = in s8\nx = in s8", [1]) fails Unsized { line: 2, obstacle: :never_ran }
   expect resized("x = in s8", [-1, 1 << 63]) fails Unsized { line: 1, obstacle: :too_wide }
@@ -43,11 +51,7 @@ test "a resized routine gives exact outputs, with no overflow and no bit to spar
   samples = model.random_samples(edit rng)
   before = run(source, samples)
   if before.machine.trapped is not none { return }
-  new_source = rewrite(
-    source, before.routine, before.machine.profile,
-  ) catch Unsized { obstacle: :too_wide, .. } {
-    return
-  }
+  new_source = resized(source, samples) catch Unsized { obstacle: :too_wide, .. } { return }
 
   after = run(new_source, samples)
   expect after.actual() == before.exact() and after.verdicts() == []
