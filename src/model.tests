@@ -52,7 +52,7 @@ pub fn source(lines: [Line]) -> Text {
   "{header}{lines.map(line => line.source()).join("\n")}\nend\n"
 }
 
-fn Line.source(self) -> Text {
+pub fn Line.source(self) -> Text {
   format = if @is_signed { "s{@width}" } else { "u{@width}" }
   match @mnemonic {
     "in" => "{@to} = in {format}"
