@@ -3,7 +3,9 @@ import io
 import system
 import ./assembler { Mistake, NoInstructions }
 import ./machine { Machine }
+import ./narrow
 import ./profiles { Output }
+import ./readers
 import ./report
 import ./resize { Guard, Unsized }
 import ./routines { Routine }
@@ -18,6 +20,7 @@ type Command =
   | profile(Job)           // report ranges, widths and overflows
   | run(Job)               // print each output, and beside it the exact one
   | resize(Job, Headroom)  // print the routine with the suggested widths
+  | narrow(Job, Headroom)  // print the routine as narrow as harmless wraparound allows
 
 data Job {
   routine: cli.File,
@@ -41,7 +44,7 @@ table Mismatch | message: LogLine {
 fn main() -> u8 {
   command = cli.read<Command>("rangeprof") catch e { return cli.report(e) }
   job = match command {
-    :profile(job) | :run(job) | :resize(job, _) => job
+    :profile(job) | :run(job) | :resize(job, _) | :narrow(job, _) => job
   }
 
   perform(command, io.read_text(job.routine.path())) catch e {
@@ -72,23 +75,44 @@ fn perform(command: Command, source: Str) -> u8 {
       if report.describe_trap(routine, machine) is some(trap) { io.print_error(trap) }
       exit_code(machine)
     }
-    :resize(job, headroom) =>
-      print_resized(source, routine, execute(routine, job, _ => {}), headroom.guard)
+    :resize(job, headroom) => {
+      machine = execute(routine, job, _ => {})
+      print_sized("resize", routine, machine, () => {
+        resize.rewrite(
+          source,
+          routine,
+          resize.full_formats(routine, machine.profile, headroom.guard),
+        )
+      })
+    }
+    :narrow(job, headroom) => {
+      machine = execute(routine, job, _ => {})
+      print_sized("narrow", routine, machine, () => {
+        choices = narrow.choose(routine, readers.find(routine), machine.profile, headroom.guard)
+        resize.rewrite(source, routine, choices.map(choice => choice.format))
+      })
+    }
   }
 }
 
-fn print_resized(source: Str, routine: Routine, machine: Machine, guard: Guard) -> u8 {
+// Prints all of what `render` makes of a run, or else nothing.
+fn print_sized(
+  verb: LogLine,
+  routine: Routine,
+  machine: Machine,
+  render: fn() -> Text fails Unsized,
+) -> u8 {
   // Widths from a run that stopped early might not hold the rest of the data.
   if report.describe_trap(routine, machine) is some(trap) {
     io.print_error(trap)
     return exit_incomplete
   }
 
-  formats = resize.full_formats(routine, machine.profile, guard) catch Unsized { line, obstacle } {
-    return io.report(exit_incomplete, "rangeprof: can't resize line {line}: {obstacle.message}")
+  text = render() catch Unsized { line, obstacle } {
+    return io.report(exit_incomplete, "rangeprof: can't {verb} line {line}: {obstacle.message}")
   }
 
-  io.with_stdout(add => add(resize.rewrite(source, routine, formats)))
+  io.with_stdout(add => add(text))
   0
 }
 

@@ -16,6 +16,7 @@ fn with_tool(scene: fn()) {
     files: [
       ("mean", mean),
       ("square", square),
+      ("phase", "x = in u8\nx = and u8 x, 3\nout u8 x\n"),
       ("count", "repeat 3 as i\nout u1 i\nend"),
       ("invert", "x = in u8\nx = div u8 100, x\nout u8 x"),
       ("typo", "x = in s8\nout s8 y"),
@@ -117,9 +118,30 @@ test "resize leaves headroom if it's asked to" with scenarios {
   })
 }
 
+test "narrow prints a whole routine or nothing" with scenarios {
+  with_tool(() => {
+    expect run_command("narrow phase", input: "255")
+      == CommandResult { stdout: "x = in u2\nx = and u2 x, 3\nout u2 x\n" }
+    expect run_command("narrow phase - --raw u8 --guard 1", input: "g")
+      == CommandResult { stdout: "x = in u3\nx = and u3 x, 3\nout u3 x\n" }
+    expect run_command("narrow count") == CommandResult { stdout: "repeat 3 as i\nout u2 i\nend" }
+    expect run_command("narrow mean", input: "1")
+      == CommandResult { exit_code: 3, stderr: "rangeprof: can't narrow line 2: it never ran\n" }
+  })
+}
+
+test "narrow refuses a trap as resize does, even one that wraparound caused" with scenarios {
+  input = each("5 0", "5 256")
+  with_tool(() => {
+    refused = run_command("narrow invert", input: input)
+    expect refused is CommandResult { exit_code: 3, stdout: "", .. }
+    expect refused == run_command("resize invert", input: input)
+  })
+}
+
 test "a guard is from 0 to 63, and only for a command that sets widths" with scenarios {
   arguments = each(
-    "resize mean quiet --guard {each("64", "-1", "1.5", "x", "")}",
+    "{each("resize", "narrow")} mean quiet --guard {each("64", "-1", "1.5", "x", "")}",
     "{each("profile", "run")} mean quiet --guard 0",
   )
 
@@ -165,7 +187,7 @@ test "a comma may end a line, and commas in comments don't count" with scenarios
 }
 
 test "every command refuses a routine that has no instructions" with scenarios {
-  (command, file) = (each("profile", "run", "resize"), each("empty", "declarations"))
+  (command, file) = (each("profile", "run", "resize", "narrow"), each("empty", "declarations"))
   with_tool(() => {
     refused = refusal("{file}: the routine has no instructions")
     expect run_command("{command} {file}", input: "1 2 3\n") == refused

@@ -1,0 +1,138 @@
+import ./runs { run }
+
+fn narrowed(source: Str, samples: [i128], guard: Guard = 0) -> Text {
+  ran = run(source, samples)
+  choices = choose(ran.routine, readers.find(ran.routine), ran.machine.profile, guard)
+  resize.rewrite(source, ran.routine, choices.map(choice => choice.format))
+}
+
+const cic = """
+  # Two stages, decimating by 2.
+  var first = 0
+  var second = 0
+  var last_second = 0
+  var last_step = 0
+  repeat 2
+    x = in s16
+    first = add s32 first, x      # meant to wrap
+    second = add s32 second, first
+  end
+  step = sub s32 second, last_second
+  last_second = mov s32 second
+  y = sub s32 step, last_step
+  last_step = mov s32 step
+  out s32 y
+
+  """
+const cic_samples: List<i128> = [100, 90, 110, 120, -20, 127, 100, 80, 90, 100, 110, 120]
+
+test "integrators get the width that their combs need" {
+  expect narrowed(cic, cic_samples) == """
+    # Two stages, decimating by 2.
+    var first = 0
+    var second = 0
+    var last_second = 0
+    var last_step = 0
+    repeat 2
+      x = in s8
+      first = add s10 first, x      # meant to wrap
+      second = add s10 second, first
+    end
+    step = sub s10 second, last_second
+    last_second = mov s10 second
+    y = sub s10 step, last_step
+    last_step = mov s10 step
+    out s10 y
+
+    """
+}
+
+test "a running sum may wrap on its way through an array" {
+  source = """
+    array past[2]
+    var sum = 0
+    var n = 0
+    x = in u8
+    sum = add u32 sum, x
+    n = add s16 n, 1
+    slot = and s16 n, 1
+    t = load u32 past[slot]
+    store u32 past[slot], sum
+    t = sub u32 sum, t
+    t = shr u32 t, 1
+    out u32 t
+
+    """
+  expect narrowed(source, [200, 250, 180, 255, 3, 240, 199, 201]) == """
+    array past[2]
+    var sum = 0
+    var n = 0
+    x = in u8
+    sum = add u9 sum, x
+    n = add s2 n, 1
+    slot = and s2 n, 1
+    t = load u9 past[slot]
+    store u9 past[slot], sum
+    t = sub u9 sum, t
+    t = shr u9 t, 1
+    out u8 t
+
+    """
+}
+
+const hash = "var h = 1\nx = in u8\nh = mul u64 h, 0x10000003\nh = add u64 h, x\n"
+
+test "values of more than 64 bits are refused only where they're needed whole" {
+  expect narrowed("{hash}top = and u64 h, 0xfff\nout u16 top\n", [7, 200, 33])
+    == "var h = 1\nx = in u8\nh = mul u10 h, 0x10000003\nh = add u10 h, x\ntop = and u10 h, 0xfff\nout u10 top\n"
+
+  expect narrowed("{hash}top = rem u64 h, 1000\nout u16 top\n", [7, 200, 33]) fails Unsized {
+    line: 5,
+    obstacle: :too_wide,
+  }
+
+  expect narrowed("{hash}y = select u8 h, 1, 0", [7, 200, 33]) fails Unsized {
+    line: 4,
+    obstacle: :too_wide,
+  }
+}
+
+test "the first line that's refused is named, whatever the reason" {
+  samples: List<i128> = [-1, 0, 1 << 63]
+  expect narrowed("x = in s8\nout s8 x\ny = in s8", samples) fails Unsized {
+    line: 2,
+    obstacle: :too_wide,
+  }
+
+  expect narrowed("x = in s8\ny = in s8\nout s8 x", [1]) fails Unsized {
+    line: 2,
+    obstacle: :never_ran,
+  }
+
+  // The first line is a condition, although the samples ended before that was read.
+  expect narrowed("repeat 4\nx = in s8\nend\ny = select s8 x, 1, 2", samples) fails Unsized {
+    line: 2,
+    obstacle: :too_wide,
+  }
+}
+
+test "an index, a shift count or a condition is full, though its reader is unused" {
+  use = each("y = load s1 t[x]", "store s1 t[x], 1", "y = shl s1 1, x", "y = select s1 x, 1, 1")
+  expect narrowed("array t[8]\nx = in u8\n{use}", [7]) == "array t[8]\nx = in u3\n{use}"
+}
+
+test "a line keeps its sign unless it's full" {
+  expect narrowed("x = in u8\ny = and u8 x, 3\nout u8 y", [-5])
+    == "x = in u2\ny = and u2 x, 3\nout u2 y"
+  expect narrowed("x = in u8\nout u8 x", [-5]) == "x = in s4\nout s4 x"
+}
+
+test "a line that made outputs wrong is widened" {
+  expect narrowed("x = in s8\nx = add s8 x, 100\nx = shr s8 x, 1\nout s8 x", [100])
+    == "x = in s8\nx = add s9 x, 100\nx = shr s9 x, 1\nout s8 x"
+}
+
+test "a guard reaches the lines that wrap, but not those that are unused" {
+  expect narrowed("x = in u8\ny = and u8 x, 3\nout u8 y\nz = mov u8 0", [255], guard: 2)
+    == "x = in u4\ny = and u4 x, 3\nout u4 y\nz = mov u1 0"
+}
