@@ -1,4 +1,7 @@
-import ./runs { run }
+import random { Rng }
+import ./model { Line }
+import ./runs { Run, run }
+import ./unrolled { Uses }
 
 fn narrowed(source: Str, samples: [i128], guard: Guard = 0) -> Text {
   ran = run(source, samples)
@@ -135,4 +138,116 @@ test "a line that made outputs wrong is widened" {
 test "a guard reaches the lines that wrap, but not those that are unused" {
   expect narrowed("x = in u8\ny = and u8 x, 3\nout u8 y\nz = mov u8 0", [255], guard: 2)
     == "x = in u4\ny = and u4 x, 3\nout u4 y\nz = mov u1 0"
+}
+
+// Most of these lines can wrap, and few can trap, so that wraparound has far to travel.
+fn random_lines(edit rng: Rng) -> List<Line> {
+  var lines = model.random_lines(edit rng) + model.random_lines(edit rng)
+  for edit line in lines[1..] {
+    if rng.chance(0.5) {
+      line.mnemonic = model.pick(edit rng, ["add", "sub", "and", "xor"])
+    }
+
+    if line.mnemonic is "load" | "store" | "shl" | "shr" | "div" | "rem" and rng.chance(0.8) {
+      line.y = "{rng.between(1, 3)}"
+    }
+  }
+
+  lines
+}
+
+data Trial {
+  lines: List<Line>,
+  uses: List<Uses>,
+  source: Text,
+  samples: List<i128>,
+  guard: Guard,
+  ran: Run,
+}
+
+fn random_trials(seed: u64) -> List<Trial> {
+  var rng = random.new(seed)
+  trials = List.filled_by(5, _ => {
+    lines = random_lines(edit rng)
+    statements = unrolled.with_random_loops(edit rng, lines)
+    source = unrolled.source(statements)
+    samples = model.random_samples(edit rng) + model.random_samples(edit rng)
+    guard: Guard = model.pick(edit rng, [0, 0, 0, 1, 5, 63])
+    Trial {
+      lines,
+      uses: unrolled.uses(statements),
+      source,
+      samples,
+      guard,
+      ran: run(source, samples),
+    }
+  })
+
+  trials.filter(trial => trial.ran.machine.trapped is none)
+}
+
+fn Trial.choices(self) -> List<Choice> {
+  choose(@ran.routine, readers.find(@ran.routine), @ran.machine.profile, @guard)
+}
+
+test "a narrowed routine is exact and harmless, and no wider than a resized one" (seed: u64) {
+  for trial in random_trials(seed) {
+    before = trial.ran
+    formats = (trial.choices() catch _ { continue }).map(choice => choice.format)
+    source = resize.rewrite(trial.source, before.routine, formats)
+    after = run(source, trial.samples)
+    expect after.machine.trapped is none and after.actual() == before.exact()
+    expect after.verdicts().all(((_, verdict)) => verdict is :harmless)
+    expect narrowed(source, trial.samples, trial.guard) == source
+
+    resized = resize.full_formats(before.routine, before.machine.profile, trial.guard) catch _ {
+      continue
+    }
+
+    expect formats.size.all_below(site => formats[site].width <= resized[site].width)
+  }
+}
+
+// The ticket's rules, applied to every line again and again until nothing changes.
+fn Trial.plain_choices(self) -> List<Choice> {
+  var fulls = List<Format?>(), is_fixed = List<Bool>()
+  for site, instruction in @ran.routine.instructions {
+    fulls.push(resize.full_format(instruction, @ran.machine.profile.tallies[site], @guard))
+    is_fixed.push(
+      "out abs min max shr div rem lt le eq".words().has(@lines[site].mnemonic)
+        or not @uses[site].as_steering.is_empty()
+    )
+    if is_fixed[site] and fulls[site] is none {
+      fail Unsized { line: instruction.line, obstacle: :too_wide }
+    }
+  }
+
+  var choices =
+    List.filled(@lines.size, Choice { format: Format { sign: :signed, width: 1 }, is_full: false })
+  loop {
+    next = List.filled_by(@lines.size, site => {
+      width = @uses[site].as_number.map(reader => choices[reader].format.width).max() else 1
+      sign: formats.Sign = if @lines[site].is_signed { :signed } else { :unsigned }
+      if fulls[site] is some(full) and (is_fixed[site] or full.width <= width) {
+        Choice { format: full, is_full: true }
+      } else {
+        Choice { format: Format { sign, width }, is_full: false }
+      }
+    })
+
+    if next == choices { return choices }
+    choices = next
+  }
+}
+
+test "the formats and refusals are those of the rules, applied plainly" (seed: u64) {
+  for trial in random_trials(seed) {
+    expected = trial.plain_choices() catch Unsized(refusal) {
+      expect trial.choices() fails Unsized { line, obstacle }
+        and Unsized { line, obstacle } == refusal
+      continue
+    }
+
+    expect trial.choices() == expected
+  }
 }
