@@ -5,7 +5,7 @@ import ./assembler { Mistake, NoInstructions }
 import ./machine { Machine }
 import ./narrow
 import ./profiles { Output }
-import ./readers
+import ./reasons
 import ./report
 import ./resize { Guard, Unsized }
 import ./routines { Routine }
@@ -17,10 +17,10 @@ const exit_incomplete: u8 = 3
 
 // Runs an integer routine on samples, to find the bits it needs and the overflows that matter.
 type Command =
-  | profile(Job)           // report ranges, widths and overflows
-  | run(Job)               // print each output, and beside it the exact one
-  | resize(Job, Headroom)  // print the routine with the suggested widths
-  | narrow(Job, Headroom)  // print the routine as narrow as harmless wraparound allows
+  | profile(Job)                      // report ranges, widths and overflows
+  | run(Job)                          // print each output, and beside it the exact one
+  | resize(Job, Headroom)             // print the routine with the suggested widths
+  | narrow(Job, Headroom, Narrowing)  // print the routine as narrow as harmless wraparound allows
 
 data Job {
   routine: cli.File,
@@ -32,9 +32,14 @@ data Headroom {
   guard: Guard = 0,  // add N bits to the widths that the samples need
 }
 
+data Narrowing {
+  explain: Bool,  // print the reason for each width, in place of the routine
+}
+
 Command is cli.Cli
 Job is cli.Cli { routine as "ROUTINE", samples as "SAMPLES", raw as "--raw" }
 Headroom is cli.Cli { guard as "--guard N" }
+Narrowing is cli.Cli
 
 table Mismatch | message: LogLine {
   no_samples   | "there are no samples"
@@ -44,7 +49,7 @@ table Mismatch | message: LogLine {
 fn main() -> u8 {
   command = cli.read<Command>("rangeprof") catch e { return cli.report(e) }
   job = match command {
-    :profile(job) | :run(job) | :resize(job, _) | :narrow(job, _) => job
+    :profile(job) | :run(job) | :resize(job, _) | :narrow(job, _, _) => job
   }
 
   perform(command, io.read_text(job.routine.path())) catch e {
@@ -85,11 +90,15 @@ fn perform(command: Command, source: Str) -> u8 {
         )
       })
     }
-    :narrow(job, headroom) => {
+    :narrow(job, headroom, narrowing) => {
       machine = execute(routine, job, _ => {})
       print_sized("narrow", routine, machine, () => {
-        choices = narrow.choose(routine, readers.find(routine), machine.profile, headroom.guard)
-        resize.rewrite(source, routine, choices.map(choice => choice.format))
+        plan = narrow.plan(routine, machine.profile, headroom.guard)
+        if narrowing.explain {
+          reasons.render(routine, plan)
+        } else {
+          resize.rewrite(source, routine, plan.formats())
+        }
       })
     }
   }

@@ -130,6 +130,19 @@ test "narrow prints a whole routine or nothing" with scenarios {
   })
 }
 
+test "narrow explains its widths if it's asked to, and no other command does" with scenarios {
+  with_tool(() => {
+    expect run_command("narrow phase --explain --guard 1", input: "255") == CommandResult {
+      stdout: "line 1: u8 -> u3, may wrap, set by line 2\nline 2: u8 -> u3, full\nline 3: u8 -> u3, full\ntotal: 24 -> 9 bits\n",
+    }
+
+    expect run_command("narrow mean --explain", input: "1")
+      == run_command("narrow mean", input: "1")
+    refused = run_command("{each("profile", "run", "resize")} mean quiet --explain")
+    expect refused.exit_code == 2 and refused.stdout == "" and refused.stderr.contains("--explain")
+  })
+}
+
 test "narrow refuses a trap as resize does, even one that wraparound caused" with scenarios {
   input = each("5 0", "5 256")
   with_tool(() => {

@@ -2,17 +2,25 @@
 
 import ./formats { Format, Width, max_width }
 import ./profiles { Profile }
-import ./readers { Node, Reads }
+import ./readers { Node }
 import ./resize { Guard, Unsized }
 import ./routines { Action, Routine }
 
 pub data Choice { format: Format, is_full: Bool }
 
+pub data Plan {
+  choices: List<Choice>,      // for each site
+  widths: List<Width>,        // for each node. An array is as wide as its widest load
+  sources: List<List<Node>>,  // for each node, those that it reads
+}
+
+pub fn Plan.formats(self) -> List<Format> { @choices.map(choice => choice.format) }
+
 // How far a node's readers can change its width.
 data Bounds { least: Width = 1, most: Width = max_width }
 
-pub fn choose(routine: Routine, reads: Reads, profile: Profile, guard: Guard) -> List<Choice>
-    fails Unsized {
+pub fn plan(routine: Routine, profile: Profile, guard: Guard) -> Plan fails Unsized {
+  reads = readers.find(routine)
   var full_formats = List<Format?>(), bounds = List<Bounds>()
   for site, instruction in routine.instructions {
     full = resize.full_format(instruction, profile.tallies[site], guard)
@@ -28,7 +36,7 @@ pub fn choose(routine: Routine, reads: Reads, profile: Profile, guard: Guard) ->
 
   bounds.grow_by(routine.arrays.size, Bounds {})
   widths = least_widths(bounds, reads.sources)
-  List.filled_by(routine.instructions.size, site => {
+  choices = List.filled_by(routine.instructions.size, site => {
     if full_formats[site] is some(full) and full.width == widths[site] {
       Choice { format: full, is_full: true }
     } else {
@@ -38,6 +46,8 @@ pub fn choose(routine: Routine, reads: Reads, profile: Profile, guard: Guard) ->
       }
     }
   })
+
+  Plan { choices, widths, sources: reads.sources }
 }
 
 fn needs_whole_values(action: Action) -> Bool {

@@ -5,11 +5,10 @@ import ./unrolled { Uses }
 
 fn narrowed(source: Str, samples: [i128], guard: Guard = 0) -> Text {
   ran = run(source, samples)
-  choices = choose(ran.routine, readers.find(ran.routine), ran.machine.profile, guard)
-  resize.rewrite(source, ran.routine, choices.map(choice => choice.format))
+  resize.rewrite(source, ran.routine, plan(ran.routine, ran.machine.profile, guard).formats())
 }
 
-const cic = """
+pub const cic = """
   # Two stages, decimating by 2.
   var first = 0
   var second = 0
@@ -27,7 +26,7 @@ const cic = """
   out s32 y
 
   """
-const cic_samples: List<i128> = [100, 90, 110, 120, -20, 127, 100, 80, 90, 100, 110, 120]
+pub const cic_samples: List<i128> = [100, 90, 110, 120, -20, 127, 100, 80, 90, 100, 110, 120]
 
 test "integrators get the width that their combs need" {
   expect narrowed(cic, cic_samples) == """
@@ -156,7 +155,7 @@ fn random_lines(edit rng: Rng) -> List<Line> {
   lines
 }
 
-data Trial {
+pub data Trial {
   lines: List<Line>,
   uses: List<Uses>,
   source: Text,
@@ -165,7 +164,7 @@ data Trial {
   ran: Run,
 }
 
-fn random_trials(seed: u64) -> List<Trial> {
+pub fn random_trials(seed: u64) -> List<Trial> {
   var rng = random.new(seed)
   trials = List.filled_by(5, _ => {
     lines = random_lines(edit rng)
@@ -186,9 +185,7 @@ fn random_trials(seed: u64) -> List<Trial> {
   trials.filter(trial => trial.ran.machine.trapped is none)
 }
 
-fn Trial.choices(self) -> List<Choice> {
-  choose(@ran.routine, readers.find(@ran.routine), @ran.machine.profile, @guard)
-}
+fn Trial.choices(self) -> List<Choice> { plan(@ran.routine, @ran.machine.profile, @guard).choices }
 
 test "a narrowed routine is exact and harmless, and no wider than a resized one" (seed: u64) {
   for trial in random_trials(seed) {
