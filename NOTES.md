@@ -54,6 +54,8 @@
 - A `repeat 1` has no later turn, and a routine with no `in` has no later pass, so neither gives a
   line more readers. A `load` reads every `store` to its array all the same.
 - `narrow` refuses a trap in the routine as it's written, even one that its new widths would avoid.
+  It names the trap's first overflow too, unless more than 32 lines have overflowed. It stops
+  following their errors then, so that a routine of 10,000 lines takes seconds.
 - A line whose values need more than 64 bits is never `full`, even where its readers give it 64.
 - A loop's count runs from 1 to 2^32 - 1, and an array has at least one element. An element takes
   about 40 bytes, and a few hundred more for each line whose error it holds.

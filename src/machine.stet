@@ -11,6 +11,7 @@ import ./shadow { Trapped, Value }
 pub type Machine {
   registers: List<Value>,
   arrays: List<List<Value>>,
+  max_traced_lines: Size,
   steps: Int = 0,
   pub readonly site: Site = 0,  // the next instruction, or the one that trapped
   pub readonly samples_read: Int = 0,
@@ -26,13 +27,20 @@ pub type Machine {
   // A value stays in its instruction's record for the rest of the run.
   claim every method { @profile.keeps(old @profile) }
 
-pub fn Machine.new(routine: Routine) -> Machine {
+// A step costs time and memory for each line whose error is in its operands. A caller that needs no
+// verdicts can bound that by `max_traced_lines`, which changes no value, range or trap.
+pub fn Machine.new(routine: Routine, max_traced_lines: Size? = none) -> Machine {
   Machine {
     registers: routine.registers.map(number => Value.of(number)),
     arrays: routine.arrays.map(array => array.map(number => Value.of(number))),
+    max_traced_lines: max_traced_lines else routine.instructions.size,
     profile: Profile.new(routine.instructions.size),
   }
 }
+
+// Once too many lines have overflowed, all new errors are put down to the first instruction, so
+// that they merge. From then on, causes and verdicts name the wrong lines.
+pub fn Machine.is_tracing(self) -> Bool { @profile.overflowed_lines <= @max_traced_lines }
 
 // Runs the routine over and over until the samples are used up. The next call carries on from
 // there, so it makes no difference how the samples are divided among calls.
@@ -280,7 +288,11 @@ inline fn Machine.observe(edit self, value: Value, format: Format, overflowed: B
 }
 
 fn Machine.here(self) -> Overflow {
-  Overflow { step: @steps, site: @site, samples_read: @samples_read }
+  Overflow {
+    step: @steps,
+    site: if @is_tracing() { @site } else { 0 },
+    samples_read: @samples_read,
+  }
 }
 
 fn Machine.stop(edit self, take trapped: Trapped) {

@@ -247,3 +247,17 @@ fn range_of(numbers: [i128]) -> Range {
   (some(low), some(high)) = (numbers.min(), numbers.max()) else return Range {}
   Range { low, high }
 }
+
+test "a limit on tracing changes no output, record or trap" (seed: u64) {
+  var rng = random.new(seed)
+  source = model.source(model.random_lines(edit rng))
+  samples = model.random_samples(edit rng)
+  (whole, limited) = (run(source, samples), run(source, samples, max_traced_lines: rng.below(4)))
+  expect whole.machine.is_tracing()
+  expect limited.outputs == whole.outputs
+  expect limited.machine.profile.tallies == whole.machine.profile.tallies
+  expect limited.machine.site == whole.machine.site
+  expect limited.machine.trapped?.trap == whole.machine.trapped?.trap
+  expect (limited.machine.trapped?.cause is none) == (whole.machine.trapped?.cause is none)
+  if limited.machine.is_tracing() { expect limited.verdicts() == whole.verdicts() }
+}

@@ -15,6 +15,10 @@ const exit_wrong_output: u8 = 1
 const exit_bad_input: u8 = 2
 const exit_incomplete: u8 = 3
 
+// `narrow` only follows errors to say what caused a trap. Following thousands of lines' errors
+// would take it minutes and gigabytes.
+const lines_that_narrow_traces = 32
+
 // Runs an integer routine on samples, to find the bits it needs and the overflows that matter.
 type Command =
   | profile(Job)                      // report ranges, widths and overflows
@@ -91,7 +95,7 @@ fn perform(command: Command, source: Str) -> u8 {
       })
     }
     :narrow(job, headroom, narrowing) => {
-      machine = execute(routine, job, _ => {})
+      machine = execute(routine, job, _ => {}, max_traced_lines: lines_that_narrow_traces)
       print_sized("narrow", routine, machine, () => {
         plan = narrow.plan(routine, machine.profile, headroom.guard)
         if narrowing.explain {
@@ -125,8 +129,13 @@ fn print_sized(
   0
 }
 
-fn execute(routine: Routine, job: Job, emit: fn(Output)) -> Machine {
-  var machine = Machine.new(routine)
+fn execute(
+  routine: Routine,
+  job: Job,
+  emit: fn(Output),
+  max_traced_lines: Size? = none,
+) -> Machine {
+  var machine = Machine.new(routine, max_traced_lines)
   if not routine.has_input() {
     if job.samples is not none { fail Mismatch.no_input }
     _ = machine.run_pass(routine, [], emit)

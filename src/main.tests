@@ -1,7 +1,7 @@
 // These tests run the real main on a simulated machine.
 
 import tasks
-import server/scenarios { CommandResult, run_command, start_command }
+import server/scenarios { CommandResult, run_command, start_command, write_file }
 
 const mean =
   "a = in s8\nb = in s8\nsum = add s8 a, b  # too narrow\nmean = shr s8 sum, 1\nout s16 mean\n"
@@ -149,6 +149,28 @@ test "narrow refuses a trap as resize does, even one that wraparound caused" wit
     refused = run_command("narrow invert", input: input)
     expect refused is CommandResult { exit_code: 3, stdout: "", .. }
     expect refused == run_command("resize invert", input: input)
+  })
+}
+
+test "narrow names a trap's first overflow unless more than 32 lines have overflowed"
+    with scenarios {
+  lines = each(32, 33)
+  with_tool(() => {
+    copies = "y = mov u1 2\n".repeat(lines - 1)
+    write_file("copies", "{copies}x = in u8\nx = div u16 1, x")
+    stop = "Stopped at line {lines + 1} (x = div u16 1, x) after 1 sample: division by zero.\n"
+    traced = CommandResult {
+      exit_code: 3,
+      stderr: "{stop}  Its first overflow was at line {lines} (x = in u8) after 1 sample.\n",
+    }
+
+    untraced = CommandResult {
+      exit_code: 3,
+      stderr: "{stop}  An overflow caused it, which `profile` can trace.\n",
+    }
+
+    expect run_command("resize copies", input: "256") == traced
+    expect run_command("narrow copies", input: "256") == if lines == 32 { traced } else { untraced }
   })
 }
 

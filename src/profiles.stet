@@ -69,6 +69,7 @@ pub type Profile {
   pub readonly tallies: List<Tally>,
   pub readonly outputs: Int = 0,
   pub readonly wrong_outputs: Int = 0,
+  pub readonly overflowed_lines: Int = 0,
   traces: Map<(Site, Site), Trace> = Map(),
   corrupting: Sites = Sites.new(),
   contributing: Sites = Sites.new(),
@@ -107,7 +108,10 @@ pub inline fn Profile.add_operand(edit self, site: Site, exact: i128) {
   @tallies[site].operands.add(exact)
 }
 
-pub fn Profile.add_overflow(edit self, site: Site) { @tallies[site].overflows += 1 }
+pub fn Profile.add_overflow(edit self, site: Site) {
+  if @tallies[site].overflows == 0 { @overflowed_lines += 1 }
+  @tallies[site].overflows += 1
+}
 
 pub fn Profile.add_corruption(edit self, sites: Sites) { @corrupting.add_all(sites) }
 

@@ -8,6 +8,8 @@ import ./profiles { Profile, Tally, Trace, Verdict }
 import ./routines { Routine }
 
 pub fn render(routine: Routine, machine: Machine) -> Text {
+  require machine.is_tracing()
+
   profile = machine.profile
   var paragraphs: List<Text> = [summary(routine, machine), instruction_table(routine, profile)]
   for each in profile.traces() { paragraphs.push(describe_trace(routine, each)) }
@@ -32,6 +34,10 @@ pub fn describe_trap(routine: Routine, machine: Machine) -> Text? {
   samples = machine.samples_read.with_noun("sample")
   stop = "Stopped at {place(routine, machine.site)} after {samples}: {trapped.trap.message}."
   cause = trapped.cause else return stop
+  if not machine.is_tracing() {
+    return "{stop}\n  An overflow caused it, which `profile` can trace."
+  }
+
   "{stop}\n  {describe_overflow(routine, cause.first)}"
 }
 

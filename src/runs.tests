@@ -7,9 +7,9 @@ import ./routines { Routine }
 
 pub data Run { routine: Routine, machine: Machine, outputs: List<Output> }
 
-pub fn run(source: Str, samples: [i128]) -> Run {
+pub fn run(source: Str, samples: [i128], max_traced_lines: Size? = none) -> Run {
   routine = assembler.assemble(source)
-  var machine = Machine.new(routine), outputs = List<Output>()
+  var machine = Machine.new(routine, max_traced_lines), outputs = List<Output>()
   machine.feed(routine, samples, output => outputs.push(output))
   Run { routine, machine, outputs }
 }

@@ -80,6 +80,16 @@ END
 echo 7 | expect_exit 0 run largest.fx
 expect_text '7 7'
 
+# Ten thousand lines overflow into one sum. Following each one's error would take many minutes.
+awk 'BEGIN {
+  print "var sum = 0\nx = in s8"
+  for (i = 0; i < 10000; i++) print "sum = add s8 sum, x"
+  print "low = and u8 sum, 31\nout u8 low"
+}' > long.fx
+seq 1 50 | timeout 60 "$PROGRAM" narrow long.fx --explain > out
+[ "$(grep -c ' -> s5, may wrap, set by line 10003$' out)" = 10001 ]
+expect_text 'total: 80024 -> 50015 bits'
+
 # Lost output has its own exit code, so that it isn't taken for a finding.
 if [ -w /dev/full ]; then
   code=0
