@@ -17,12 +17,52 @@ pub data Plan {
 pub fn Plan.formats(self) -> List<Format> { @choices.map(choice => choice.format) }
 
 // How far a node's readers can change its width.
-data Bounds { least: Width = 1, most: Width = max_width }
+data Bounds { least: Width = 1, most: Width = max_width } where least <= most
 
 pub fn plan(routine: Routine, profile: Profile, guard: Guard) -> Plan fails Unsized {
+  claim if succeeds { result.choices.size == routine.instructions.size }
+
+  // No line is wider than `resize` makes it, and one that's called full has just that format.
+  claim if succeeds {
+    every site, choice in result.choices {
+      match resize.full_format(routine.instructions[site], profile.tallies[site], guard) {
+        some(full) =>
+          choice.format.width <= full.width and choice.is_full == (choice.format == full)
+        none => not choice.is_full
+      }
+    }
+  }
+
+  // An output is full, and so is an operation that wraparound can't pass through.
+  claim if succeeds {
+    every site, choice in result.choices {
+      action = routine.instructions[site].action
+      if action is :output(_)
+          or (action is :compute(_, operation, _, _) and not operation.is_modular) {
+        choice.is_full
+      }
+    }
+  }
+
+  // A line that may wrap keeps every bit that its readers take.
+  claim if succeeds {
+    every reader, choice in result.choices {
+      every source in result.sources[reader] {
+        if result.choices.get(source) is some(read) {
+          read.is_full or read.format.width >= choice.format.width
+        }
+      }
+    }
+  }
+
   reads = readers.find(routine)
   var full_formats = List<Format?>(), bounds = List<Bounds>()
   for site, instruction in routine.instructions {
+    invariant full_formats.size == site and site <= profile.tallies.size
+    invariant every done, full in full_formats {
+      full == resize.full_format(routine.instructions[done], profile.tallies[done], guard)
+    }
+
     full = resize.full_format(instruction, profile.tallies[site], guard)
     must_be_full = needs_whole_values(instruction.action) or reads.steers[site]
     if must_be_full and full is none {
@@ -58,13 +98,53 @@ fn needs_whole_values(action: Action) -> Bool {
   }
 }
 
+// Whether each node is within its bounds, and as wide as its readers if they allow that.
+spec fn are_enough(widths: [Width], bounds: [Bounds], sources: [List<Node>]) -> Bool {
+  widths.size == bounds.size and every node, width in widths {
+    bounds[node].least <= width <= bounds[node].most and is_supplied(node, widths, bounds, sources)
+  }
+}
+
+spec fn is_supplied(reader: Int, widths: [Width], bounds: [Bounds], sources: [List<Node>]) -> Bool {
+  0 <= reader < min(widths.size, sources.size) and every source in sources[reader] {
+    source < min(widths.size, bounds.size)
+      and widths[source] >= min(widths[reader], bounds[source].most)
+  }
+}
+
+spec fn are_least(widths: [Width], bounds: [Bounds], sources: [List<Node>]) -> Bool {
+  widths.size == bounds.size and every other: List<Width> {
+    if are_enough(other, bounds, sources) {
+      every node, width in widths { width <= other[node] }
+    }
+  }
+}
+
 // Widths start at their least, and grow only when a reader needs more. So lines that feed one
 // another never hold themselves wide, and no node is visited more than 64 times.
 fn least_widths(bounds: [Bounds], sources: [List<Node>]) -> List<Width> {
+  claim are_enough(result, bounds, sources) and are_least(result, bounds, sources)
+
   var widths: List<Width> = bounds.map(each => each.least)
   var pending: List<Node> = List.filled_by(bounds.size, node => node)
   while pending.pop() is some(reader) {
-    for source in sources[reader] {
+    invariant are_least(widths, bounds, sources)
+    invariant every node, width in widths { bounds[node].least <= width <= bounds[node].most }
+    invariant every node in 0..widths.size {
+      pending.has(node) or is_supplied(node, widths, bounds, sources)
+    }
+
+    for at, source in sources[reader] {
+      invariant are_least(widths, bounds, sources)
+      invariant every node, width in widths { bounds[node].least <= width <= bounds[node].most }
+      invariant every node in 0..widths.size {
+        node == reader or pending.has(node) or is_supplied(node, widths, bounds, sources)
+      }
+
+      invariant every done in sources[reader][..at] {
+        done < widths.size and widths[done] >= min(widths[reader], bounds[done].most)
+      }
+
       needed = min(widths[reader], bounds[source].most)
       if widths[source] < needed {
         widths[source] = needed

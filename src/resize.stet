@@ -17,6 +17,12 @@ pub type Guard = Int where 0 <= it < max_width, "has to be from 0 to 63"
 
 pub fn full_formats(routine: Routine, profile: Profile, guard: Guard) -> List<Format>
     fails Unsized {
+  claim if succeeds {
+    result.size == routine.instructions.size and every site, format in result {
+      full_format(routine.instructions[site], profile.tallies[site], guard) == format
+    }
+  }
+
   var formats = List<Format>()
   for site, instruction in routine.instructions {
     formats.push(full_format(instruction, profile.tallies[site], guard)
@@ -28,6 +34,13 @@ pub fn full_formats(routine: Routine, profile: Profile, guard: Guard) -> List<Fo
 
 // The format that holds all of an instruction's values, or none if they need more than 64 bits.
 pub fn full_format(instruction: Instruction, tally: Tally, guard: Guard) -> Format? fails Unsized {
+  // With any guard, the machine wraps none of the values that were seen.
+  claim if succeeds and result is some(format) {
+    every number: i128 {
+      if tally.results.has(number) or tally.operands.has(number) { format.wrap(number) == number }
+    }
+  }
+
   needed = tally.needed()
   if needed.is_empty() {
     fail Unsized { line: instruction.line, obstacle: :never_ran }
