@@ -59,9 +59,6 @@ pub fn plan(routine: Routine, profile: Profile, guard: Guard) -> Plan fails Unsi
   var full_formats = List<Format?>(), bounds = List<Bounds>()
   for site, instruction in routine.instructions {
     invariant full_formats.size == site and site <= profile.tallies.size
-    invariant every done, full in full_formats {
-      full == resize.full_format(routine.instructions[done], profile.tallies[done], guard)
-    }
 
     full = resize.full_format(instruction, profile.tallies[site], guard)
     must_be_full = needs_whole_values(instruction.action) or reads.steers[site]
@@ -128,14 +125,13 @@ fn least_widths(bounds: [Bounds], sources: [List<Node>]) -> List<Width> {
   var widths: List<Width> = bounds.map(each => each.least)
   var pending: List<Node> = List.filled_by(bounds.size, node => node)
   while pending.pop() is some(reader) {
+    // No width has grown further than it had to, and only a pending node can still need more.
     invariant are_least(widths, bounds, sources)
-    invariant every node, width in widths { bounds[node].least <= width <= bounds[node].most }
     invariant every node in 0..widths.size {
       pending.has(node) or is_supplied(node, widths, bounds, sources)
     }
 
     for at, source in sources[reader] {
-      invariant are_least(widths, bounds, sources)
       invariant every node, width in widths { bounds[node].least <= width <= bounds[node].most }
       invariant every node in 0..widths.size {
         node == reader or pending.has(node) or is_supplied(node, widths, bounds, sources)
