@@ -33,6 +33,34 @@ expect_exit 1 profile narrow.fx noise
 expect_text 'Its first overflow was at line 14 '
 [ "$(grep -c ' harmless$' out)" = 4 ]
 
+# Four stages outgrow 64 bits, so resize refuses them. narrow finds the width that's exact.
+cat > four.fx <<'END'
+array sums[4]
+array last[4]
+repeat 16
+  x = in s32
+  repeat 4 as stage
+    sum = load s32 sums[stage]
+    x = add s32 sum, x
+    store s32 sums[stage], x
+  end
+end
+repeat 4 as stage
+  before = load s32 last[stage]
+  store s32 last[stage], x
+  x = sub s32 x, before
+end
+out s32 x
+END
+head -n 200000 noise | awk '{ print $1 + 128 }' > offset
+expect_exit 3 resize four.fx offset
+expect_exit 0 narrow four.fx offset
+mv out narrowed.fx
+[ "$(grep -c ' s25 ' narrowed.fx)" = 7 ]
+expect_exit 0 profile narrowed.fx offset
+expect_text '200,000 samples, 12,500 outputs, 0 wrong.'
+[ "$(grep -c ' harmless$' out)" = 6 ]
+
 # The power detector's total overflows. With the suggested widths, it gives the exact outputs.
 expect_exit 1 profile "$examples/power.fx" noise
 expect_text 'Its first overflow was at line 24 '
