@@ -34,5 +34,7 @@ fn find_setters(plan: Plan) -> List<Site?> {
   followed = readers.filter_edges(
     (node, reader) => not is_full[node] and plan.widths[node] == plan.widths[reader.target]
   )
+
+  // allow(slow-guard): it's one look at each full line, once in a run.
   followed.first_goal(full_sites).map(goal => goal.map(at => full_sites[at]))
 }
