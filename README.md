@@ -44,6 +44,7 @@ while it's wrapped.
     rangeprof profile ROUTINE [SAMPLES]   # prints the report
     rangeprof run ROUTINE [SAMPLES]       # prints each output, and beside it the exact one
     rangeprof resize ROUTINE [SAMPLES]    # prints the routine with the suggested widths
+    rangeprof narrow ROUTINE [SAMPLES]    # prints it as narrow as harmless wraparound allows
 
 Samples are integers, with white space or commas between them and comments after `#`. They come
 from standard input if there's no file. A comma must follow a sample on its own line. Any other, as
@@ -57,18 +58,82 @@ For a binary recording, add `--raw` and one of `s8`, `u8`, `s16le`, `s16be`, `u1
     head -c 65536 /dev/urandom | tmp/rangeprof resize examples/power.fx --raw s8
 
 `resize` leaves no overflow at all, so it also widens integrators whose wraparound is harmless.
+`resize` and `narrow` take `--guard N`, from 0 to 63, as headroom for a louder recording. It adds N
+bits to each format that the samples need, stopping at 64.
 
 | Exit code | Meaning |
 |-|-|
-| 0 | No output was wrong, or the routine was resized |
+| 0 | No output was wrong, or the routine was resized or narrowed |
 | 1 | An output was wrong |
 | 2 | The command line, the routine or the samples couldn't be read, or output couldn't be written |
-| 3 | A trap stopped the run, or `resize` couldn't size an instruction |
+| 3 | A trap stopped the run, or `resize` or `narrow` couldn't size an instruction |
 | 141 | Whatever was reading the output closed it, as `head` does |
 
 Samples are streamed, so memory doesn't grow with a recording. Expect some 50 to 80 million
 instructions a second, or about 5 million when nearly every value is wrapped. A value with errors
 from many lines is slower still: a sum that 128 lines keep overflowing into ran at 250,000.
+
+## Narrowing
+
+`narrow` changes only formats, as `resize` does, but lets a line wrap where nothing needs the lost
+bits. Here it's given a quiet signal for the CIC filter:
+
+    yes '20 -7 13' | head -n 100000 > tmp/quiet.txt
+    tmp/rangeprof narrow examples/cic.fx tmp/quiet.txt
+
+```text
+…
+repeat 16
+  x = in s6
+  first = add s13 first, x
+  second = add s13 second, first
+end
+
+step = sub s13 second, last_second
+last_second = mov s13 second
+y = sub s13 step, last_step
+last_step = mov s13 step
+out s13 y
+```
+
+On the same samples, `resize` takes the integrators to s23 and s40. With `--explain`, `narrow` says
+instead which lines must be built to wrap, and which line sets their width:
+
+```text
+line 9: s8 -> s6, full
+line 10: s16 -> s13, may wrap, set by line 16
+line 11: s16 -> s13, may wrap, set by line 16
+line 14: s16 -> s13, may wrap, set by line 16
+line 15: s16 -> s13, may wrap, set by line 16
+line 16: s16 -> s13, full
+line 17: s16 -> s13, may wrap, set by line 16
+line 18: s16 -> s13, full
+total: 120 -> 97 bits
+```
+
+- A line's *full* format is the one that `resize` would give it, with the same guard.
+- Its *readers* are the lines that can read its result before its name is assigned again, counting
+  later turns and passes, whether or not the samples got that far. Every `load` from an array reads
+  every `store` to it.
+- `out`, `abs`, `min`, `max`, `shr`, `div`, `rem`, `lt`, `le` and `eq` get their full formats. So
+  does a line whose result can be read as an index, a shift count or a condition.
+- Any other line keeps its sign, and gets the new width of its widest reader, or 1 bit if it has
+  none. If its full format is no wider than that, it gets that instead. Lines that feed one another
+  get the least widths that satisfy this.
+- To find what *sets* a line's width, `--explain` follows its readers of the same width, and theirs,
+  stopping at each full line. It names the first of those in the file. With none, the line is `unused`.
+
+Wrong outputs don't stop `narrow`, so a line may come out wider than it was. It refuses a trap, a
+line that never ran, and a line that has to be full but needs more than 64 bits. A value that may
+wrap still has to fit the 128-bit shadow, so mask one that keeps multiplying, such as a hash.
+
+**Prefer `resize`** if your hardware saturates or flags an overflow, if something outside the routine
+reads its intermediate values, or if you're still editing it. A narrowed line keeps only the bits
+that its present readers need, and an unused one keeps just one. Either way, the widths are for the
+samples that you gave, and a louder recording can outgrow the full lines.
+
+A routine of 10,000 lines is narrowed on 100 samples in under 0.1 s, or in up to 6 s if nearly every
+line overflows.
 
 ## The machine
 
@@ -139,7 +204,11 @@ Proved, for every input:
   record agrees.
 - **Widths.** A suggested width holds every result and operand in its record. The width worked out
   for a range is the narrowest of its sign, and the format that `resize` chooses for a range wraps
-  nothing in it.
+  nothing in it, with any guard.
+- **Narrowing.** `narrow` never chooses a wider format than `resize` does with the same guard, and a
+  line is full just when it gets that format. Every `out`, and every operation that wraparound can't
+  pass through, is full. Any line that isn't is at least as wide as each line that was found to read
+  it directly. Given each line's bounds and readers, the search finds the least widths that will do.
 - **Wraparound.** If the operands of `mov`, `neg`, `add`, `sub`, `mul`, `and`, `or`, `xor` or `shl`
   are right in its format's bits, and a shift count is wholly right, the result is right in those
   bits. If the exact result also fits, the value is right and has nothing to blame. Wraparound that
@@ -174,7 +243,11 @@ Only tested:
   make it right. That has to mend two narrow lines in a row too, and a value that only grows has to
   blame every line that it overflows. The proofs alone would let one line take over another's error.
 - Which overflow is blamed for a trap.
-- That a resized routine gives exact outputs on the same data.
+- That a resized or narrowed routine gives exact outputs on the same data, and that a narrowed one
+  has no trap and no verdict but `harmless`.
+- Finding a line's readers, through arrays too, and the indexes, shift counts and conditions. Random
+  routines are compared with their loops written out. `narrow`'s formats, refusals and reasons are
+  compared with a plain version of the rules above.
 - Reading routines and samples, and printing the report. The rule for commas is tried on every text
   of up to six digits, separators and `#`, read in pieces of every size.
 
