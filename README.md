@@ -132,8 +132,8 @@ reads its intermediate values, or if you're still editing it. A narrowed line ke
 that its present readers need, and an unused one keeps just one. Either way, the widths are for the
 samples that you gave, and a louder recording can outgrow the full lines.
 
-A routine of 10,000 lines is narrowed on 100 samples in under 0.1 s, or in up to 6 s if nearly every
-line overflows.
+A routine of 10,000 lines is narrowed on 100 samples in under 0.1 s. If nearly every line overflows,
+expect about 1 s, or 6 s if they do so in dozens of different formats.
 
 ## The machine
 
