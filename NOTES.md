@@ -1,9 +1,11 @@
 # Notes
 
 ## Open questions about the spec
-- **Should `narrow` go on when an exact value outgrows the 128-bit shadow?** We say no, since that's
-  a trap. So the ticket's hash (case 5) is narrowed on three samples and refused on five, although
-  only its low bits are needed. Masking it with `and` on each pass avoids the trap.
+- **Should `resize` accept a pinned line that wraps harmlessly?** We say no. It leaves no overflow at
+  all, which hardware that saturates relies on, so it refuses a pin that doesn't hold its values.
+- **Should `narrow` keep the samples, to try a doubtful pin on them?** We say no, because of rule 7.
+  To keep rule 12, it refuses a pinned line that wraps if another line can take the lost bits. So it
+  also refuses a few that happen to do no harm, such as a condition that wraps but never to zero.
 
 ## Rules that must always hold
 1. A suggested width holds every value observed at that instruction.
@@ -26,6 +28,8 @@
 12. On the same samples, a narrowed routine gives exact outputs, with no trap, and no verdict but
     `harmless`.
 13. `narrow` never makes a line wider than `resize` does, with the same guard.
+14. Neither `resize` nor `narrow` ever changes a pinned line's format. A pin doesn't excuse them from
+    rules 1, 6 and 12: they refuse the line instead.
 
 ## Other rules
 - Two lines' errors that add up to nothing, and leave a value right, have canceled. They aren't
@@ -56,6 +60,11 @@
 - `narrow` refuses a trap in the routine as it's written, even one that its new widths would avoid.
   It names the trap's first overflow too, unless more than 32 lines have overflowed. It stops
   following their errors then, so that a routine of 10,000 lines takes seconds.
+- An exact value that outgrows the shadow is a trap for `narrow` too, even if only its low bits are
+  needed.
+- A pinned line has to hold only the values that were seen, with no guard, but in its own sign.
+- A refusal names the first line that's refused, whatever the reason. An unpinned line that never ran
+  has no width, so it isn't held against a pinned line that it reads.
 - A line whose values need more than 64 bits is never `full`, even where its readers give it 64.
 - A loop's count runs from 1 to 2^32 - 1, and an array has at least one element. An element takes
   about 40 bytes, and a few hundred more for each line whose error it holds.
