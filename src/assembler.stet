@@ -205,6 +205,7 @@ fn Assembler.add_instruction(edit self, action: Action, written: WrittenFormat, 
   @routine.instructions.push(Instruction {
     action,
     format: written.format,
+    is_pinned: written.is_pinned,
     line: @line,
     format_columns: written.columns,
     text: words.text.words().list().join(" "),
@@ -252,13 +253,14 @@ fn read_name(edit words: Scanner) -> Text {
   name
 }
 
-type WrittenFormat { format: Format, columns: (Size, Size) }
+type WrittenFormat { format: Format, columns: (Size, Size), is_pinned: Bool }
 
 fn read_format(edit words: Scanner) -> WrittenFormat {
   word = words.eat_word(name_bytes)
   format =
     Format.parse(word) else fail words.error("expected a format, from s1 to s64 or from u1 to u64")
-  WrittenFormat { format, columns: (words.offset() - word.size, words.offset()) }
+  columns = (words.offset() - word.size, words.offset())
+  WrittenFormat { format, columns, is_pinned: words.eat("!") }
 }
 
 fn read_number(edit words: Scanner) -> i128 {

@@ -46,6 +46,32 @@ test "a mistake is reported with its line" {
   expect mistake("x = in s8\nvar x = 1") == "2: `x` already has a value"
 }
 
+test "a mark right after any instruction's format pins it" {
+  line = each(
+    "x = in s8!",
+    "x = add s8! 1, 2",
+    "x = select s8! 1, 2, 3",
+    "x = load s8! t[0]",
+    "store s8! t[0], 1",
+    "out s8! 1",
+    "out s8!-1",
+  )
+
+  routine = assemble("array t[1]\n{line}# fixed!\nout s8 1  # not fixed!")
+  expect routine.instructions.map(each => (each.text, each.is_pinned))
+    == [("{line}", true), ("out s8 1", false)]
+}
+
+test "any other `!` is a mistake" {
+  expect mistake(each("x = in s8 !", "x = in s8\t!", "x = in s8!!", "x = in s8! !", "out s8 1!"))
+    == "1: unexpected `!`"
+  expect mistake(each("out s8 ! 1", "out s8 !1", "out s8!! 1", "!x = in s8"))
+    == "1: expected a name"
+  expect mistake(each("x = in !s8", "x = in! s8", "x = in s!8", "x = in s65!"))
+    == "1: expected a format, from s1 to s64 or from u1 to u64"
+  expect mistake(each("var s8 = 1!", "array t[8]!", "repeat 8!")) == "1: unexpected `!`"
+}
+
 test "lines that end in a bare CR are refused, and never hidden in a comment" {
   expect mistake("{each("# gain", "out s8 1 # gain", "out s8 1")}\rout s8 300\r")
     == "1: a line has to end in LF or CR LF"

@@ -174,6 +174,47 @@ test "narrow names a trap's first overflow unless more than 32 lines have overfl
   })
 }
 
+test "profile and run treat a pinned line like any other" with scenarios {
+  with_tool(() => {
+    write_file(
+      "pinned",
+      "a = in s8!\nb = in s8!\nsum = add s8 a, b\nmean = shr s8 sum, 1\nout s16! mean\n",
+    )
+
+    input = "10 20 90 70\n"
+    expect run_command("run pinned", input: input) == run_command("run mean", input: input)
+    expect run_command("profile pinned", input: input) == CommandResult {
+      exit_code: 1,
+      stdout: """
+        4 samples, 2 outputs, 1 wrong.
+
+        line  instruction           results  operands              bits  signed  unsigned  overflows  verdict
+           1  a = in s8!             10..90                    0x0x1010      s8        u7          0
+           2  b = in s8!             20..70                    0x0x01x0      s8        u7          0
+           3  sum = add s8 a, b     30..160                    x0xxxxx0      s9        u8          1  damage
+           4  mean = shr s8 sum, 1   15..80   30..160          0x0xxxxx      s9        u8          1  contributes
+           5  out s16! mean          15..80            000000000x0xxxxx      s8        u7          0
+
+        1 wrong output at line 5 (out s16! mean).
+          Output 2 is -48, and should be 80.
+          Its first overflow was at line 3 (sum = add s8 a, b) after 4 samples.
+
+        bits: 0 always zero, 1 always one, s the sign or a copy of it, x varies
+        contributes: it fed a wrong output or a trap, along with an earlier overflow
+        damage: it was the first overflow behind a wrong output or a trap
+
+        """,
+    }
+  })
+}
+
+test "a mark with a space before it is a mistake" with scenarios {
+  with_tool(() => {
+    write_file("spaced", "x = in s8!\nout s16 ! x\n")
+    expect run_command("narrow spaced", input: "5\n") == refusal("spaced: line 2: expected a name")
+  })
+}
+
 test "a guard is from 0 to 63, and only for a command that sets widths" with scenarios {
   arguments = each(
     "{each("resize", "narrow")} mean quiet --guard {each("64", "-1", "1.5", "x", "")}",

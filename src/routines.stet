@@ -23,6 +23,7 @@ pub data Loop { counter: Register, count: Size, start: Site }
 pub data Instruction {
   action: Action,
   format: Format,
+  is_pinned: Bool,  // whether its format is marked with `!`, so that it mustn't be changed
   line: Int,
   format_columns: (Size, Size),  // where the format starts and ends in its line
   text: Text,
