@@ -5,7 +5,16 @@ import big { Integer }
 import random { Rng }
 
 // Operands are names: the variables a to d, the loop counter i, or a number.
-pub data Line { to: Text, mnemonic: Text, is_signed: Bool, width: Size, x: Text, y: Text, z: Text }
+pub data Line {
+  to: Text,
+  mnemonic: Text,
+  is_signed: Bool,
+  width: Size,
+  x: Text,
+  y: Text,
+  z: Text,
+  is_pinned: Bool = false,
+}
 
 const variables: List<Text> = ["a", "b", "c", "d"]
 const mnemonics = "in out out mov neg add add sub sub mul and or xor shl shr div rem abs min max lt le eq select load store"
@@ -33,6 +42,11 @@ pub fn random_lines(edit rng: Rng) -> List<Line> {
   lines + [Line { ..last, mnemonic: "out", x: last.to }]
 }
 
+pub fn with_random_pins(edit rng: Rng, lines: [Line]) -> List<Line> {
+  share = pick(edit rng, [0.1, 0.2, 0.5])
+  lines.map(line => Line { ..line, is_pinned: rng.chance(share) })
+}
+
 pub fn random_samples(edit rng: Rng) -> List<i128> {
   spare_bits = pick(edit rng, [61, 61, 60, 56, 0])
   is_signed = rng.chance(0.5)
@@ -53,7 +67,7 @@ pub fn source(lines: [Line]) -> Text {
 }
 
 pub fn Line.source(self) -> Text {
-  format = if @is_signed { "s{@width}" } else { "u{@width}" }
+  format = "{if @is_signed { "s" } else { "u" }}{@width}{if @is_pinned { "!" } else { "" }}"
   match @mnemonic {
     "in" => "{@to} = in {format}"
     "out" => "out {format} {@x}"

@@ -8,6 +8,7 @@ import ./routines { Instruction, Routine }
 pub table Obstacle | message: LogLine {
   never_ran        | "it never ran"
   too_wide         | "it needs more than 64 bits"
+  outgrows_pin     | "its pinned format doesn't hold its values"
 }
 
 pub data Unsized { line: Int, obstacle: Obstacle }
@@ -25,14 +26,23 @@ pub fn full_formats(routine: Routine, profile: Profile, guard: Guard) -> List<Fo
 
   var formats = List<Format>()
   for site, instruction in routine.instructions {
-    formats.push(full_format(instruction, profile.tallies[site], guard)
-      else fail Unsized { line: instruction.line, obstacle: :too_wide })
+    formats.push(
+      full_format(instruction, profile.tallies[site], guard) else fail no_full_format(instruction)
+    )
   }
 
   formats
 }
 
-// The format that holds all of an instruction's values, or none if they need more than 64 bits.
+pub fn no_full_format(instruction: Instruction) -> Unsized {
+  Unsized {
+    line: instruction.line,
+    obstacle: if instruction.is_pinned { :outgrows_pin } else { :too_wide },
+  }
+}
+
+// The format that holds all of an instruction's values, or none if they need more than 64 bits. A
+// pinned instruction has its own format or none.
 pub fn full_format(instruction: Instruction, tally: Tally, guard: Guard) -> Format? fails Unsized {
   // With any guard, the machine wraps none of the values that were seen.
   claim if succeeds and result is some(format) {
@@ -46,17 +56,23 @@ pub fn full_format(instruction: Instruction, tally: Tally, guard: Guard) -> Form
     fail Unsized { line: instruction.line, obstacle: :never_ran }
   }
 
+  if instruction.is_pinned {
+    pin = instruction.format
+    return if pin.holds(needed.low) and pin.holds(needed.high) { pin } else { none }
+  }
+
   format = try choose_format(needed, instruction.format.sign)
   Format { ..format, width: min(format.width + guard, max_width) }
 }
 
-// Changes only the formats, so comments and spacing stay as they are.
+// Changes only the formats, so comments, spacing and pinned lines stay as they are.
 pub fn rewrite(source: Str, routine: Routine, formats: [Format]) -> Text {
   require formats.size == routine.instructions.size
 
   body = source.trim_prefix("\u{feff}")  // A byte-order mark is no part of the first line.
   var lines: List<Text> = body.split('\n').map(line => "{line}")
   for site, instruction in routine.instructions {
+    if instruction.is_pinned { continue }
     (start, end) = instruction.format_columns
     edit text = lines[instruction.line - 1]
     text = "{text[..start]}{formats[site]}{text[end..]}"

@@ -57,3 +57,95 @@ test "a resized routine gives exact outputs, with no overflow and no bit to spar
   expect after.actual() == before.exact() and after.verdicts() == []
   expect resized(new_source, samples) == new_source
 }
+
+test "pinned lines get no guard, and the others are sized around them" {
+  source = """
+    array taps = 3, -5
+    array history[2]
+    repeat 2 as n
+      x = in s8!
+      store s16! history[n], x
+    end
+    sum = mov s32 0  # start again!
+    repeat 2 as k
+      past = load s32 history[k]
+      tap = load s32 taps[k]
+      term = mul s18! past, tap
+      sum = add s32 sum, term
+    end
+    out s32 sum
+
+    """
+  expect resized(source, [10, -20, 31, 7], guard: 2) == """
+    array taps = 3, -5
+    array history[2]
+    repeat 2 as n
+      x = in s8!
+      store s16! history[n], x
+    end
+    sum = mov s3 0  # start again!
+    repeat 2 as k
+      past = load s8 history[k]
+      tap = load s6 taps[k]
+      term = mul s18! past, tap
+      sum = add s11 sum, term
+    end
+    out s11 sum
+
+    """
+}
+
+test "a pin with no bit to spare stays as it was written, with any guard" {
+  expect resized("x = in  s008! # s8", [-128, 127], guard: each(0, 1, 63)) == "x = in  s008! # s8"
+}
+
+test "a pin is refused unless it holds its results and whole operands, in its own sign" {
+  (line, sample) = each(
+    ("y = mov s8! x", 128),
+    ("y = mov s8! x", -129),
+    ("y = mov u8! x", -1),
+    ("y = shr s8! x, 4", 128),
+    ("y = shl u64! x, 63", 2),
+  )
+
+  expect resized("x = in s16\n{line}", [0, sample]) fails Unsized {
+    line: 2,
+    obstacle: :outgrows_pin,
+  }
+}
+
+test "a pinned line that never ran is refused" {
+  expect resized("a = in s8\nb = in s8!\nsum = add s16 a, b\nout s16! sum\n", [5]) fails Unsized {
+    line: 2,
+    obstacle: :never_ran,
+  }
+}
+
+test "with pins, a resized routine has no overflow, or the first pin with one is refused" (
+  seed: u64,
+) {
+  var rng = random.new(seed)
+  lines = model.random_lines(edit rng)
+  source = model.source(model.with_random_pins(edit rng, lines))
+  samples = model.random_samples(edit rng)
+  before = run(source, samples)
+  if before.machine.trapped is not none { return }
+  unpinned = resized(model.source(lines), samples) catch Unsized { obstacle: :too_wide, .. } {
+    return
+  }
+
+  lines_before = source.lines()
+  if before.verdicts().first_where(((line, _)) => lines_before[line - 1].has('!'))
+      is some((first, _)) {
+    expect resized(source, samples) fails Unsized { line, obstacle: :outgrows_pin }
+      and line == first
+    return
+  }
+
+  new_source = resized(source, samples)
+  after = run(new_source, samples)
+  expect after.actual() == before.exact() and after.verdicts() == []
+  expect new_source.lines() == List.filled_by(lines_before.size, at => {
+    if lines_before[at].has('!') { lines_before[at] } else { unpinned.lines()[at] }
+  })
+}
