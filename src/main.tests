@@ -208,6 +208,21 @@ test "profile and run treat a pinned line like any other" with scenarios {
   })
 }
 
+test "a pin that would make an output wrong is refused" with scenarios {
+  with_tool(() => {
+    write_file("tight", mean.replace("add s8", "add s8!"))
+    expect run_command("resize tight", input: "90 70") == CommandResult {
+      exit_code: 3,
+      stderr: "rangeprof: can't resize line 3: its pinned format doesn't hold its values\n",
+    }
+
+    expect run_command("narrow tight", input: "90 70") == CommandResult {
+      exit_code: 3,
+      stderr: "rangeprof: can't narrow line 3: its pinned format wraps, and a wider line reads it\n",
+    }
+  })
+}
+
 test "a mark with a space before it is a mistake" with scenarios {
   with_tool(() => {
     write_file("spaced", "x = in s8!\nout s16 ! x\n")

@@ -1,10 +1,10 @@
 // Chooses formats that let a line wrap wherever nothing needs the bits that it loses.
 
 import ./formats { Format, Width, max_width }
-import ./profiles { Profile }
+import ./profiles { Profile, Tally }
 import ./readers { Node }
 import ./resize { Guard, Unsized }
-import ./routines { Action, Routine }
+import ./routines { Action, Instruction, Routine }
 
 pub data Choice { format: Format, is_full: Bool }
 
@@ -56,43 +56,67 @@ pub fn plan(routine: Routine, profile: Profile, guard: Guard) -> Plan fails Unsi
   }
 
   reads = readers.find(routine)
-  var full_formats = List<Format?>(), bounds = List<Bounds>()
-  for site, instruction in routine.instructions {
-    invariant full_formats.size == site and site <= profile.tallies.size
-
-    full = resize.full_format(instruction, profile.tallies[site], guard)
-    must_be_full = needs_whole_values(instruction.action) or reads.steers[site]
-    if must_be_full and full is none {
-      fail Unsized { line: instruction.line, obstacle: :too_wide }
-    }
-
-    most = full?.width else max_width
-    full_formats.push(full)
-    bounds.push(Bounds { least: if must_be_full { most } else { 1 }, most })
-  }
+  var bounds = List.filled_by(routine.instructions.size, site => {
+    find_bounds(routine.instructions[site], profile.tallies[site], guard, reads.steers[site])
+  })
 
   bounds.grow_by(routine.arrays.size, Bounds {})
   widths = least_widths(bounds, reads.sources)
-  choices = List.filled_by(routine.instructions.size, site => {
-    if full_formats[site] is some(full) and full.width == widths[site] {
-      Choice { format: full, is_full: true }
-    } else {
-      Choice {
-        format: Format { ..routine.instructions[site].format, width: widths[site] },
-        is_full: false,
-      }
+  taken = bits_taken(widths, reads.sources)
+
+  // Only now is a line refused, since a pin's fate depends on the widths of the lines after it.
+  var choices = List<Choice>()
+  for site, instruction in routine.instructions {
+    invariant choices.size == site
+
+    full = resize.full_format(instruction, profile.tallies[site], guard)
+    if full is none and must_be_full(instruction.action, reads.steers[site]) {
+      fail resize.no_full_format(instruction)
     }
-  })
+
+    if full is none and instruction.is_pinned and taken[site] > widths[site] {
+      fail Unsized { line: instruction.line, obstacle: :read_past_pin }
+    }
+
+    choices.push(
+      if full is some(format) and format.width == widths[site] {
+        Choice { format, is_full: true }
+      } else {
+        Choice { format: Format { ..instruction.format, width: widths[site] }, is_full: false }
+      }
+    )
+  }
 
   Plan { choices, widths, sources: reads.sources }
 }
 
-fn needs_whole_values(action: Action) -> Bool {
-  match action {
+fn find_bounds(instruction: Instruction, tally: Tally, guard: Guard, steers: Bool) -> Bounds {
+  if instruction.is_pinned {
+    return Bounds { least: instruction.format.width, most: instruction.format.width }
+  }
+
+  // A line that never ran is going to be refused, and asks nothing of those that it reads.
+  full = resize.full_format(instruction, tally, guard) catch _ { return Bounds { most: 1 } }
+  most = full?.width else max_width
+  Bounds { least: if must_be_full(instruction.action, steers) { most } else { 1 }, most }
+}
+
+fn must_be_full(action: Action, steers: Bool) -> Bool {
+  steers or match action {
     :output(_) => true
     :compute(_, operation, _, _) => not operation.is_modular
     :input(_) | :select(_, _, _, _) | :load(_, _) | :store(_, _) => false
   }
+}
+
+// For each node, how many bits of its result can be read.
+fn bits_taken(widths: [Width], sources: [List<Node>]) -> List<Width> {
+  var taken: List<Width> = List.filled(widths.size, 1)
+  for reader, width in widths {
+    for source in sources[reader] { taken[source] = max(taken[source], width) }
+  }
+
+  taken
 }
 
 // Whether each node is within its bounds, and as wide as its readers if they allow that.

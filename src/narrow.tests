@@ -139,6 +139,74 @@ test "a guard reaches the lines that wrap, but not those that are unused" {
     == "x = in u4\ny = and u4 x, 3\nout u4 y\nz = mov u1 0"
 }
 
+test "a pinned converter and bus stay as they are, around a narrowed filter" {
+  source = """
+    var first = 0
+    var second = 0
+    var last_second = 0
+    var last_step = 0
+    repeat 4
+      x = in s8!  # the converter
+      first = add s32 first, x
+      second = add s32 second, first
+    end
+    step = sub s32 second, last_second
+    last_second = mov s32 second
+    y = sub s32 step, last_step
+    last_step = mov s32 step
+    out s16! y
+
+    """
+  samples: List<i128> = List.filled_by(48, at => [20, -7, 13][at % 3])
+  expect narrowed(source, samples) == source.replace("s32", "s9")
+}
+
+fn running_sum(pin: Str) -> Text {
+  "var sum = 0\nvar last = 0\nx = in u8\nsum = add {pin}! sum, x\nstep = sub u8 sum, last\nlast = mov u8 sum\nout u8 step"
+}
+
+test "a pinned line may wrap, in either sign, if no reader is wider" {
+  source = running_sum(each("u8", "s8", "u9"))
+  expect narrowed(source, [200, 180, 190]) == source
+  expect narrowed("x = in u2!", [255], guard: 3) == "x = in u2!"
+}
+
+test "a pinned line that wraps is refused if a reader is wider, even by its guard" {
+  (pin, guard) = each(("u7", 0), ("u8", 1))
+  expect narrowed(running_sum(pin), [200, 180, 190], guard) fails Unsized {
+    line: 4,
+    obstacle: :read_past_pin,
+  }
+}
+
+test "a pinned line that wraps is refused if a pinned reader or a load is wider" {
+  lines = each("x = mov u8! x\ny = mov u9! x", "store u8! t[0], x\ny = load u16 t[0]\nout u16 y")
+  expect narrowed("array t[1]\nx = in u16\n{lines}", [256]) fails Unsized {
+    line: 3,
+    obstacle: :read_past_pin,
+  }
+}
+
+test "a pinned line that has to be full is refused unless it holds its values" {
+  line = each("out u3! x", "y = shr u3! x, 1", "x = mov u3! x\ny = shl u1 1, x")
+  expect narrowed("x = in u8\n{line}", [8]) fails Unsized { line: 2, obstacle: :outgrows_pin }
+  expect narrowed("x = in u8\n{line}", [7], guard: 2) == "x = in u3\n{line}"
+  expect narrowed("x = in s8\nout u8! x", [-1]) fails Unsized { line: 2, obstacle: :outgrows_pin }
+}
+
+test "a pinned line is refused in its turn, and even if it never ran" {
+  expect narrowed("x = in u8!\nout u8 x\ny = in u8", [256]) fails Unsized {
+    line: 1,
+    obstacle: :read_past_pin,
+  }
+
+  expect narrowed("x = in u8!\nout u8! x", [256]) fails Unsized { line: 2, obstacle: :outgrows_pin }
+  expect narrowed("x = in u8!\ny = in u8!\nout u16 x", [256]) fails Unsized {
+    line: 2,
+    obstacle: :never_ran,
+  }
+}
+
 // Most of these lines can wrap, and few can trap, so that wraparound has far to travel.
 fn random_lines(edit rng: Rng) -> List<Line> {
   var lines = model.random_lines(edit rng) + model.random_lines(edit rng)
@@ -166,8 +234,9 @@ pub data Trial {
 
 pub fn random_trials(seed: u64) -> List<Trial> {
   var rng = random.new(seed)
-  trials = List.filled_by(5, _ => {
-    lines = random_lines(edit rng)
+  trials = List.filled_by(15, at => {
+    var lines = random_lines(edit rng)
+    if at >= 5 { lines = model.with_random_pins(edit rng, lines) }
     statements = unrolled.with_random_loops(edit rng, lines)
     source = unrolled.source(statements)
     samples = model.random_samples(edit rng) + model.random_samples(edit rng)
@@ -196,6 +265,8 @@ test "a narrowed routine is exact and harmless, and no wider than a resized one"
     expect after.machine.trapped is none and after.actual() == before.exact()
     expect after.verdicts().all(((_, verdict)) => verdict is :harmless)
     expect narrowed(source, trial.samples, trial.guard) == source
+    expect source.lines().filter(line => line.has('!'))
+      == trial.source.lines().filter(line => line.has('!'))
 
     resized = resize.full_formats(before.routine, before.machine.profile, trial.guard) catch _ {
       continue
@@ -205,18 +276,16 @@ test "a narrowed routine is exact and harmless, and no wider than a resized one"
   }
 }
 
-// The ticket's rules, applied to every line again and again until nothing changes.
+// The tickets' rules, applied to every line again and again until nothing changes.
 fn Trial.plain_choices(self) -> List<Choice> {
+  tallies = @ran.machine.profile.tallies
   var fulls = List<Format?>(), is_fixed = List<Bool>()
   for site, instruction in @ran.routine.instructions {
-    fulls.push(resize.full_format(instruction, @ran.machine.profile.tallies[site], @guard))
+    fulls.push(resize.full_format(instruction, tallies[site], @guard) catch _ { none })
     is_fixed.push(
       "out abs min max shr div rem lt le eq".words().has(@lines[site].mnemonic)
         or not @uses[site].as_steering.is_empty()
     )
-    if is_fixed[site] and fulls[site] is none {
-      fail Unsized { line: instruction.line, obstacle: :too_wide }
-    }
   }
 
   var choices =
@@ -225,16 +294,42 @@ fn Trial.plain_choices(self) -> List<Choice> {
     next = List.filled_by(@lines.size, site => {
       width = @uses[site].as_number.map(reader => choices[reader].format.width).max() else 1
       sign: formats.Sign = if @lines[site].is_signed { :signed } else { :unsigned }
-      if fulls[site] is some(full) and (is_fixed[site] or full.width <= width) {
+      if @lines[site].is_pinned {
+        Choice {
+          format: Format { sign, width: @lines[site].width },
+          is_full: tallies[site].overflows == 0,
+        }
+      } else if tallies[site].results.is_empty() {
+        choices[site]
+      } else if fulls[site] is some(full) and (is_fixed[site] or full.width <= width) {
         Choice { format: full, is_full: true }
       } else {
-        Choice { format: Format { sign, width }, is_full: false }
+        Choice {
+          format: Format { sign, width: if is_fixed[site] { 64 } else { width } },
+          is_full: false,
+        }
       }
     })
 
-    if next == choices { return choices }
+    if next == choices { break }
     choices = next
   }
+
+  for site, written in @lines {
+    line = @ran.routine.instructions[site].line
+    if tallies[site].results.is_empty() { fail Unsized { line, obstacle: :never_ran } }
+    if choices[site].is_full { continue }
+    if is_fixed[site] {
+      fail Unsized { line, obstacle: if written.is_pinned { :outgrows_pin } else { :too_wide } }
+    }
+
+    if written.is_pinned
+        and @uses[site].as_number.any(reader => choices[reader].format.width > written.width) {
+      fail Unsized { line, obstacle: :read_past_pin }
+    }
+  }
+
+  choices
 }
 
 test "the formats and refusals are those of the rules, applied plainly" (seed: u64) {

@@ -6,11 +6,11 @@ import ./narrow { Plan }
 import ./routines { Routine }
 
 pub fn render(routine: Routine, plan: Plan) -> Text {
-  setters = find_setters(plan)
+  setters = find_setters(routine, plan)
   var text = ""
   for site, instruction in routine.instructions {
     reason = match setters[site] {
-      some(setter) if setter == site => "full"
+      some(setter) if setter == site => if instruction.is_pinned { "pinned" } else { "full" }
       some(setter) => "may wrap, set by line {routine.instructions[setter].line}"
       none => "unused"
     }
@@ -26,9 +26,12 @@ pub fn render(routine: Routine, plan: Plan) -> Text {
 }
 
 // For each node, the first full line that it reaches through readers of its own width. A full line
-// reaches only itself.
-fn find_setters(plan: Plan) -> List<Site?> {
-  is_full = List.filled_by(plan.widths.size, node => plan.choices.get(node)?.is_full == true)
+// reaches only itself, and a pinned line counts as a full one.
+fn find_setters(routine: Routine, plan: Plan) -> List<Site?> {
+  is_full = List.filled_by(plan.widths.size, node => {
+    plan.choices.get(node)?.is_full == true or routine.instructions.get(node)?.is_pinned == true
+  })
+
   full_sites = List.filled_by(is_full.size, node => node).filter(node => is_full[node])
   readers = Graph.of(plan.sources, (edges, sources) => edges.add_all(sources)).reversed()
   followed = readers.filter_edges(

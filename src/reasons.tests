@@ -1,3 +1,4 @@
+import ./model { Line }
 import ./narrow { Choice, cic, cic_samples, random_trials }
 import ./resize { Guard }
 import ./runs { run }
@@ -90,18 +91,73 @@ test "a line that needs more than 64 bits may wrap, even at 64" {
   expect explained(source, [1 << 63]).lines()[1] == "line 2: u64 -> u64, may wrap, set by line 3"
 }
 
-// The ticket's rule, with a search of its own for each line.
-fn plain_setter(start: Int, choices: [Choice], uses: [Uses]) -> Int? {
+test "a pinned line sets the width of the lines that it reads" {
+  source = """
+    var sum = 0
+    var last = 0
+    x = in u8
+    sum = add u32 sum, x
+    step = sub u10! sum, last
+    last = mov u32 sum
+    out u16 step
+    """
+  samples: List<i128> = List.filled_by(24, at => [200, 180, 190, 210][at % 4])
+  expect explained(source, samples) == """
+    line 3: u8 -> u8, full
+    line 4: u32 -> u10, may wrap, set by line 5
+    line 5: u10 -> u10, pinned
+    line 6: u32 -> u10, may wrap, set by line 5
+    line 7: u16 -> u8, full
+    total: 98 -> 46 bits
+
+    """
+}
+
+test "a pinned line is a reader even if it has none" {
+  source = """
+    var sum = 0
+    x = in s8
+    sum = add s32 sum, x
+    probe = mov s12! sum
+    spare = neg s32 sum
+    low = and s32 sum, 7
+    out u8! low
+    """
+  expect explained(source, [100, 90, 80, 70], guard: 1) == """
+    line 2: s8 -> s9, full
+    line 3: s32 -> s11, full
+    line 4: s12 -> s12, pinned
+    line 5: s32 -> s1, unused
+    line 6: s32 -> s5, full
+    line 7: u8 -> u8, pinned
+    total: 124 -> 46 bits
+
+    """
+}
+
+test "the search for a reason stops at a pinned line, even one that wraps" {
+  expect explained("x = in u8\nx = mov u2! x\nx = and u8 x, 3\nout u8 x", [255]) == """
+    line 1: u8 -> u2, may wrap, set by line 2
+    line 2: u2 -> u2, pinned
+    line 3: u8 -> u2, full
+    line 4: u8 -> u2, full
+    total: 26 -> 8 bits
+
+    """
+}
+
+// The tickets' rule, with a search of its own for each line.
+fn plain_setter(start: Int, choices: [Choice], lines: [Line], uses: [Uses]) -> Int? {
   var reached: List<Int> = [start], done = 0
   while reached.get(done) is some(site) {
     done += 1
-    if choices[site].is_full { continue }
+    if choices[site].is_full or lines[site].is_pinned { continue }
     for reader in uses[site].as_number {
       if choices[reader].format.width == choices[site].format.width { reached.push_unique(reader) }
     }
   }
 
-  reached.filter(site => choices[site].is_full).min()
+  reached.filter(site => choices[site].is_full or lines[site].is_pinned).min()
 }
 
 test "each reason is the one that a plain search finds" (seed: u64) {
@@ -110,9 +166,9 @@ test "each reason is the one that a plain search finds" (seed: u64) {
       continue
     }
 
-    setters = find_setters(plan)
+    setters = find_setters(trial.ran.routine, plan)
     for site, choice in plan.choices {
-      expect setters[site] == plain_setter(site, plan.choices, trial.uses)
+      expect setters[site] == plain_setter(site, plan.choices, trial.lines, trial.uses)
       expect setters[site] is not none or choice.format.width == 1
     }
   }

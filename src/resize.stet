@@ -9,6 +9,7 @@ pub table Obstacle | message: LogLine {
   never_ran        | "it never ran"
   too_wide         | "it needs more than 64 bits"
   outgrows_pin     | "its pinned format doesn't hold its values"
+  read_past_pin    | "its pinned format wraps, and a wider line reads it"
 }
 
 pub data Unsized { line: Int, obstacle: Obstacle }
