@@ -62,6 +62,8 @@
   following their errors then, so that a routine of 10,000 lines takes seconds.
 - An exact value that outgrows the shadow is a trap for `narrow` too, even if only its low bits are
   needed.
+- A pinned line that wraps may have a wider reader only if that's an `and` whose constant mask drops
+  the lost bits. A `var` that's never assigned counts as a constant.
 - A pinned line has to hold only the values that were seen, with no guard, but in its own sign.
 - A refusal names the first line that's refused, whatever the reason. An unpinned line that never ran
   has no width, so it isn't held against a pinned line that it reads.

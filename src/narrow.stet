@@ -62,7 +62,7 @@ pub fn plan(routine: Routine, profile: Profile, guard: Guard) -> Plan fails Unsi
 
   bounds.grow_by(routine.arrays.size, Bounds {})
   widths = least_widths(bounds, reads.sources)
-  taken = bits_taken(widths, reads.sources)
+  taken = bits_taken(widths, readers.unmasked_bits(routine), reads.sources)
 
   // Only now is a line refused, since a pin's fate depends on the widths of the lines after it.
   var choices = List<Choice>()
@@ -109,11 +109,13 @@ fn must_be_full(action: Action, steers: Bool) -> Bool {
   }
 }
 
-// For each node, how many bits of its result can be read.
-fn bits_taken(widths: [Width], sources: [List<Node>]) -> List<Width> {
+// For each node, how many bits of its result can matter to a reader.
+fn bits_taken(widths: [Width], unmasked: [Width], sources: [List<Node>]) -> List<Width> {
   var taken: List<Width> = List.filled(widths.size, 1)
   for reader, width in widths {
-    for source in sources[reader] { taken[source] = max(taken[source], width) }
+    for source in sources[reader] {
+      taken[source] = max(taken[source], min(width, unmasked[reader]))
+    }
   }
 
   taken

@@ -187,6 +187,18 @@ test "a pinned line that wraps is refused if a pinned reader or a load is wider"
   }
 }
 
+test "a wider line may read a pinned phase, if it masks off the lost bits" {
+  phase = "var p = 0\nx = in u8!\np = add {each("u8", "s8")}! p, x\n"
+  samples: List<i128> = [200, 180, 190]
+  source = narrowed("{phase}p = and s32 p, 0xff\nout u8 p", samples, guard: 2)
+  expect source == "{phase}p = and s10 p, 0xff\nout u10 p"
+  expect run(source, samples).actual() == [200, 124, 58]
+  expect narrowed("{phase}p = and s32 p, 0x1ff\nout u16 p", samples) fails Unsized {
+    line: 3,
+    obstacle: :read_past_pin,
+  }
+}
+
 test "a pinned line that has to be full is refused unless it holds its values" {
   line = each("out u3! x", "y = shr u3! x, 1", "x = mov u3! x\ny = shl u1 1, x")
   expect narrowed("x = in u8\n{line}", [8]) fails Unsized { line: 2, obstacle: :outgrows_pin }
@@ -276,6 +288,18 @@ test "a narrowed routine is exact and harmless, and no wider than a resized one"
   }
 }
 
+// Whether a line can use more of an operand's bits than these.
+fn Trial.sees_past(self, reader: Int, bits: Int) -> Bool {
+  line = @lines[reader]
+  masks = [line.x, line.y].filter_map(operand => {
+    is_assigned =
+      @lines.any(other => other.to == operand and other.mnemonic is not ("out" | "store"))
+    if is_assigned { none } else { operand.to_int() else 1 }  // Every name starts at 1.
+  })
+
+  line.mnemonic != "and" or masks.all(mask => not 0 <= mask < i128(1) << bits)
+}
+
 // The tickets' rules, applied to every line again and again until nothing changes.
 fn Trial.plain_choices(self) -> List<Choice> {
   tallies = @ran.machine.profile.tallies
@@ -323,8 +347,9 @@ fn Trial.plain_choices(self) -> List<Choice> {
       fail Unsized { line, obstacle: if written.is_pinned { :outgrows_pin } else { :too_wide } }
     }
 
-    if written.is_pinned
-        and @uses[site].as_number.any(reader => choices[reader].format.width > written.width) {
+    if written.is_pinned and @uses[site].as_number.any(reader => {
+      choices[reader].format.width > written.width and @sees_past(reader, written.width)
+    }) {
       fail Unsized { line, obstacle: :read_past_pin }
     }
   }

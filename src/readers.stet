@@ -1,6 +1,7 @@
 // Which lines can read each line's result. That depends on the routine, and not on any samples.
 
 import ./causes { Site }
+import ./formats { Width, max_width }
 import ./routines { Action, Register, Routine }
 
 // An instruction's site, or after those, an array. An array reads its stores and is read by its
@@ -31,6 +32,26 @@ pub fn find(routine: Routine) -> Reads {
   }
 
   Reads { sources, steers }
+}
+
+// For each node, how many of an operand's low bits can matter to it, however wide it is. That's all
+// of them, except in an `and` with a constant.
+pub fn unmasked_bits(routine: Routine) -> List<Width> {
+  var constants: List<i128?> = routine.registers.map(number => some(number))
+  for instruction in routine.instructions {
+    if target(instruction.action) is some(register) { constants[register] = none }
+    for repeat in instruction.ends { constants[repeat.counter] = none }
+  }
+
+  var unmasked: List<Width> =
+    List.filled(routine.instructions.size + routine.arrays.size, max_width)
+  for site, instruction in routine.instructions {
+    :compute(_, :bit_and, a, b) = instruction.action else continue
+    mask = (constants[a] else constants[b]) else continue
+    while unmasked[site] > 1 and mask >> (unmasked[site] - 1) == 0 { unmasked[site] -= 1 }
+  }
+
+  unmasked
 }
 
 // The registers that an instruction wraps into its format.

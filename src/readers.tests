@@ -49,6 +49,23 @@ test "every load reads every store to its own array" {
   expect readers(source) == [[], [0, 4], [3], [], []]
 }
 
+test "only an `and` with a constant masks bits" {
+  (line, bits) = each(
+    ("y = and s8 x, 0", 1),
+    ("y = and s8 x, 255", 8),
+    ("y = and s8 256, x", 9),
+    ("y = and s8 x, fixed", 2),
+    ("y = and s8 x, 0xffffffffffffffff", 64),
+    ("y = and s8 x, -2", 64),
+    ("y = and s8 x, i", 64),
+    ("y = and s8 x, later", 64),
+    ("y = or s8 x, 3", 64),
+  )
+
+  source = "var fixed = 3\nvar later = 3\nrepeat 9 as i\nx = in s8\n{line}\nend\nlater = in s8"
+  expect unmasked_bits(assembler.assemble(source)) == [64, bits, 64]
+}
+
 test "the readers are those of the routine with its loops written out" (seed: u64) {
   var rng = random.new(seed)
   for _ in 0..20 {
