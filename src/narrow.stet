@@ -22,6 +22,8 @@ data Bounds { least: Width = 1, most: Width = max_width } where least <= most
 pub fn plan(routine: Routine, profile: Profile, guard: Guard) -> Plan fails Unsized {
   claim if succeeds { result.choices.size == routine.instructions.size }
 
+  claim if succeeds { resize.keeps_pins(routine, result.formats()) }
+
   // No line is wider than `resize` makes it, and one that's called full has just that format.
   claim if succeeds {
     every site, choice in result.choices {
@@ -44,12 +46,16 @@ pub fn plan(routine: Routine, profile: Profile, guard: Guard) -> Plan fails Unsi
     }
   }
 
-  // A line that may wrap keeps every bit that its readers take.
+  // A line that may wrap keeps every bit that its readers take. Only a pinned one may be narrower
+  // than a reader, and then the reader masks off the bits that it lacks.
   claim if succeeds {
     every reader, choice in result.choices {
       every source in result.sources[reader] {
         if result.choices.get(source) is some(read) {
-          read.is_full or read.format.width >= choice.format.width
+          read.is_full
+            or read.format.width >= choice.format.width
+            or (routine.instructions[source].is_pinned
+              and read.format.width >= readers.unmasked_bits(routine)[reader])
         }
       }
     }
@@ -68,6 +74,14 @@ pub fn plan(routine: Routine, profile: Profile, guard: Guard) -> Plan fails Unsi
   var choices = List<Choice>()
   for site, instruction in routine.instructions {
     invariant choices.size == site
+    invariant every done, choice in choices {
+      choice.format.width == widths[done]
+        and if routine.instructions[done].is_pinned {
+          choice.is_full or taken[done] <= widths[done]
+        } else {
+          choice.is_full or widths[done] < bounds[done].most or widths[done] == max_width
+        }
+    }
 
     full = resize.full_format(instruction, profile.tallies[site], guard)
     if full is none and must_be_full(instruction.action, reads.steers[site]) {
@@ -109,8 +123,18 @@ fn must_be_full(action: Action, steers: Bool) -> Bool {
   }
 }
 
+spec fn is_counted(reader: Int, bits: Int, taken: [Width], sources: [List<Node>]) -> Bool {
+  0 <= reader < sources.size
+    and every source in sources[reader] { source < taken.size and taken[source] >= bits }
+}
+
 // For each node, how many bits of its result can matter to a reader.
 fn bits_taken(widths: [Width], unmasked: [Width], sources: [List<Node>]) -> List<Width> {
+  require unmasked.size == widths.size
+  claim result.size == widths.size and every reader, width in widths {
+    is_counted(reader, min(width, unmasked[reader]), result, sources)
+  }
+
   var taken: List<Width> = List.filled(widths.size, 1)
   for reader, width in widths {
     for source in sources[reader] {

@@ -37,6 +37,11 @@ pub fn find(routine: Routine) -> Reads {
 // For each node, how many of an operand's low bits can matter to it, however wide it is. That's all
 // of them, except in an `and` with a constant.
 pub fn unmasked_bits(routine: Routine) -> List<Width> {
+  claim result.size == routine.instructions.size + routine.arrays.size
+  claim every site, instruction in routine.instructions {
+    result[site] == max_width or instruction.action is :compute(_, :bit_and, _, _)
+  }
+
   var constants: List<i128?> = routine.registers.map(number => some(number))
   for instruction in routine.instructions {
     if target(instruction.action) is some(register) { constants[register] = none }

@@ -1,6 +1,6 @@
 // Rewrites a routine's source with the suggested widths.
 
-import ./formats { Format, Sign, Width, max_width }
+import ./formats { Format, Sign, Width, fits, max_width }
 import ./observed { Range }
 import ./profiles { Profile, Tally }
 import ./routines { Instruction, Routine }
@@ -17,6 +17,12 @@ pub data Unsized { line: Int, obstacle: Obstacle }
 // Bits of headroom, for a louder recording.
 pub type Guard = Int where 0 <= it < max_width, "has to be from 0 to 63"
 
+pub spec fn keeps_pins(routine: Routine, formats: [Format]) -> Bool {
+  formats.size == routine.instructions.size and every site, instruction in routine.instructions {
+    if instruction.is_pinned { formats[site] == instruction.format }
+  }
+}
+
 pub fn full_formats(routine: Routine, profile: Profile, guard: Guard) -> List<Format>
     fails Unsized {
   claim if succeeds {
@@ -24,6 +30,8 @@ pub fn full_formats(routine: Routine, profile: Profile, guard: Guard) -> List<Fo
       full_format(routine.instructions[site], profile.tallies[site], guard) == format
     }
   }
+
+  claim if succeeds { keeps_pins(routine, result) }
 
   var formats = List<Format>()
   for site, instruction in routine.instructions {
@@ -49,6 +57,15 @@ pub fn full_format(instruction: Instruction, tally: Tally, guard: Guard) -> Form
   claim if succeeds and result is some(format) {
     every number: i128 {
       if tally.results.has(number) or tally.operands.has(number) { format.wrap(number) == number }
+    }
+  }
+
+  // A pin that holds them is kept, with no guard, and no other format takes its place.
+  claim if succeeds and instruction.is_pinned {
+    (pin, seen) = (instruction.format, tally.needed())
+    match result {
+      some(format) => format == pin
+      none => not (fits(seen.low, pin.sign, pin.width) and fits(seen.high, pin.sign, pin.width))
     }
   }
 
