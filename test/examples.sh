@@ -33,6 +33,19 @@ expect_exit 1 profile narrow.fx noise
 expect_text 'Its first overflow was at line 14 '
 [ "$(grep -c ' harmless$' out)" = 4 ]
 
+# Its integrators may be pinned at the 16 bits that full scale needs, though they wrap, but not at 12.
+sed 's/in s8/&!/; s/add s16/&!/; s/out s16/&!/' "$examples/cic.fx" > pinned.fx
+grep '!' pinned.fx > pins
+expect_exit 0 narrow pinned.fx noise
+grep '!' out | cmp - pins
+mv out narrowed.fx
+expect_exit 0 profile narrowed.fx noise
+[ "$(grep -c 'add s16! .* harmless$' out)" = 2 ]
+expect_exit 3 resize pinned.fx noise
+sed 's/add s16!/add s12!/' pinned.fx > tight.fx
+expect_exit 3 narrow tight.fx noise
+[ ! -s out ]
+
 # Four stages outgrow 64 bits, so resize refuses them. narrow finds the width that's exact.
 cat > four.fx <<'END'
 array sums[4]
@@ -117,6 +130,9 @@ awk 'BEGIN {
 seq 1 50 | timeout 60 "$PROGRAM" narrow long.fx --explain > out
 [ "$(grep -c ' -> s5, may wrap, set by line 10003$' out)" = 10001 ]
 expect_text 'total: 80024 -> 50015 bits'
+sed 's/add s8/&!/' long.fx > long_pinned.fx
+seq 1 50 | timeout 60 "$PROGRAM" narrow long_pinned.fx --explain > out
+[ "$(grep -c ': s8 -> s8, pinned$' out)" = 10000 ]
 
 # Lost output has its own exit code, so that it isn't taken for a finding.
 if [ -w /dev/full ]; then
