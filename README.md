@@ -59,7 +59,7 @@ For a binary recording, add `--raw` and one of `s8`, `u8`, `s16le`, `s16be`, `u1
 
 `resize` leaves no overflow at all, so it also widens integrators whose wraparound is harmless.
 `resize` and `narrow` take `--guard N`, from 0 to 63, as headroom for a louder recording. It adds N
-bits to each format that the samples need, stopping at 64.
+bits to each format that the samples need, stopping at 64. Neither changes a [pinned](#pinning) line.
 
 | Exit code | Meaning |
 |-|-|
@@ -124,8 +124,9 @@ total: 120 -> 97 bits
   stopping at each full line. It names the first of those in the file. With none, the line is `unused`.
 
 Wrong outputs don't stop `narrow`, so a line may come out wider than it was. It refuses a trap, a
-line that never ran, and a line that has to be full but needs more than 64 bits. A value that may
-wrap still has to fit the 128-bit shadow, so mask one that keeps multiplying, such as a hash.
+line that never ran, a line that has to be full but needs more than 64 bits, and a pin that's too
+narrow. A value that may wrap still has to fit the 128-bit shadow, so mask one that keeps
+multiplying, such as a hash.
 
 **Prefer `resize`** if your hardware saturates or flags an overflow, if something outside the routine
 reads its intermediate values, or if you're still editing it. A narrowed line keeps only the bits
@@ -134,6 +135,26 @@ samples that you gave, and a louder recording can outgrow the full lines.
 
 A routine of 10,000 lines is narrowed on 100 samples in under 0.1 s. If nearly every line overflows,
 expect about 1 s, or 6 s if they do so in dozens of different formats.
+
+## Pinning
+
+If your hardware fixes a format, *pin* the instruction by writing `!` right after it, with no space:
+
+    x = in s8!
+    term = mul s18! past, tap
+    out s16! y
+
+`resize` and `narrow` leave a pinned line as it's written, with no guard, and size the others around
+it. As a reader it counts at its written width, even if nothing reads its own result. `--explain`
+gives it a row such as `line 9: s8 -> s8, pinned`, and it sets other lines' widths as a full line
+does. `profile` and `run` treat it like any other line, so the report still suggests widths for it.
+
+A pin can be too narrow for the samples, or have the wrong sign. If it doesn't hold its line's values:
+- `resize` refuses the line, since it leaves no overflow.
+- `narrow` lets it wrap, unless it has to be full or has a wider reader, and then refuses it. A reader
+  can be wider just because of `--guard`. A wider `and` is fine if its constant masks off the lost bits.
+
+A pinned line that never ran is refused too.
 
 ## The machine
 
@@ -207,8 +228,13 @@ Proved, for every input:
   nothing in it, with any guard.
 - **Narrowing.** `narrow` never chooses a wider format than `resize` does with the same guard, and a
   line is full just when it gets that format. Every `out`, and every operation that wraparound can't
-  pass through, is full. Any line that isn't is at least as wide as each line that was found to read
-  it directly. Given each line's bounds and readers, the search finds the least widths that will do.
+  pass through, is full. An unpinned line that isn't is at least as wide as each line that was found
+  to read it directly. Given each line's bounds and readers, the search finds the least widths that
+  will do.
+- **Pins.** The format that `resize` or `narrow` chooses for a pinned line is its own, with any guard.
+  It wraps nothing in the line's record if `resize` accepts it, or if the line is an `out` or an
+  operation that wraparound can't pass through. If `narrow` lets it wrap, each line that was found
+  to read it directly is no wider, or is an `and` whose mask was found to drop the lost bits.
 - **Wraparound.** If the operands of `mov`, `neg`, `add`, `sub`, `mul`, `and`, `or`, `xor` or `shl`
   are right in its format's bits, and a shift count is wholly right, the result is right in those
   bits. If the exact result also fits, the value is right and has nothing to blame. Wraparound that
@@ -244,10 +270,12 @@ Only tested:
   blame every line that it overflows. The proofs alone would let one line take over another's error.
 - Which overflow is blamed for a trap.
 - That a resized or narrowed routine gives exact outputs on the same data, and that a narrowed one
-  has no trap and no verdict but `harmless`.
-- Finding a line's readers, through arrays too, and the indexes, shift counts and conditions. Random
-  routines are compared with their loops written out. `narrow`'s formats, refusals and reasons are
-  compared with a plain version of the rules above.
+  has no trap and no verdict but `harmless`, with pins or without.
+- Finding a line's readers, through arrays too, and the indexes, shift counts, conditions and masks.
+  Random routines are compared with their loops written out. `narrow`'s formats, refusals and reasons
+  are compared with a plain version of the rules above.
+- That the mark is read, that a pinned line is printed as it was written, and that no other pin is
+  refused than those above.
 - Reading routines and samples, and printing the report. The rule for commas is tried on every text
   of up to six digits, separators and `#`, read in pieces of every size.
 
