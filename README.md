@@ -219,35 +219,31 @@ discarded or offset, so profile again after a change.
 ## How far it's checked
 
 Proved, for every input:
-- **Records.** Each instruction that completes puts its exact result in its own record, along with
-  the operands that it needs whole. It changes no other's record, and no later step loses a value
-  from one. A bit is recorded as always zero or always one just as long as every number added to the
-  record agrees.
-- **Widths.** A suggested width holds every result and operand in its record. The width worked out
-  for a range is the narrowest of its sign, and the format that `resize` chooses for a range wraps
-  nothing in it, with any guard.
-- **Narrowing.** `narrow` never chooses a wider format than `resize` does with the same guard, and a
-  line is full just when it gets that format. Every `out`, and every operation that wraparound can't
-  pass through, is full. An unpinned line that isn't is at least as wide as each line that was found
-  to read it directly. Given each line's bounds and readers, the search finds the least widths that
-  will do.
-- **Pins.** The format that `resize` or `narrow` chooses for a pinned line is its own, with any guard.
-  It wraps nothing in the line's record if `resize` accepts it, or if the line is an `out` or an
-  operation that wraparound can't pass through. If `narrow` lets it wrap, each line that was found
-  to read it directly is no wider, or is an `and` whose mask was found to drop the lost bits.
+- **Records.** Each instruction has a record of the values that it has seen. Its exact results go in
+  it, along with the operands that it needs whole. It changes no other's record, and no later step
+  loses a value from one. A bit is recorded as always zero or always one just as long as every result
+  in the record agrees.
+- **Widths.** A suggested width holds every value in its line's record. So does the format that
+  `resize` chooses, with any guard.
+- **Narrowing.** `narrow` never chooses a wider format than `resize` does with the same guard. Every
+  `out`, `abs`, `min`, `max`, `shr`, `div`, `rem`, `lt`, `le` and `eq` gets its full format. Any other
+  unpinned line gets its full format, or is at least as wide as each of its readers.
+- **Pins.** `resize` and `narrow` choose a pinned line's own format, with any guard. `resize` accepts
+  a pin only if it holds every value in the line's record, and so does `narrow` on the instructions
+  just listed. If `narrow` lets a pin wrap, each of its readers is no wider, or is an `and` whose mask
+  drops the lost bits.
 - **Wraparound.** If the operands of `mov`, `neg`, `add`, `sub`, `mul`, `and`, `or`, `xor` or `shl`
   are right in its format's bits, and a shift count is wholly right, the result is right in those
   bits. If the exact result also fits, the value is right and has nothing to blame. Wraparound that
-  comes back into its line's range, before it's widened or used, is dropped even when another error
+  comes back into its line's range, before it's widened or used, isn't blamed even when another error
   keeps the value wrong.
 - **Signs.** A value that's right in a format's bits is judged right exactly when that format,
   signed or unsigned, holds the exact number.
 - **Blame.** Every wrong value has an error to blame, and no right one has. Its lines' parts add up
-  to its whole error, modulo 2^128. The code that computes values and follows their errors can't
-  panic.
-- **The first overflow.** Of the errors that remain in a value, the earliest is first, leaving aside
-  lines that only carried one. When errors are mixed, or two from one line are merged, the earliest
-  date is kept.
+  to its whole error, modulo 2^128. Following errors through an operation can't crash the program.
+- **The first overflow.** Of the errors that remain in a value, the earliest is first. That leaves
+  aside a line that only passed on another's error, and was too narrow for it. When errors are mixed,
+  or two from one line are merged, the earliest date is kept.
 - **Outputs and verdicts.** An `out` counts as wrong exactly when the machine's value differs from
   the shadow. It's then counted under its first overflow, whose line gets the verdict `damage`, and
   just the lines that remain in it are blamed. No other instruction that completes adds to the blame,
@@ -255,7 +251,10 @@ Proved, for every input:
 - **Memory.** A value keeps a bounded number of entries for each line and format, however often that
   line overflows. At most 32 bytes of an unfinished sample are kept from one read to the next.
 - **Routines.** The assembler never accepts a routine that has no instructions, or more than
-  16,777,216 elements.
+  16,777,216 array elements.
+
+The proofs about narrowing and pins take a line's readers and masks as given. They leave out a
+`store`'s readers, and a result that's read as an index, a shift count or a condition.
 
 Only tested:
 - That each operation computes what the table says, that registers and arrays hold what was put in
@@ -271,13 +270,17 @@ Only tested:
 - Which overflow is blamed for a trap.
 - That a resized or narrowed routine gives exact outputs on the same data, and that a narrowed one
   has no trap and no verdict but `harmless`, with pins or without.
-- Finding a line's readers, through arrays too, and the indexes, shift counts, conditions and masks.
-  Random routines are compared with their loops written out. `narrow`'s formats, refusals and reasons
-  are compared with a plain version of the rules above.
-- That the mark is read, that a pinned line is printed as it was written, and that no other pin is
-  refused than those above.
-- Reading routines and samples, and printing the report. The rule for commas is tried on every text
-  of up to six digits, separators and `#`, read in pieces of every size.
+- That widths have no bits to spare, and that `--guard N` adds N bits. Two steps of that are proved:
+  finding the narrowest width for a range, and `narrow`'s search for the least widths that satisfy
+  the readers.
+- Finding a line's readers and masks, that a `store` keeps the bits that its loads need, and that an
+  index, a shift count or a condition is full. Random routines are compared with their loops written
+  out. `narrow`'s formats, refusals and reasons are compared with a plain version of the rules above.
+- That `resize` and `narrow` refuse only the lines that this page says they do.
+- That the mark is read, and that a pinned line is printed as it was written.
+- Reading routines and samples, printing the report or the new routine, and the exit code. The rule
+  for commas is tried on every text of up to six digits, separators and `#`, read in pieces of every
+  size.
 
 Checked as it runs: that the assembler names only registers and arrays that exist, and that no count
 outgrows 64 bits.
