@@ -62,3 +62,72 @@ These look deliberate, but could hurt a user.
   and c = 300, the output is exact, but it refuses. This is the second question in NOTES.md.
 - **Is the limit on arrays low enough?** A million elements took 45 MB, but 260 MB when many of them
   held a wrapped value. At the limit that would be about 4 GB, where README.md says 640 MB.
+
+## 2027-01-08, at 7603bf0
+
+The code hasn't changed since the review above, so its two bugs and five questions still stand.
+
+### What I tried
+- 12,000 runs of real designs that keep state: CIC, moving-sum and FIR filters, a correlator, a
+  variance and an oscillator. Each was narrowed, and then given a loud sample or a line too narrow.
+- 78,000 random routines that carry values from pass to pass, 5,900 of them with a trap that an
+  overflow caused, against a separate model. The report's bits, widths and counts of overflows always
+  agreed with it, and so did the line of each such trap.
+- The verdicts of both sets, by widening lines. I read some 20 of the 90 that looked doubtful. One was
+  bug 2 again, and I found no other that clearly goes beyond the stated limits.
+- Resizing or narrowing a routine a second time, which never changed it in 8,700 tries.
+- Routines of 100,000 instructions, 20,000 loops, loops 10,000 deep and a table of a million numbers.
+- Odd options, text that isn't UTF-8, a link, a pipe that pauses within a sample, a routine replaced
+  during a run, and 30 million outputs, on which memory didn't grow.
+
+### Bugs
+**3. One short, harmless burst makes the rest of a recording 370 times slower.** This is a running
+sum of 1,024 samples a pass. The recording is a square wave of ±1, but ±500 for its first 2,048 samples:
+
+    awk 'BEGIN {
+      print "var sum = 0"
+      for (i = 0; i < 1024; i++) print "x = in s16\nsum = add s16 sum, x"
+      print "out s16 sum"
+    }' > tmp/sum.fx
+    awk -v loud=500 'BEGIN {
+      for (i = 0; i < 12000000; i++) print (i < 2048 ? loud : 1) * (i % 256 < 128 ? 1 : -1)
+    }' > tmp/burst.txt
+    tmp/main profile tmp/sum.fx tmp/burst.txt
+
+It should take about half a second, as it does with `loud=1` (0.46 s). All 1,000 overflows are in the
+burst, and all have canceled by its end. After that no value is wrapped or wrong, so README.md's
+"50 to 80 million instructions a second" applies. It took **173 s**, which is 140,000 a second, and so
+did `run` and `resize`. `narrow` took 7.5 s. The report has no wrong output, and calls those lines
+`harmless`, as it should. The run never recovers: a third of the recording took 53 s. Unlike bug 1,
+this routine is wide enough, and `profile` has nothing to trace.
+
+### For the owner to decide
+These look deliberate, but could hurt a user.
+- **Should a pruned CIC filter's integrator take the blame for a clipped sample?** It's usual to drop
+  low bits between the stages, as here:
+
+      var first = 0
+      var second = 0
+      var last_second = 0
+      var last_step = 0
+      repeat 16
+        x = in s8
+        first = add s16 first, x
+        pruned = shr s16 first, 2
+        second = add s14 second, pruned
+      end
+      step = sub s14 second, last_second
+      last_second = mov s14 second
+      y = sub s14 step, last_step
+      last_step = mov s14 step
+      out s14 y
+
+  On 16,000 samples of 20, every output is exact. Make sample 15,000 a 130, and two are wrong. The
+  report says that their first overflow was at line 7 "after 1,639 samples", calls that line `damage`,
+  and says that line 6 only `contributes`. Yet widening lines 7 and 8 changes no output, and widening
+  line 6 alone mends both. README.md's limit on errors that a right shift mixes allows this, but the
+  user is sent to the wrong line, 13,000 samples too early. `examples/cic.fx`, which has no `shr`,
+  names its `in` and sample 15,000.
+- **Should a recording that's plainly in another form be refused?** With `--raw s16le`, a WAV file's
+  header is read as samples, so `resize` chose s16 for data from -5 to 7. In text, `1,234` is read as
+  1 and 234, so a thousands separator hides the loudest samples. Both end with exit code 0.
