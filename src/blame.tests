@@ -447,6 +447,55 @@ test "taking away one of two mixed errors doesn't clear it" {
     == [(2, :damage), (3, :contributes), (6, :contributes)]
 }
 
+const pruned_filter = """
+  var first = 0
+  var second = 0
+  var last_second = 0
+  var last_step = 0
+  repeat 16
+    x = in s8
+    first = add s16 first, x
+    pruned = shr s16 first, 2
+    second = add s14 second, pruned
+  end
+  step = sub s14 second, last_second
+  last_second = mov s14 second
+  y = sub s14 step, last_step
+  last_step = mov s14 step
+  out s14 y
+  """
+
+test "a pruned integrator isn't blamed for a clipped sample" {
+  var samples = List.filled(320, i128(120))
+  samples[299] = 130
+  ran = run(pruned_filter, samples)
+  expect ran.traced() == [(2, 19, 6, 300)]
+  expect ran.verdicts() == [
+    (6, :damage),
+    (7, :masked),
+    (8, :masked),
+    (9, :harmless),
+    (11, :harmless),
+    (12, :harmless),
+    (14, :harmless),
+  ]
+}
+
+// Given 66,000 and 130, line 1 puts y off by 128, and line 2 by one more.
+const shifted_sum = "a = in s16\nb = in s8\nsum = add s16 a, b\ny = shr s16 sum, 9\n"
+
+test "an error that passes whole through a shift isn't blamed if it's then discarded" {
+  ran = run("{shifted_sum}z = sub s7 y, 128\nout s7 z", [66_000, 130])
+  expect ran.verdicts() == [(1, :masked), (2, :damage), (3, :masked), (4, :masked)]
+  expect ran.traced() == [(1, 1, 2, 2)]
+}
+
+test "an error that passes whole through a shift is blamed if it reaches the output" {
+  ran = run("{shifted_sum}z = sub s8 y, 128\nout s8 z", [66_000, 130])
+  expect ran.verdicts() == [(1, :damage), (2, :contributes), (3, :contributes), (4, :contributes)]
+  expect ran.traced() == [(1, 1, 1, 1)]
+}
+
 test "a line whose wrap offsets its operand's still contributes when the sum is doubled" {
   ran = run("a = in s8\nb = min s8 a, a\nb = add s8 b, a\nb = add s8 b, b\nout s16 b", [140])
   expect ran.verdicts() == [(1, :damage), (2, :contributes), (3, :contributes), (4, :contributes)]
