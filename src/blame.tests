@@ -583,6 +583,19 @@ fn output_last(passes: Int) -> List<Line> {
   ]
 }
 
+fn expect_worth_widening(take lines: List<Line>, narrow_sites: [Size], samples: [i128]) {
+  ran = run(model.source(lines), samples)
+  for site in narrow_sites {
+    if ran.blames(site) {
+      expect error_from(site, lines, samples) != 0
+      lines[site].width = 64
+    }
+  }
+
+  // Nothing that matters was called harmless or masked.
+  expect last_output(lines, samples) == ran.exact().last()
+}
+
 test "the lines that are blamed are those that are worth widening" (seed: u64) {
   var rng = random.new(seed), lines = List<Line>(), narrow_sites = List<Size>()
   for gain in gains {
@@ -596,16 +609,70 @@ test "the lines that are blamed are those that are worth widening" (seed: u64) {
   passes = each(1..=4)
   lines += linear_lines(edit rng, 64) + output_last(passes)
   samples = List.filled_by(gains.size * passes, _ => i128(rng.between(-128, 127)))
-  ran = run(model.source(lines), samples)
-  for site in narrow_sites {
-    if ran.blames(site) {
-      expect error_from(site, lines, samples) != 0
-      lines[site].width = 64
-    }
+  expect_worth_widening(lines, narrow_sites, samples)
+}
+
+// Drops some low bits of a name, and scales it back so that its errors can cancel their originals.
+fn truncation(edit rng: Rng, name: Str) -> List<Line> {
+  count = "{rng.between(1, 8)}"
+  [signed(name, "shr", 64, name, count), signed(name, "shl", 64, name, count)]
+}
+
+test "the lines that are blamed after right shifts are those that are worth widening" (seed: u64) {
+  var rng = random.new(seed), lines = List<Line>(), narrow_sites = List<Size>()
+
+  // Two of the gains are off by multiples of 256, which pass whole. The last may be off by 2.
+  for gain in gains {
+    lines.push(signed(gain, "in", 8, "0"))
+    narrow_sites.push(lines.size)
+    lines.push(signed(gain, "mul", rng.between(8, 9), gain, "5"))
   }
 
-  // Nothing that matters was called harmless or masked.
-  expect last_output(lines, samples) == ran.exact().last()
+  lines.push(signed("k", "shr", 64, "k", if rng.chance(0.5) { "0" } else { "7" }))
+  for gain in gains {
+    lines.push(signed("a", pick(edit rng, ["add", "sub"]), 64, "a", gain))
+  }
+
+  lines += truncation(edit rng, "a") + linear_lines(edit rng, 64) + truncation(edit rng, "a")
+
+  passes = each(1..=3)
+  lines += [signed("a", "sub", 64, "a", pick(edit rng, gains))] + output_last(passes)
+  samples = List.filled_by(gains.size * passes, _ => i128(rng.between(-128, 127)))
+  expect_worth_widening(lines, narrow_sites, samples)
+}
+
+// A CIC filter at the full rate, which drops low bits after some of its integrators.
+fn random_pruned_filter(edit rng: Rng) -> Text {
+  stages = rng.between(2, 3)
+  var source = "x = in s8\n", width = rng.between(12, 16)
+  for stage in 0..stages {
+    source.add("var sum{stage} = 0\nsum{stage} = add s{width} sum{stage}, x\n")
+    dropped = rng.between(0, 2)
+    source.add("x = shr s{width} sum{stage}, {dropped}\n")
+    width -= dropped
+  }
+
+  for stage in 0..stages {
+    source.add("var last{stage} = 0\nstep = sub s{width} x, last{stage}\n")
+    source.add("last{stage} = mov s{width} x\nx = mov s{width} step\n")
+  }
+
+  "{source}out s{width} x"
+}
+
+test "however a CIC filter is pruned, clipped samples are blamed on its input alone" (seed: u64) {
+  var rng = random.new(seed)
+  source = random_pruned_filter(edit rng)
+  level = pick(edit rng, [-120, 60, 120])
+  var samples = List.filled_by(300, _ => i128(level + rng.between(-7, 7)))
+  expect run(source, samples).machine.profile.wrong_outputs == 0
+
+  for _ in 0..4 {
+    samples[rng.below(samples.size)] = pick(edit rng, [-130, 130, 400])
+  }
+
+  ran = run(source, samples)
+  for site in 0..ran.routine.instructions.size { expect ran.blames(site) == (site == 0) }
 }
 
 test "where every sum wraps, a line is blamed only if it alone would spoil the output" (seed: u64) {
