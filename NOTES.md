@@ -1,11 +1,7 @@
 # Notes
 
 ## Open questions about the spec
-- **Should `resize` accept a pinned line that wraps harmlessly?** We say no. It leaves no overflow at
-  all, which hardware that saturates relies on, so it refuses a pin that doesn't hold its values.
-- **Should `narrow` keep the samples, to try a doubtful pin on them?** We say no, because of rule 7.
-  To keep rule 12, it refuses a pinned line that wraps if another line can take the lost bits. So it
-  also refuses a few that happen to do no harm, such as a condition that wraps but never to zero.
+None.
 
 ## Rules that must always hold
 1. A suggested width holds every value observed at that instruction.
@@ -30,6 +26,8 @@
 13. `narrow` never makes a line wider than `resize` does, with the same guard.
 14. Neither `resize` nor `narrow` ever changes a pinned line's format. A pin doesn't excuse them from
     rules 1, 6 and 12: they refuse the line instead.
+15. An error that passes whole through a right shift, and then cancels, is never blamed for another
+    line's wrong output.
 
 ## Other rules
 - Two lines' errors that add up to nothing, and leave a value right, have canceled. They aren't
@@ -39,6 +37,8 @@
   narrow copy b of a wrapped a in `(a - b) + a`. In `(b - a) + a`, which is b, the copy contributes.
 - An error that a narrower format discards has canceled, if the exact value doesn't need those bits.
   If it does, the line that lost them first is blamed, and the narrower one contributes.
+- A right shift needs its whole operand, so its own format doesn't count as discarding an error. One
+  that only changes bits that are shifted out has canceled, even if another line's passes whole.
 - When a wrong condition or index makes the machine take another value, the errors in the value that
   it should have taken aren't blamed.
 - A narrow product of two wrapped values can lose lower bits than they had lost. It shares the blame

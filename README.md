@@ -201,13 +201,18 @@ for an error that was widened, squared or otherwise used, and then added and tak
 The order makes no difference: neither `(a + b) - b` nor `(a - b) + b` blames the line that makes b,
 even if b is a narrow copy of a.
 
+A line's error is also followed on its own through `shr`, if the count n is right and the error is a
+whole multiple of 2^n. So a CIC filter that drops low bits between its stages doesn't blame its
+integrators for a clipped sample. They're `masked`, since the shift uses them while they're wrapped.
+
 The errors that remain share the blame, and the earliest is first. A line that's too narrow for a
 wrong value that passes through it contributes. A line whose overflows reach no wrong output and no
 trap is `harmless`, or `masked` if it corrupted a value on the way.
 
 There are three limits:
-- Errors from two lines that any other step mixes, such as a right shift of their sum, may go on
-  sharing the blame. Taking away the whole result clears them, but taking away one of them doesn't.
+- Errors from two lines that any other step mixes may go on sharing the blame, as after a division of
+  their sum, or a right shift that neither passes whole. Taking away the whole result clears them, but
+  taking away one of them doesn't.
 - Where one line has overflowed into a running sum more than once, its error may be dated and ranked
   by the earliest of those.
 - A value isn't subtracted whole by a line that's too narrow for its error. Its own line may then
@@ -267,6 +272,8 @@ Only tested:
   lines, widening a blamed line has to change the output, and widening all that are blamed has to
   make it right. That has to mend two narrow lines in a row too, and a value that only grows has to
   blame every line that it overflows. The proofs alone would let one line take over another's error.
+- That an error passes whole through `shr`. Random sums with shifts are checked by widening their
+  lines in the same way, and randomly pruned CIC filters have to blame only their clipped input.
 - Which overflow is blamed for a trap.
 - That a resized or narrowed routine gives exact outputs on the same data, and that a narrowed one
   has no trap and no verdict but `harmless`, with pins or without.

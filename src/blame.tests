@@ -330,6 +330,11 @@ test "a copy cancels, whatever linear steps come before it's added back" {
   expect ran.blames(0) and not ran.blames(1)
 }
 
+test "a copy cancels when it's shifted right and added back" {
+  steps = "c = sub s16 a, b\nc = shr s16 c, 2\ne = shr s16 b, 2\nd = add s16 c, e"
+  expect run("{wrapped_copy}{steps}\nout s16 d", [280]).verdicts() == [(1, :damage), (2, :masked)]
+}
+
 test "a copy cancels when it's added back in a later pass" {
   source = """
     var held = 0
@@ -420,6 +425,8 @@ test "a narrow shift still contributes after a limit that isn't reached" {
 }
 
 test "mixed errors share the blame, and cancel together" {
+  // Halving doesn't mix these. Line 4's two errors then merge in the total, under the earlier date.
+  (count, date) = each((9, 5), (1, 2))
   source = """
     var total = 0
     var last = 0
@@ -428,7 +435,7 @@ test "mixed errors share the blame, and cancel together" {
     c = in s8
     s = add s16 a, b
     s = add s16 s, c
-    s = shr s16 s, 1
+    s = shr s16 s, {count}
     total = add s16 total, s
     y = sub s16 total, last
     last = mov s16 total
@@ -436,13 +443,14 @@ test "mixed errors share the blame, and cancel together" {
     """
   ran = run(source, [200, 200, 0, 0, 200, 200])
   expect ran.verdicts() == [(3, :damage), (4, :damage), (5, :contributes)]
-  expect ran.traced() == [(1, 1, 3, 1), (1, 2, 4, 5)]
+  expect ran.traced() == [(1, 1, 3, 1), (1, 2, 4, date)]
   expect run(source, [200, 200, 0, 0, 0, each(200, -400)]).traced() == [(1, 1, 3, 1), (1, 2, 5, 6)]
 }
 
 test "taking away one of two mixed errors doesn't clear it" {
   // The halved sum is off by just as much as a is, but only half of that is a's.
-  rest = "c = add s16 a, b\nc = shr s16 c, 1\ne = mul s8 x, 5\nc = add s16 c, e\nd = sub s16 c, a"
+  halved = each("shr s16 c, 1", "div s16 c, 2")
+  rest = "c = add s16 a, b\nc = {halved}\ne = mul s8 x, 5\nc = add s16 c, e\nd = sub s16 c, a"
   expect run("{two_wraps}{rest}\nout s16 d", [100]).verdicts()
     == [(2, :damage), (3, :contributes), (6, :contributes)]
 }
@@ -494,6 +502,50 @@ test "an error that passes whole through a shift is blamed if it reaches the out
   ran = run("{shifted_sum}z = sub s8 y, 128\nout s8 z", [66_000, 130])
   expect ran.verdicts() == [(1, :damage), (2, :contributes), (3, :contributes), (4, :contributes)]
   expect ran.traced() == [(1, 1, 1, 1)]
+}
+
+test "an error that's shifted out isn't blamed for one that passes whole" {
+  ran = run("{shifted_sum}out s16 y", [66_000, 400])
+  expect ran.verdicts() == [(1, :damage), (2, :contributes), (3, :contributes), (4, :contributes)]
+
+  shifted_out = run("{shifted_sum}out s16 y", [65_700, 130])
+  expect shifted_out.verdicts()
+    == [(1, :damage), (2, :masked), (3, :contributes), (4, :contributes)]
+}
+
+test "errors that offset each other pass through a shift, so one can be taken away" {
+  steps = "c = sub s16 a, b\nc = shr s16 c, 1\ne = shr s16 b, 1\nd = add s16 c, e"
+  expect run("{two_wraps}{steps}\nout s16 d", [100]).verdicts() == [(2, :damage), (3, :masked)]
+}
+
+test "a shift by a wrong count passes nothing whole" {
+  steps = "n = in u1\nc = add s16 a, b\nc = shr s16 c, n\nc = shl s16 c, 2\nd = sub s16 c, a"
+  expect run("{two_wraps}{steps}\nout s16 d", [100, 2]).verdicts()
+    == [(2, :damage), (3, :contributes), (4, :contributes)]
+}
+
+test "a narrow shift doesn't hide the line that lost its operand's bits first" {
+  expect run("a = in s8\nb = shr u8 a, 1\nout s32 b", [415]).verdicts()
+    == [(1, :damage), (2, :contributes)]
+}
+
+test "a narrow shift still contributes after another shift" {
+  ran = run("a = in s9\nb = shr s8 a, 1\nc = shr s16 b, 1\nout s8 c", [-502])
+  expect ran.verdicts() == [(1, :damage), (2, :contributes)]
+}
+
+test "a narrow line contributes after a shift, whatever bits it would lose" {
+  // Line 4 would lose 65,792, which isn't a multiple of 2^9 as line 1's error is.
+  source = "a = in s16\nb = in s8\nc = add s16 a, b\nc = mov s8 c\nc = shr s32 c, 9\nout s32 c"
+  ran = run(source, [65_536, 200])
+  expect ran.blames(0) and ran.blames(3)
+}
+
+test "errors that have outgrown 128 bits can be shifted" {
+  growth = "c = sub s64 a, b\nc = add s64 c, 100\nrepeat 200\nc = mul s64 c, 3\nend\n"
+  steps = "c = add s64 c, a\nc = shr s64 c, {each(1, 8, 63)}"
+  ran = run("{two_wraps}{growth}{steps}\nout s64 c", [100])
+  expect ran.actual() != ran.exact() and ran.blames(1)
 }
 
 test "a line whose wrap offsets its operand's still contributes when the sum is doubled" {

@@ -2,7 +2,7 @@
 
 import ./causes { Overflow }
 import ./formats { Format }
-import ./losses { Loss, Losses }
+import ./losses { Loss, Losses, ShiftCount }
 import ./low_bits { agree, same_amount }
 
 pub type Ledger {
@@ -129,6 +129,21 @@ fn Ledger.returns_undone_by(self, taken: Losses) -> List<Int> {
 
 pub fn Ledger.used_whole(self) -> Ledger {
   Ledger { present: @present.used_whole(), offset: @offset.used_whole(), idle: @idle }
+}
+
+// Canceled losses are shifted too, since part of the result may be taken away or added back.
+pub fn Ledger.shifted_right(self, count: ShiftCount, error: i128) -> Ledger? {
+  claim if result is some(shifted) {
+    same_amount(shifted.present.sum(), error)
+      and shifted.present.are_used_whole()
+      and shifted.returned.items.is_empty()
+  }
+
+  Ledger {
+    present: try @present.shifted_right(count, error),
+    offset: @offset.shifted_right(count, 0) else Losses.new(),
+    idle: @idle.shifted_right(count, 0) else Losses.new(),
+  }
 }
 
 fn Ledger.restore_offset(edit self) {

@@ -2,7 +2,7 @@
 // with the value, so a line's part is zero once it has canceled.
 
 import ./causes { Cause, Overflow, Site, Sites }
-import ./formats { Format, fits }
+import ./formats { Format, fits, max_width }
 import ./low_bits { agree, ends_in_zeros, same_amount }
 
 part proofs/losses
@@ -15,6 +15,8 @@ table Role | is_counted: Bool {
   carrier  | false  // it's too narrow for a wrong value, and would lose this much of the right one
 }
 
+pub type ShiftCount = Int where 0 <= it < max_width
+
 // Amounts are kept modulo 2^128, since two that offset each other can be scaled without limit.
 pub type Loss {
   pub readonly first: Overflow,
@@ -24,6 +26,7 @@ pub type Loss {
   // Wraparound loses only the bits above its format, so it can still come back into range. This is
   // none once an instruction has used the value whole, since any bit may then be wrong.
   format: Format?,
+  is_blurred: Bool = false,           // it was mixed, or used whole by more than a right shift
   carried: Sites = Sites.new(),       // a carrier is blamed only along with one of these lines
   pub readonly returned_at: Int = 0,  // the step at which it last came back into range
 }
@@ -65,9 +68,9 @@ pub fn Loss.persists(self, format: Format, exact: i128) -> Bool {
     return not (own.holds(exact) or Format { ..own, sign: format.sign }.holds(exact))
   }
 
-  // A carrier that was used whole may have the sum of what it would lose of an operand and of a
-  // result. That doesn't say which bits it loses, so it stays as long as what it carries does.
-  if @is_carrier() and @format is none { return true }
+  // A blurred carrier may have the sum of what it would lose of an operand and of a result. That
+  // doesn't say which bits it loses, so it stays as long as what it carries does.
+  if @is_carrier() and @format is none and @is_blurred { return true }
 
   // Any other error is gone if it's wholly above the bits of the format and of the exact number.
   lowest_bit = @amount & (0 -% @amount)
@@ -81,6 +84,15 @@ fn Loss.can_account_for(self, error: i128) -> Bool {
   own = @format else return true
   proof low_bits.wraps_alike(own, error, 0)
   own.wrap(error) == 0
+}
+
+fn Loss.is_whole_after(self, count: ShiftCount) -> Bool {
+  u64.wrap(@amount) & ((u64(1) << count) - 1) == 0
+}
+
+// A lead counts its partners' errors, so it can't pass whole through a shift unless they do.
+fn Loss.is_fraction(self, count: ShiftCount, are_partners_whole: Bool) -> Bool {
+  not @is_whole_after(count) or (@role == :lead and not are_partners_whole)
 }
 
 fn Loss.is_carrying(self, origins: Sites) -> Bool { @is_carrier() and @carried.has_any(origins) }
@@ -102,6 +114,7 @@ fn Loss.merge_history(edit self, other: Loss) {
   claim @first.step == min(old @first.step, other.first.step)
 
   if other.first.step < @first.step { @first = other.first }
+  @is_blurred = @is_blurred or other.is_blurred
   @carried.add_all(other.carried)
   @returned_at = max(@returned_at, other.returned_at)
 }
@@ -126,6 +139,10 @@ pub spec fn Losses.sum(self) -> Int { @items.sum(loss => loss.counted()) }
 // Whether they all leave so many low bits alone.
 pub spec fn Losses.spare(self, bits: Int) -> Bool {
   every loss in @items { loss.intact_bits() >= bits }
+}
+
+pub spec fn Losses.are_used_whole(self) -> Bool {
+  every loss in @items { loss.intact_bits() == 0 }
 }
 
 pub spec fn Loss.has_format_in(self, losses: [Loss]) -> Bool {
@@ -228,6 +245,8 @@ pub fn Losses.add_all(edit self, other: Losses) {
   claim every bits: Int {
     if (old self).spare(bits) and other.spare(bits) { @spare(bits) }
   }
+
+  claim if (old self).are_used_whole() and other.are_used_whole() { @are_used_whole() }
 
   for at, loss in other.items {
     invariant same_amount(@sum(), (old self).sum() + other.items[..at].sum(each => each.counted()))
@@ -360,18 +379,55 @@ pub fn Losses.cause(self) -> Cause? {
   Cause { first: earliest.first, sites: @sites(_ => true) }
 }
 
-pub fn Losses.used_whole(self) -> Losses {
+pub fn Losses.used_whole(self, blurs: Bool = true) -> Losses {
   claim same_amount(result.sum(), @sum())
-  claim every loss in result.items { loss.intact_bits() == 0 }
+  claim result.are_used_whole()
 
   var used = Losses {}
   for at, loss in @items {
     invariant same_amount(used.sum(), @items[..at].sum(each => each.counted()))
 
-    used.add(Loss { ..loss, format: none })
+    used.add(Loss { ..loss, format: none, is_blurred: loss.is_blurred or blurs })
   }
 
   used
+}
+
+// The losses of a value that's shifted right, and is then off by `error`. A multiple of 2^count
+// changes no bit that's shifted out, so it passes whole. The others are mixed into what's left of
+// the error. Returns none if the amounts no longer add up, as when they've outgrown 128 bits.
+pub fn Losses.shifted_right(self, count: ShiftCount, error: i128) -> Losses? {
+  claim if result is some(shifted) {
+    same_amount(shifted.sum(), error) and shifted.are_used_whole()
+  }
+
+  if @items.is_empty() and error == 0 { return self }
+  var followed = @used_whole(blurs: false)
+  fractions = followed.split_off_fractions(count)
+  for edit loss in followed.items {
+    // A fraction that's still here only shares the blame. It's rounded to odd, so it can't vanish.
+    loss.amount = (loss.amount >> count) | i128(Int(not loss.is_whole_after(count)))
+  }
+
+  rest = error -% (followed.total(_ => true) else 0)
+  if rest == 0 { return followed }
+  if fractions.items.all(loss => loss.is_carrier()) { return none }
+  followed.add_all(Losses.mix(fractions.items, rest))
+  followed
+}
+
+// Takes out the errors that don't pass whole through a right shift, along with the lines that only
+// share the blame for those.
+fn Losses.split_off_fractions(edit self, count: ShiftCount) -> Losses {
+  claim if (old self).are_used_whole() { @are_used_whole() and result.are_used_whole() }
+
+  are_partners_whole = @items.all(loss => loss.role != :partner or loss.is_whole_after(count))
+  if not @items.any(loss => loss.role.is_counted and loss.is_fraction(count, are_partners_whole)) {
+    return Losses.new()
+  }
+
+  followed = @origins(loss => not loss.is_fraction(count, are_partners_whole))
+  @split_off(loss => loss.is_fraction(count, are_partners_whole) and not loss.is_carrying(followed))
 }
 
 // Makes the losses add up to `error`, after they've pushed the machine's value out of a format that
@@ -475,6 +531,7 @@ pub fn Losses.mix(take parts: List<Loss>, error: i128) -> Losses {
   // Mixing neither loses the earliest overflow nor makes one up.
   claim every part in old parts { part.is_kept_in(result.items) }
   claim every kept in result.items { has_overflow(old parts, kept.first) }
+  claim if every part in old parts { part.intact_bits() == 0 } { result.are_used_whole() }
 
   origins = sites_of(parts, part => not part.is_carrier())
   parts.sort_by(part => (part.first.site, part.is_carrying(origins)))
@@ -510,7 +567,7 @@ pub fn Losses.mix(take parts: List<Loss>, error: i128) -> Losses {
       same.merge_history(part)
       if part.intact_bits() < same.intact_bits() { same.format = part.format }
     } else {
-      items.push(Loss { ..part, amount: error, role })
+      items.push(Loss { ..part, amount: error, role, is_blurred: true })
     }
   }
 

@@ -5,7 +5,7 @@ must not panic
 import ./causes { Cause, Overflow, Site, Sites }
 import ./formats { Format, fits }
 import ./ledgers { Ledger }
-import ./losses { Loss, Losses, has_line, is_earliest }
+import ./losses { Loss, Losses, ShiftCount, has_line, is_earliest }
 import ./low_bits { agree, ends_in_zeros, same_amount }
 import ./operations { Operation, Trap }
 
@@ -190,6 +190,13 @@ pub fn compute(
     fail Trapped { trap, cause: read_second(operation, format, second, here).cause() }
   }
 
+  if operation is :shift_right
+      and second.is_right()
+      and shifted(first.read_as(format, here), second.exact, format, actual, exact, here)
+        is some(value) {
+    return value
+  }
+
   var ledger = linear_ledger(operation, format, first, second, here)
     else Ledger(mixed_losses(operation, format, first, second, here, actual, exact))
   proof if is_linear(operation, second)
@@ -270,6 +277,29 @@ fn product_ledger(format: Format, a: Value, b: Value, here: Overflow) -> Ledger?
 
   proof product_is_explained(format, a, b, ledger.present.sum())
   ledger
+}
+
+// The result of a right shift, with the errors that pass whole through it followed on their own.
+fn shifted(
+  operand: Value,
+  count: i128,
+  format: Format,
+  actual: i128,
+  exact: i128,
+  here: Overflow,
+) -> Value? {
+  proved require format.holds(actual)
+  claim if result is some(value) {
+    value.actual == actual and value.exact == exact and value.has_no_canceled_wraparound(format)
+  }
+
+  var ledger = try (try operand.ledger).shifted_right(try ShiftCount.of(count), actual -% exact)
+
+  // A wrong result keeps all its losses. The format mustn't discard the high ones, because the
+  // operand needed their bits, and the line's own overflow was counted as it read that.
+  proof low_bits.amounts_agree(ledger.present.sum(), actual - exact)
+  if actual == exact { ledger.settle(format, actual, exact, here) }
+  Value(actual, exact, ledger)
 }
 
 fn Value.used_ledger(self) -> Ledger {
