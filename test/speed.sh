@@ -1,14 +1,15 @@
 #!/bin/sh
 set -e
 # Runs the built program, $PROGRAM, on routines where following errors could take minutes. Each run
-# takes about a second at most.
+# needs less than a tenth of its time limit.
+seconds=20
 
 # Runs the program with a time limit, saves what it prints in the file out, and checks its exit code.
 expect_quick() {
   expected=$1
   shift
   code=0
-  timeout 20 "$PROGRAM" "$@" > out || code=$?
+  timeout "$seconds" "$PROGRAM" "$@" > out || code=$?
   [ "$code" != 124 ] || { echo "$*: timed out"; exit 1; }
   [ "$code" = "$expected" ] || { echo "$*: exited with $code, and not $expected"; exit 1; }
 }
@@ -22,3 +23,49 @@ awk 'BEGIN {
 echo 500 > loud
 expect_quick 0 profile burst.fx loud
 [ "$(grep -c ' harmless$' out)" = 125 ]
+
+# Writes a routine in which 256 copies of some lines overflow into a sum, and leave it at 0. They add
+# to it and then subtract, in place of OP. The other lines then run five million times.
+write_burst() {
+  awk -v loud="$1" -v quiet="$2" 'BEGIN {
+    print "var sum = 0\nvar t = 0\nvar y = 0\narray cell[1]\nx = in s16\nclipped = mov s8 x"
+    for (i = 0; i < 256; i++) {
+      lines = loud
+      gsub("OP", i < 128 ? "add" : "sub", lines)
+      print lines
+    }
+
+    print "y = mov s16 0\nclipped = mov s16 0\nrepeat 5000000\n" quiet "\nend\nout s16 sum"
+  }' > burst.fx
+}
+
+# Errors cancel by coming back into range, by offsetting each other, or by being taken away. After
+# any of those, no use of the sum is slow.
+seconds=5
+for burst in \
+  'sum = OP s16 sum, x' \
+  'y = mov s8 x\nsum = OP s32 sum, y' \
+  'y = mov s8 clipped\ny = sub s32 y, clipped\nsum = OP s32 sum, y'
+do
+  for use in \
+    'sum = add s32 y, sum' \
+    'sum = mul s16 sum, 3' \
+    't = sub s16 t, sum' \
+    't = max s16 t, sum' \
+    't = shr s16 sum, 1' \
+    't = mov s4 sum' \
+    'sum = select s16 x, sum, 0' \
+    'store s4 cell[0], sum\nt = load s32 cell[0]'
+  do
+    printf '%s, and then %s\n' "$burst" "$use"
+    write_burst "$burst" "$use"
+    expect_quick 0 profile burst.fx loud
+  done
+
+  write_burst "$burst" 't = add s32 t, sum'
+  for command in run resize narrow; do expect_quick 0 $command burst.fx loud; done
+done
+
+# A plain running sum is quick even while some other value stays wrapped.
+write_burst 'sum = OP s16 sum, x\nunused = mov s8 x' 'sum = add s16 sum, y\nsum = sub s16 sum, y'
+expect_quick 0 profile burst.fx loud
