@@ -48,6 +48,13 @@ pub fn Ledger.is_empty(self) -> Bool {
 // Whether putting it in the format would change nothing.
 pub fn Ledger.is_in(self, format: Format) -> Bool { @format == format or @is_empty() }
 
+// Whether a right value that fits the format would keep this very ledger there.
+pub fn Ledger.is_unchanged_by(self, format: Format) -> Bool {
+  last = @format else return false
+  last == format
+    or (last.width <= format.width and @returned.items.is_empty() and @idle.items.is_empty())
+}
+
 pub fn Ledger.times(take self, factor: i128) -> Ledger {
   claim every format: Format {
     if (old self).returned.spare(format.width) {

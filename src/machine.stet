@@ -210,7 +210,10 @@ inline fn Machine.compute(
 
   // A step overflows once at most. Its operands are counted first, since it may go on to trap.
   if not operands_fit { @profile.add_overflow(@site) }
-  value = shadow.compute(operation, format, @registers[a], @registers[b], @here())
+  value = shadow.compute_as_is(operation, format, @registers[a], @registers[b]) else {
+    shadow.compute(operation, format, @registers[a], @registers[b], @here())
+  }
+
   @observe(value, format, overflowed: operands_fit and not format.holds(value.exact))
   @registers[to] = value
 }
@@ -273,6 +276,8 @@ inline fn Machine.convert(edit self, source: Value, format: Format) -> Value {
   holds = format.holds(source.exact)
   value = if holds and source.is_clean() {
     Value.of(source.exact)
+  } else if holds and source.passes_as_is(format) {
+    source
   } else {
     source.read_as(format, @here())
   }

@@ -40,6 +40,14 @@ pub inline fn Value.is_clean(self) -> Bool {
   @ledger is none
 }
 
+// Whether it's right, and any canceled losses that it remembers stay as they are in the format.
+pub fn Value.passes_as_is(self, format: Format) -> Bool {
+  claim if result { @actual == @exact }
+
+  ledger = @ledger else return true
+  @is_right() and ledger.is_unchanged_by(format)
+}
+
 // The losses that haven't canceled.
 pub spec fn Value.remaining(self) -> [Loss] {
   if @ledger is some(kept) { kept.present.items } else { [] }
@@ -155,6 +163,27 @@ pub spec fn is_outcome(
   y = if operation.is_shift() { b.actual } else { format.wrap(b.actual) }
   (operation.exact(a.exact, b.exact) catch _ { return false }) == exact
     and (operation.wrapped(format, format.wrap(a.actual), y) catch _ { return false }) == actual
+}
+
+// A shortcut for a result that's right, and only takes over one operand's canceled losses. They're
+// shared, so it makes no difference how many there are.
+pub fn compute_as_is(operation: Operation, format: Format, a: Value, b: Value) -> Value? {
+  claim if result is some(value) {
+    is_outcome(operation, format, a, b, value.actual, value.exact)
+  }
+
+  source = match operation {
+    :move if b.is_right() => a
+    :add | :subtract if b.is_clean() => a
+    :add if a.is_clean() => b
+    else => return none
+  }
+
+  if not source.passes_as_is(format) { return none }
+  exact = operation.exact(a.exact, b.exact) catch _ { return none }
+  if not format.holds(exact) { return none }
+  proof operations.right_operands_give_exact_result(operation, format, a.exact, b.exact)
+  Value { ..source, actual: exact, exact }
 }
 
 // Runs an operation on the machine and in the shadow.

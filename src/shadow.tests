@@ -122,3 +122,25 @@ test "a value that's brought back into range is blamed just if it's still wrong"
     }
   }
 }
+
+// The two may list a line's losses in different orders, so they're compared by what they blame.
+test "the shortcut for right values remembers what the whole calculation does" (seed: u64) {
+  var rng = random.new(seed)
+  values = random_values(edit rng)
+  for value in values {
+    format = random_format(edit rng)
+    back = compute(:subtract, format, value, Value.of(value.exact), at(97))
+    other = Value.of(rng.between(-9, 9))
+    (a, b) = if rng.chance(0.5) { (back, other) } else { (other, back) }
+    next = if rng.chance(0.5) { format } else { random_format(edit rng) }
+    for operation in Operation.all {
+      quick = compute_as_is(operation, next, a, b) else continue
+      whole = compute(operation, next, a, b, at(98))
+      for taken in values {
+        last = random_format(edit rng)
+        expect compute(:subtract, last, quick, taken, at(99)).cause()
+          == compute(:subtract, last, whole, taken, at(99)).cause()
+      }
+    }
+  }
+}
