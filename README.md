@@ -73,6 +73,11 @@ Samples are streamed, so memory doesn't grow with a recording. Expect some 50 to
 instructions a second, or about 5 million when nearly every value is wrapped. A value with errors
 from many lines is slower still: a sum that 128 lines keep overflowing into ran at 250,000.
 
+Once nothing is wrapped or wrong, a run goes at about its quiet speed again. But two lines' errors
+that were widened and then offset each other are never forgotten. An instruction that scales or
+combines such values, rather than adding to one or copying it, stays at about 5 million a second, or
+less if it draws on more than eight of them.
+
 ## Narrowing
 
 `narrow` changes only formats, as `resize` does, but lets a line wrap where nothing needs the lost
@@ -275,6 +280,8 @@ Only tested:
 - That an error passes whole through `shr`. Random sums with shifts are checked by widening their
   lines in the same way, and randomly pruned CIC filters have to blame only their clipped input.
 - Which overflow is blamed for a trap.
+- That a run is quick again after a burst, and that errors that offset each other are still
+  remembered then.
 - That a resized or narrowed routine gives exact outputs on the same data, and that a narrowed one
   has no trap and no verdict but `harmless`, with pins or without.
 - That widths have no bits to spare, and that `--guard N` adds N bits. Two steps of that are proved:

@@ -13,10 +13,6 @@ fn Run.traced(self) -> List<(Int, Int, Int, Int)> {
   })
 }
 
-fn Run.blames(self, site: Size) -> Bool {
-  @machine.profile.verdict(site) is some(:damage | :contributes)
-}
-
 // Given 100, lines 2 and 3 each lose 256.
 const two_wraps = "x = in s8\na = add s8 x, 100\nb = mul s8 x, 3\n"
 
@@ -159,6 +155,45 @@ test "an offset error comes back whichever operand takes its opposite away" {
   sum = each("c, b", "b, c")
   ran = run("{two_wraps}c = sub s16 a, b\nd = add s16 {sum}\nout s16 d", [100])
   expect ran.verdicts() == [(2, :damage), (3, :harmless)]
+}
+
+test "wraparound that came back into range is remembered while any value is still wrong" {
+  (saved, restored) = each(("e = mov s8 a", ""), ("store s8 t[0], a", "e = load s8 t[0]"))
+  source = """
+    array t[1]
+    a = in s8
+    b = in s8
+    c = add s8 a, b
+    {saved}
+    a = mov s8 0
+    b = mov s8 0
+    repeat 100000
+      c = neg s8 c
+    end
+    {restored}
+    d = sub s8 c, e
+    out s16 d
+    """
+  ran = run(source, [200, -200])
+  expect ran.traced() == [(1, 1, 3, 2)] and not ran.blames(0)
+}
+
+test "a new overflow can take away one of two offset errors, however long ago they canceled" {
+  step = each("add s16 c, a", "neg s16 c", "max s16 c, -999", "shl s16 c, 1\nc = shr s16 c, 1")
+  source = """
+    var c = 0
+    a = in s8
+    b = in s8
+    c = add s16 c, a
+    c = add s16 c, b
+    a = mov s8 0
+    b = mov s8 0
+    repeat 100000
+      c = {step}
+    end
+    out s16 c
+    """
+  expect run(source, [200, -200, -200, 0]).traced() == [(1, 2, 3, 2)]
 }
 
 test "wraparound passes through every modular operation, and is damage only if it's used" {

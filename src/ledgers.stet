@@ -4,6 +4,7 @@ import ./causes { Overflow }
 import ./formats { Format }
 import ./losses { Loss, Losses, ShiftCount }
 import ./low_bits { agree, same_amount }
+import ./parcels { Parcels }
 
 pub type Ledger {
   pub readonly present: Losses,
@@ -11,6 +12,7 @@ pub type Ledger {
   // Errors from different lines that add up to nothing. They aren't blamed, but they're remembered,
   // since taking one of them away brings back the others.
   offset: Losses = Losses.new(),
+  packed: Parcels = Parcels.new(),  // more of them, from before a time when no value was wrong
 
   // Wraparound that has come back into range. It's remembered until the value is widened or used
   // whole, so that taking it away again doesn't look like an error.
@@ -21,7 +23,7 @@ pub type Ledger {
   idle: Losses = Losses.new(),
   format: Format? = none,  // the one that the value was last put in
 }
-  claim same_amount(@offset.sum(), 0)
+  claim same_amount(@offset.sum(), 0) and not @packed.are_too_many()
 
 pub fn Ledger.new(take present: Losses = Losses.new()) -> Ledger { Ledger { present } }
 
@@ -41,8 +43,14 @@ pub spec fn Ledger.is_settled(self) -> Bool { @returned.spare(@format?.width els
 pub fn Ledger.is_empty(self) -> Bool {
   @present.items.is_empty()
     and @offset.items.is_empty()
+    and @packed.is_empty()
     and @returned.items.is_empty()
     and @idle.items.is_empty()
+}
+
+// Those that have to be copied one by one, and so not the packed ones.
+pub fn Ledger.canceled_count(self) -> Int {
+  @offset.items.size + @returned.items.size + @idle.items.size
 }
 
 // Whether putting it in the format would change nothing.
@@ -64,6 +72,7 @@ pub fn Ledger.times(take self, factor: i128) -> Ledger {
 
   @present.scale(factor)
   @offset.scale(factor)
+  @packed.scale(factor)
   @returned.scale(factor)
   @idle.scale(factor)
   proof low_bits.amounts_agree(@present.sum(), (old self).present.sum() * factor)
@@ -79,6 +88,14 @@ pub fn Ledger.plus(take self, other: Ledger) -> Ledger {
 
   if other.is_empty() { return self }
   @offset.add_all(other.offset)
+  @packed.add_all(other.packed)
+
+  // Only a wrong value can upset offset losses, so until then they can stay packed.
+  is_wrong = not (@present.items.is_empty() and other.present.items.is_empty())
+  if not @packed.is_empty() and (is_wrong or @packed.are_too_many()) {
+    @offset.add_all(replace(edit @packed, Parcels.new()).unpack())
+  }
+
   offset_sites = @offset.sites(_ => true)
   is_upset = @present.items.any(loss => offset_sites.has(loss.first.site))
     or other.present.items.any(loss => offset_sites.has(loss.first.site))
@@ -135,7 +152,12 @@ fn Ledger.returns_undone_by(self, taken: Losses) -> List<Int> {
 }
 
 pub fn Ledger.used_whole(self) -> Ledger {
-  Ledger { present: @present.used_whole(), offset: @offset.used_whole(), idle: @idle }
+  Ledger {
+    present: @present.used_whole(),
+    offset: @offset.used_whole(),
+    packed: @packed,
+    idle: @idle,
+  }
 }
 
 // Canceled losses are shifted too, since part of the result may be taken away or added back.
@@ -149,8 +171,18 @@ pub fn Ledger.shifted_right(self, count: ShiftCount, error: i128) -> Ledger? {
   Ledger {
     present: try @present.shifted_right(count, error),
     offset: @offset.shifted_right(count, 0) else Losses.new(),
+    packed: @packed.shifted_right(count),
     idle: @idle.shifted_right(count, 0) else Losses.new(),
   }
+}
+
+// For when no value is wrong. Returned and idle losses were kept in case one was added or taken
+// away, so they go. Offset ones stay, since a new overflow on one line can bring back the others.
+pub fn Ledger.packed_as(take self, id: Int) -> Ledger {
+  claim result.present == (old self).present and result.is_settled()
+
+  @offset.add_all(@packed.unpack())
+  Ledger { present: @present, packed: Parcels.pack(@offset, id), format: @format }
 }
 
 fn Ledger.restore_offset(edit self) {
@@ -168,6 +200,7 @@ inline fn Ledger.enter(edit self, format: Format, exact: i128) {
   }
 
   @format = format
+  @packed.remove_above(format)
   if not @offset.items.all(loss => loss.persists(format, exact)) { @restore_offset() }
 }
 

@@ -86,7 +86,7 @@ fn Loss.can_account_for(self, error: i128) -> Bool {
   own.wrap(error) == 0
 }
 
-fn Loss.is_whole_after(self, count: ShiftCount) -> Bool {
+pub fn Loss.is_whole_after(self, count: ShiftCount) -> Bool {
   u64.wrap(@amount) & ((u64(1) << count) - 1) == 0
 }
 

@@ -8,10 +8,15 @@ import ./profiles { Output, Profile }
 import ./routines { Action, Element, Loop, Register, Routine }
 import ./shadow { Trapped, Value }
 
+// Copying so many losses takes a few milliseconds.
+const least_patience = 65_536
+
 pub type Machine {
   registers: List<Value>,
   arrays: List<List<Value>>,
   max_traced_lines: Size,
+  patience: Int = least_patience,  // how many more canceled losses to copy before packing them
+  next_parcel: Int = 0,
   steps: Int = 0,
   pub readonly site: Site = 0,  // the next instruction, or the one that trapped
   pub readonly samples_read: Int = 0,
@@ -78,11 +83,43 @@ pub inline fn Machine.run_pass(
 
     @advance(instruction.ends)
     @steps += 1
+    if @patience < 0 { @pack_if_all_right() }
   }
 
   @site = 0
   @is_mid_pass = false
   used
+}
+
+// A right value remembers its canceled losses, and a step that changes them has to copy them all.
+// Once every value is right, they can be forgotten or packed.
+fn Machine.pack_if_all_right(edit self) {
+  claim have_same_numbers(@registers, old @registers)
+  claim @arrays.size == old @arrays.size
+    and every at, array in @arrays { have_same_numbers(array, (old @arrays)[at]) }
+
+  // This reads every value, so the next try waits until the copies have cost more than that.
+  @patience = least_patience + @registers.size + @arrays.sum(array => array.size)
+  if not (are_right(@registers) and @arrays.all(array => are_right(array))) { return }
+  pack(edit @registers, edit @next_parcel)
+  for edit array in @arrays { pack(edit array, edit @next_parcel) }
+}
+
+fn are_right(values: [Value]) -> Bool { values.all(value => value.is_right()) }
+
+fn pack(edit values: [Value], edit next_id: Int) {
+  claim have_same_numbers(values, old values)
+
+  for edit value in values {
+    value.pack(next_id)
+    next_id += 1
+  }
+}
+
+spec fn have_same_numbers(values: [Value], others: [Value]) -> Bool {
+  values.size == others.size and every at, value in values {
+    value.actual == others[at].actual and value.exact == others[at].exact
+  }
 }
 
 // What an instruction gives if nothing wraps, or none if it has no result.
@@ -211,6 +248,7 @@ inline fn Machine.compute(
   // A step overflows once at most. Its operands are counted first, since it may go on to trap.
   if not operands_fit { @profile.add_overflow(@site) }
   value = shadow.compute_as_is(operation, format, @registers[a], @registers[b]) else {
+    @patience -= @registers[a].canceled_count() + @registers[b].canceled_count()
     shadow.compute(operation, format, @registers[a], @registers[b], @here())
   }
 
@@ -279,6 +317,7 @@ inline fn Machine.convert(edit self, source: Value, format: Format) -> Value {
   } else if holds and source.passes_as_is(format) {
     source
   } else {
+    @patience -= source.canceled_count()
     source.read_as(format, @here())
   }
 

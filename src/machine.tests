@@ -1,9 +1,9 @@
 import big { Integer }
 import random
-import ./model
+import ./model { pick }
 import ./observed { Range }
 import ./profiles { Tally, Verdict }
-import ./runs { run }
+import ./runs { Run, run }
 
 test "a sum that wraps and comes back is harmless" {
   ran = run("x = in s8\nx = add s8 x, 100\nx = sub s8 x, 90\nout s8 x", [100, -3])
@@ -260,4 +260,47 @@ test "a limit on tracing changes no output, record or trap" (seed: u64) {
   expect limited.machine.trapped?.trap == whole.machine.trapped?.trap
   expect (limited.machine.trapped?.cause is none) == (whole.machine.trapped?.cause is none)
   if limited.machine.is_tracing() { expect limited.verdicts() == whole.verdicts() }
+}
+
+// Runs as if the machine's patience ran out after every sample.
+fn run_packing(source: Str, samples: [i128]) -> Run {
+  var ran = run(source, [])
+  for sample in samples {
+    ran.machine.feed(ran.routine, [sample], output => ran.outputs.push(output))
+    ran.machine.pack_if_all_right()
+  }
+
+  ran
+}
+
+test "packing canceled errors changes no output or record" (seed: u64) {
+  var rng = random.new(seed)
+  source = model.source(model.random_lines(edit rng))
+  samples = model.random_samples(edit rng)
+  (whole, packed) = (run(source, samples), run_packing(source, samples))
+  expect packed.outputs == whole.outputs
+  expect packed.machine.profile.tallies == whole.machine.profile.tallies
+}
+
+test "packing errors that offset each other doesn't change which lines are blamed" (seed: u64) {
+  var rng = random.new(seed)
+  var source = "var c = 0\nvar d = 0\na = in s8\nb = in s8\nc = add s64 c, a\nc = sub s64 c, b\n"
+  for _ in 0..rng.between(1, 3) {
+    step = pick(edit rng, ["add s64 d, c", "sub s64 c, d", "mul s64 d, 3", "max s64 d, -9999"])
+    source.add("{if rng.chance(0.8) { "d" } else { "c" }} = {step}\n")
+  }
+
+  // Each burst clips a and b alike, and only the last pass has an error that's left.
+  var samples = List<i128>()
+  for _ in 0..rng.between(1, 12) {
+    level: i128 = pick(edit rng, [200, -200, 500])
+    samples += [level, level, 0, 0]
+  }
+
+  source.add("out s64 {pick(edit rng, ["c", "d"])}")
+  samples += [pick(edit rng, [200, -200]), 0]
+  (whole, packed) = (run(source, samples), run_packing(source, samples))
+  for site in 0..whole.routine.instructions.size {
+    expect packed.blames(site) == whole.blames(site)
+  }
 }

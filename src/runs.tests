@@ -29,3 +29,7 @@ pub fn Run.verdicts(self) -> List<(Int, Verdict)> {
 
   verdicts
 }
+
+pub fn Run.blames(self, site: Size) -> Bool {
+  @machine.profile.verdict(site) is some(:damage | :contributes)
+}

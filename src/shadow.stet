@@ -48,6 +48,15 @@ pub fn Value.passes_as_is(self, format: Format) -> Bool {
   @is_right() and ledger.is_unchanged_by(format)
 }
 
+pub fn Value.canceled_count(self) -> Int { @ledger?.canceled_count() else 0 }
+
+// For when no value is wrong: makes its canceled losses cheap to keep, under an id that's new.
+pub fn Value.pack(edit self, id: Int) {
+  claim @actual == old @actual and @exact == old @exact
+
+  if @canceled_count() > 0 { self = Value(@actual, @exact, @copy_ledger().packed_as(id)) }
+}
+
 // The losses that haven't canceled.
 pub spec fn Value.remaining(self) -> [Loss] {
   if @ledger is some(kept) { kept.present.items } else { [] }

@@ -1,7 +1,7 @@
 #!/bin/sh
 set -e
 # Runs the built program, $PROGRAM, on routines where following errors could take minutes. Each run
-# needs less than a tenth of its time limit.
+# needs about a tenth of its time limit, or less.
 seconds=20
 
 # Runs the program with a time limit, saves what it prints in the file out, and checks its exit code.
@@ -24,14 +24,14 @@ echo 500 > loud
 expect_quick 0 profile burst.fx loud
 [ "$(grep -c ' harmless$' out)" = 125 ]
 
-# Writes a routine in which 256 copies of some lines overflow into a sum, and leave it at 0. They add
+# Writes a routine in which 512 copies of some lines overflow into a sum, and leave it at 0. They add
 # to it and then subtract, in place of OP. The other lines then run five million times.
 write_burst() {
   awk -v loud="$1" -v quiet="$2" 'BEGIN {
     print "var sum = 0\nvar t = 0\nvar y = 0\narray cell[1]\nx = in s16\nclipped = mov s8 x"
-    for (i = 0; i < 256; i++) {
+    for (i = 0; i < 512; i++) {
       lines = loud
-      gsub("OP", i < 128 ? "add" : "sub", lines)
+      gsub("OP", i < 256 ? "add" : "sub", lines)
       print lines
     }
 
@@ -41,7 +41,7 @@ write_burst() {
 
 # Errors cancel by coming back into range, by offsetting each other, or by being taken away. After
 # any of those, no use of the sum is slow.
-seconds=5
+seconds=10
 for burst in \
   'sum = OP s16 sum, x' \
   'y = mov s8 x\nsum = OP s32 sum, y' \
