@@ -69,3 +69,26 @@ done
 # A plain running sum is quick even while some other value stays wrapped.
 write_burst 'sum = OP s16 sum, x\nunused = mov s8 x' 'sum = add s16 sum, y\nsum = sub s16 sum, y'
 expect_quick 0 profile burst.fx loud
+
+# Writes an FIR filter whose adders are too narrow, given how many taps and samples it has.
+write_filter() {
+  awk -v n="$1" 'BEGIN {
+    print "x = in s8"
+    for (i = 0; i <= n; i++) print "var z" i " = 0"
+    for (i = 0; i < n; i++)
+      print "p = mul s16 x, " (i * i * 37) % 255 - 127 "\nz" i " = add s16 z" i + 1 ", p"
+    print "out s32 z0"
+  }' > filter.fx
+  awk -v n="$2" 'BEGIN { for (i = 0; i < n; i++) print (i * i * 7919) % 251 - 125 }' > signal
+}
+
+# With wide adders nothing overflows, so that gives the right routine and the exact outputs.
+seconds=20
+write_filter 1024 6000
+sed 's/add s16/add s32/' filter.fx > wide.fx
+"$PROGRAM" resize wide.fx signal > resized.fx
+expect_quick 0 resize filter.fx signal
+cmp out resized.fx
+"$PROGRAM" run wide.fx signal | cut -d ' ' -f 1 > exact
+expect_quick 1 run filter.fx signal
+cut -d ' ' -f 2 out | cmp - exact
