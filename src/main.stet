@@ -71,6 +71,9 @@ fn main() -> u8 {
 }
 
 fn perform(command: Command, source: Str) -> u8 {
+  // Only the command that prints verdicts pays for following every line's error.
+  claim before Machine.new(_, limit) { command is :profile(_) or limit == 32 }
+
   routine = assembler.assemble(source)
   match command {
     :profile(job) => {

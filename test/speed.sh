@@ -92,3 +92,7 @@ cmp out resized.fx
 "$PROGRAM" run wide.fx signal | cut -d ' ' -f 1 > exact
 expect_quick 1 run filter.fx signal
 cut -d ' ' -f 2 out | cmp - exact
+
+write_filter 5000 500
+for command in resize narrow; do expect_quick 0 $command filter.fx signal; done
+expect_quick 1 run filter.fx signal
