@@ -62,8 +62,6 @@
 - A `repeat 1` has no later turn, and a routine with no `in` has no later pass, so neither gives a
   line more readers. A `load` reads every `store` to its array all the same.
 - `narrow` refuses a trap in the routine as it's written, even one that its new widths would avoid.
-  It names the trap's first overflow too, unless more than 32 lines have overflowed. It stops
-  following their errors then, so that a routine of 10,000 lines takes seconds.
 - An exact value that outgrows the shadow is a trap for `narrow` too, even if only its low bits are
   needed.
 - A pinned line that wraps may have a wider reader only if that's an `and` whose constant mask drops

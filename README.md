@@ -71,7 +71,8 @@ bits to each format that the samples need, stopping at 64. Neither changes a [pi
 
 Samples are streamed, so memory doesn't grow with a recording. Expect some 50 to 80 million
 instructions a second, or about 5 million when nearly every value is wrapped. A value with errors
-from many lines is slower still: a sum that 128 lines keep overflowing into ran at 250,000.
+from many lines is slower still for `profile`: a sum that 128 lines keep overflowing into ran at
+250,000. The other commands stop telling lines' errors apart once more than 32 have overflowed.
 
 Once nothing is wrapped or wrong, a run goes at about its quiet speed again. But two lines' errors
 that were widened and then offset each other are never forgotten. An instruction that scales or
@@ -195,7 +196,8 @@ shift count or a condition, and by every other instruction. If a value is meant 
 is, mask it with `and`, which wraps the shadow too.
 
 A division by zero, an index or a shift count out of range, and an exact value that outgrows the
-shadow are *traps*. The run stops, and the report covers what came before.
+shadow are *traps*. The run stops, and the report covers what came before. If an overflow caused the
+trap, `profile` names it. So do `run`, `resize` and `narrow`, unless more than 32 lines have overflowed.
 
 ## Who is blamed
 

@@ -15,9 +15,9 @@ const exit_wrong_output: u8 = 1
 const exit_bad_input: u8 = 2
 const exit_incomplete: u8 = 3
 
-// `narrow` only follows errors to say what caused a trap. Following thousands of lines' errors
-// would take it minutes and gigabytes.
-const lines_that_narrow_traces = 32
+// A command that prints no verdicts only follows errors to say what caused a trap. Following
+// thousands of lines' errors would take it minutes and gigabytes.
+const lines_traced_for_a_trap = 32
 
 // Runs an integer routine on samples, to find the bits it needs and the overflows that matter.
 type Command =
@@ -77,7 +77,7 @@ fn perform(command: Command, source: Str) -> u8 {
   routine = assembler.assemble(source)
   match command {
     :profile(job) => {
-      machine = execute(routine, job, _ => {})
+      machine = execute(routine, job, _ => {}, max_traced_lines: routine.instructions.size)
       io.with_stdout(add => add(report.render(routine, machine)))
       exit_code(machine)
     }
@@ -98,7 +98,7 @@ fn perform(command: Command, source: Str) -> u8 {
       })
     }
     :narrow(job, headroom, narrowing) => {
-      machine = execute(routine, job, _ => {}, max_traced_lines: lines_that_narrow_traces)
+      machine = execute(routine, job, _ => {})
       print_sized("narrow", routine, machine, () => {
         plan = narrow.plan(routine, machine.profile, headroom.guard)
         if narrowing.explain {
@@ -136,7 +136,7 @@ fn execute(
   routine: Routine,
   job: Job,
   emit: fn(Output),
-  max_traced_lines: Size? = none,
+  max_traced_lines: Size = lines_traced_for_a_trap,
 ) -> Machine {
   var machine = Machine.new(routine, max_traced_lines)
   if not routine.has_input() {

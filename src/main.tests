@@ -152,7 +152,7 @@ test "narrow refuses a trap as resize does, even one that wraparound caused" wit
   })
 }
 
-test "narrow names a trap's first overflow unless more than 32 lines have overflowed"
+test "only profile names a trap's first overflow once more than 32 lines have overflowed"
     with scenarios {
   lines = each(32, 33)
   with_tool(() => {
@@ -169,8 +169,11 @@ test "narrow names a trap's first overflow unless more than 32 lines have overfl
       stderr: "{stop}  An overflow caused it, which `profile` can trace.\n",
     }
 
-    expect run_command("resize copies", input: "256") == traced
-    expect run_command("narrow copies", input: "256") == if lines == 32 { traced } else { untraced }
+    expect run_command("profile copies", input: "256").stdout.contains(traced.stderr)
+    for command in ["run", "resize", "narrow"] {
+      expect run_command("{command} copies", input: "256")
+        == if lines == 32 { traced } else { untraced }
+    }
   })
 }
 
