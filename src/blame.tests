@@ -448,6 +448,13 @@ test "a product of wrapped values can lose more than they had lost" {
   expect ran.verdicts() == [(1, :harmless), (2, :damage)]
 }
 
+test "a tie in max or min doesn't hide a line that would mend the output" {
+  (first, mnemonic, sample): (Str, Str, i128) = each(("s8", "max", 200), ("u8", "min", -10))
+  source = "a = in {first}\nb = in u7\nm = {mnemonic} s16 {each("a, b", "b, a")}\nout s16 m"
+  ran = run(source, [sample, sample])
+  expect ran.verdicts() == [(1, :damage), (2, :contributes)] and ran.traced() == [(1, 1, 1, 1)]
+}
+
 test "a limit that isn't reached doesn't mix the errors that pass it" {
   sum = "{two_wraps}c = {each("add", "sub")} s16 a, b\n"
   ran = run("{sum}c = min s16 c, 999\nd = sub s16 c, a\nout s16 d", [100])
