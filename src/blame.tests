@@ -822,6 +822,32 @@ test "if a value never comes back into range, every line that it overflows is bl
   }
 }
 
+fn narrow_input(edit rng: Rng, to: Str) -> Line {
+  Line { ..signed(to, "in", rng.between(5, 9), "0"), is_signed: rng.chance(0.7) }
+}
+
+test "of two operands that are about equal, one that alone mends the output is blamed" (seed: u64) {
+  var rng = random.new(seed)
+  for mnemonic in "add sub mul and or xor div rem min max lt le eq".words() {
+    lines = [
+      narrow_input(edit rng, "a"),
+      narrow_input(edit rng, "b"),
+      signed("c", mnemonic, 32, "a", "b"),
+      signed("c", "out", 32, "c"),
+    ]
+
+    sample: i128 = rng.between(-600, 600)
+    samples = [sample, sample + rng.between(-1, 1)]
+    ran = run(model.source(lines), samples)
+    if ran.actual() == ran.exact() { continue }
+    for site in 0..2 {
+      var widened = copy lines
+      widened[site] = signed(lines[site].to, "in", 64, "0")
+      expect ran.blames(site) or run(model.source(widened), samples).actual() != ran.exact()
+    }
+  }
+}
+
 test "a limit that isn't reached changes no verdict" (seed: u64) {
   var rng = random.new(seed)
   for _ in 0..20 {
