@@ -39,6 +39,8 @@
 - A line needn't be blamed if its error would only show once another line is widened. That's an
   operand that `min`, `max` or a wrong choice passes over, bits that a narrow line discards, or a
   narrow copy b of a wrapped a in `(a - b) + a`. In `(b - a) + a`, which is b, the copy contributes.
+- If the exact operands of `min` or `max` tie, and making either one right would mend the result,
+  neither is passed over.
 - An error that a narrower format discards has canceled, if the exact value doesn't need those bits.
   If it does, the line that lost them first is blamed, and the narrower one contributes.
 - A right shift needs its whole operand, so its own format doesn't count as discarding an error. One

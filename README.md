@@ -281,6 +281,7 @@ Only tested:
   blame every line that it overflows. The proofs alone would let one line take over another's error.
 - That an error passes whole through `shr`. Random sums with shifts are checked by widening their
   lines in the same way, and randomly pruned CIC filters have to blame only their clipped input.
+- That a line is blamed if it alone would mend an operation on two values that are about equal.
 - Which overflow is blamed for a trap.
 - That a run is quick again after a burst, and that errors that offset each other are still
   remembered then.

@@ -455,6 +455,13 @@ test "a tie in max or min doesn't hide a line that would mend the output" {
   expect ran.verdicts() == [(1, :damage), (2, :contributes)] and ran.traced() == [(1, 1, 1, 1)]
 }
 
+test "an operand that couldn't mend a max is still passed over" {
+  // The machine has b as 72, and then as 246, which is past the exact value.
+  (format, a, b): (Str, i128, i128) = each(("u7", 199, 200), ("u9", -266, -266))
+  ran = run("a = in s8\nb = in {format}\nm = max s16 a, b\nout s16 m", [a, b])
+  expect ran.verdicts() == [(1, :harmless), (2, :damage)]
+}
+
 test "a limit that isn't reached doesn't mix the errors that pass it" {
   sum = "{two_wraps}c = {each("add", "sub")} s16 a, b\n"
   ran = run("{sum}c = min s16 c, 999\nd = sub s16 c, a\nout s16 d", [100])

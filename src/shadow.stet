@@ -404,13 +404,14 @@ fn errors_cancel(operation: Operation, a: Value, b: Value, exact: i128) -> Bool 
 }
 
 // Whether the machine and the shadow both choose the other operand, so that this one isn't to
-// blame.
+// blame. If their exact values tie and the other falls short of that, mending either would do.
 fn is_passed_over(operation: Operation, operand: Value, other: Value) -> Bool {
+  is_tie = operand.exact == other.exact
   is_lower = operand.actual <= other.actual and operand.exact <= other.exact
   is_higher = operand.actual >= other.actual and operand.exact >= other.exact
   match operation {
-    :minimum => is_higher and not is_lower
-    :maximum => is_lower and not is_higher
+    :minimum => is_higher and not is_lower and not (is_tie and other.actual > other.exact)
+    :maximum => is_lower and not is_higher and not (is_tie and other.actual < other.exact)
     else => false
   }
 }
