@@ -627,6 +627,14 @@ test "a wrong choice is blamed just when it changes the machine's value" {
   expect run("{source}200\nout s16 d", [100]).verdicts() == [(2, :damage), (3, :contributes)]
 }
 
+test "a select that's too narrow for a wrong choice contributes" {
+  choice = "a = in s8\nd = lt s8 255, a\nb = select"
+  ran = run("{choice} s4 d, 255, a\nout s8 b", [59])
+  expect ran.verdicts() == [(2, :damage), (3, :contributes)] and ran.traced() == [(1, 1, 2, 1)]
+  expect run("{choice} s1 d, 255, a\nout s6 b", [59]).verdicts()
+    == [(2, :damage), (3, :contributes), (4, :contributes)]
+}
+
 test "errors that offset each other can be scaled past 128 bits" {
   ran = run(
     "{two_wraps}c = sub s16 a, b\nc = add s16 c, 100\nrepeat 200\nc = mul s16 c, 3\nend\nout s16 c",
