@@ -825,6 +825,39 @@ test "of two narrow lines, giving the blamed ones their widths mends the output"
   }
 }
 
+test "after a wrong choice and a narrow line, widening the blamed lines mends the output" (
+  seed: u64,
+) {
+  var rng = random.new(seed)
+  for mnemonic in "select mov neg add sub mul xor".words() {
+    // The comparison reads 255 as -1, so the machine chooses a number where it should have a.
+    number = "{rng.between(-600, 600)}"
+    width = rng.between(1, 7)
+    var lines = [
+      signed("a", "in", 8, "0"),
+      signed("d", "lt", 8, "255", "a"),
+      Line { ..signed("b", "select", 16, number, "a"), z: "d" },
+      signed("b", "mov", 16, "b"),
+      signed("b", "out", rng.between(9, 10), "b"),
+    ]
+
+    if mnemonic == "select" {
+      lines[2].width = width
+    } else {
+      lines[3] = signed("b", mnemonic, width, "b", "{rng.between(1, 2)}")
+    }
+
+    samples: List<i128> = [rng.between(0, 120)]
+    ran = run(model.source(lines), samples)
+    if not ran.blames(1) { continue }
+    for site, edit line in lines {
+      if ran.blames(site) { line.width = 64 }
+    }
+
+    expect last_output(lines, samples) == ran.exact().last()
+  }
+}
+
 // None of these steps can undo a wrap, as `abs` does when the machine has 128 as -128.
 test "if a value never comes back into range, every line that it overflows is blamed" (seed: u64) {
   var rng = random.new(seed)
