@@ -277,8 +277,9 @@ Only tested:
   line whose error is added and then taken away while another's stays, one whose value is subtracted
   and added back, and the choice between `harmless` and `masked`. In random sums of three narrow
   lines, widening a blamed line has to change the output, and widening all that are blamed has to
-  make it right. That has to mend two narrow lines in a row too, and a value that only grows has to
-  blame every line that it overflows. The proofs alone would let one line take over another's error.
+  make it right. That has to mend two narrow lines in a row too, or one after a wrong choice, and a
+  value that only grows has to blame every line that it overflows. The proofs alone would let one
+  line take over another's error.
 - That an error passes whole through `shr`. Random sums with shifts are checked by widening their
   lines in the same way, and randomly pruned CIC filters have to blame only their clipped input.
 - That a line is blamed if it alone would mend an operation on two values that are about equal.

@@ -468,10 +468,12 @@ pub fn Losses.add_overflow(edit self, here: Overflow, format: Format, actual: i1
   proof low_bits.zeros_add_wrapping(0, @sum() - (actual - exact), amount, format.width)
   @add(Loss { first: here, amount, role: :origin, format })
 
-  // If the value is wrapped, that's why the format is too narrow, whatever else is wrong with it.
-  is_wrapped = @total(loss => not loss.reaches(format)) is not none
+  // If the value's wraparound is just what the right one would lose, that's why the format is too
+  // narrow, whatever else is wrong with it. Otherwise it would still lose bits with that gone.
+  lost = format.wrap(exact) -% exact
+  is_wrapped = @total(loss => not loss.reaches(format)) == lost
   carried = @origins(loss => not (is_wrapped and loss.reaches(format)))
-  @add(Loss { first: here, amount: format.wrap(exact) -% exact, role: :carrier, format, carried })
+  @add(Loss { first: here, amount: lost, role: :carrier, format, carried })
 }
 
 // For when losses have been taken away: the lines that only carried them go too.
