@@ -200,7 +200,7 @@ inline fn Ledger.enter(edit self, format: Format, exact: i128) {
   }
 
   @format = format
-  @packed.remove_above(format)
+  if not @packed.is_empty() { @packed.remove_above(format) }
   if not @offset.items.all(loss => loss.persists(format, exact)) { @restore_offset() }
 }
 
