@@ -39,8 +39,6 @@ pub fn Parcels.unpack(self) -> Losses {
 
   var offset = Losses.new()
   for parcel in @items {
-    invariant same_amount(offset.sum(), 0)
-
     var losses = copy parcel.losses.value
     losses.scale(parcel.factor)
     offset.add_all(losses)

@@ -182,7 +182,7 @@ pub fn compute_as_is(operation: Operation, format: Format, a: Value, b: Value) -
   }
 
   source = match operation {
-    :move if b.is_right() => a
+    :move => a
     :add | :subtract if b.is_clean() => a
     :add if a.is_clean() => b
     else => return none
