@@ -4,6 +4,9 @@
 - **May errors that offset each other be forgotten once every value is right?** We say no, because of
   rule 4: a new overflow on one line can take its error away, and leave the other's in an output. So
   steps that scale or combine such values stay some ten times slower than quiet ones.
+- **Should `max` blame an operand that's exactly lower, but not as low as the machine has the other?**
+  We say no, and likewise for `min`. With `a = in s8` and `b = in u7` on `199 200`, widening a changes
+  the output from 72 to 199, but only widening b mends it. So a is passed over, unlike in a tie.
 
 ## Rules that must always hold
 1. A suggested width holds every value observed at that instruction.
@@ -34,8 +37,9 @@
 ## Other rules
 - Two lines' errors that add up to nothing, and leave a value right, have canceled. They aren't
   blamed for a later error from a third line. Once either is taken away, the other is blamed again.
-- Wraparound that came back into range is remembered, in case a wrapped copy is subtracted later. A
-  long stretch in which every value is right may forget it, and then it has no say in a later burst.
+- An error that came back into range or was taken away is remembered, in case a wrong copy is added or
+  subtracted later. It may be forgotten in a long stretch in which every value is right, and then it
+  has no say in how a later burst is judged or dated.
 - A line needn't be blamed if its error would only show once another line is widened. That's an
   operand that `min`, `max` or a wrong choice passes over, bits that a narrow line discards, or a
   narrow copy b of a wrapped a in `(a - b) + a`. In `(b - a) + a`, which is b, the copy contributes.

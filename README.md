@@ -75,7 +75,7 @@ from many lines is slower still for `profile`: a sum that 128 lines keep overflo
 250,000. The other commands stop telling lines' errors apart once more than 32 have overflowed.
 
 Once nothing is wrapped or wrong, a run goes at about its quiet speed again. But two lines' errors
-that were widened and then offset each other are never forgotten. An instruction that scales or
+that were widened and then offset each other are still remembered. An instruction that scales or
 combines such values, rather than adding to one or copying it, stays at about 5 million a second, or
 less if it draws on more than eight of them.
 
@@ -282,7 +282,8 @@ Only tested:
   line take over another's error.
 - That an error passes whole through `shr`. Random sums with shifts are checked by widening their
   lines in the same way, and randomly pruned CIC filters have to blame only their clipped input.
-- That a line is blamed if it alone would mend an operation on two values that are about equal.
+- That a line is blamed if widening it alone mends an output. That's tried on operands that tie, or
+  nearly do, for each operation on two values.
 - Which overflow is blamed for a trap.
 - That a run is quick again after a burst, and that errors that offset each other are still
   remembered then.
