@@ -300,3 +300,188 @@ test "arrays that are too large are refused" with scenarios {
     expect run_command("run huge", input: "1\n") == refusal("huge: line 1: {message}")
   })
 }
+
+// Runs a command on a routine of its own, which is in the file `routine`.
+fn expect_result(arguments: Str, routine: Str, input: Str, expected: CommandResult) {
+  with_tool(() => {
+    write_file("routine", routine)
+    expect run_command(arguments, input: input) == expected
+  })
+}
+
+test "errors that offset each other are remembered through a long quiet stretch" with scenarios {
+  routine = """
+    var c = 0
+    a = in s8
+    b = in s8
+    c = add s16 c, a
+    c = add s16 c, b
+    a = mov s8 0
+    b = mov s8 0
+    repeat 100000
+      c = neg s16 c
+    end
+    out s16 c
+    """
+  expect_result("profile routine", routine, "200 -200\n-200 0\n", CommandResult {
+    exit_code: 1,
+    stdout: """
+      4 samples, 2 outputs, 1 wrong.
+
+      line  instruction         results  operands              bits  signed  unsigned  overflows  verdict
+         2  a = in s8         -200..200                    xxxx1000      s9         -          2  masked
+         3  b = in s8           -200..0                    00xxx000      s9         -          1  damage
+         4  c = add s16 c, a  -200..200            ssssssssxxxx1000      s9         -          0
+         5  c = add s16 c, b    -200..0            ssssssss00xxx000      s9         -          0
+         6  a = mov s8 0              0                    00000000      s1        u1          0
+         7  b = mov s8 0              0                    00000000      s1        u1          0
+         9  c = neg s16 c     -200..200            ssssssssxxxxx000      s9         -          0
+        11  out s16 c           -200..0            ssssssss00xxx000      s9         -          0
+
+      1 wrong output at line 11 (out s16 c).
+        Output 2 is 56, and should be -200.
+        Its first overflow was at line 3 (b = in s8) after 2 samples.
+
+      bits: 0 always zero, 1 always one, s the sign or a copy of it, x varies
+      masked: it corrupted a value, but no output
+      damage: it was the first overflow behind a wrong output or a trap
+
+      """,
+  })
+}
+
+test "profile reports a trap's first overflow, and all that ran before it" with scenarios {
+  routine = "x = in u8\ny = div u16 1000, x\nout u16 y\n"
+  expect_result("profile routine", routine, "10 256 5\n", CommandResult {
+    exit_code: 3,
+    stdout: """
+      2 samples, 1 output, 0 wrong.
+      Stopped at line 2 (y = div u16 1000, x) after 2 samples: division by zero.
+        Its first overflow was at line 1 (x = in u8) after 2 samples.
+
+      line  instruction          results  operands              bits  signed  unsigned  overflows  verdict
+         1  x = in u8            10..256                    0000x0x0     s10        u9          1  damage
+         2  y = div u16 1000, x      100  10..1000  0000000001100100     s11       u10          0
+         3  out u16 y                100            0000000001100100      s8        u7          0
+
+      bits: 0 always zero, 1 always one, s the sign or a copy of it, x varies
+      damage: it was the first overflow behind a wrong output or a trap
+
+      """,
+  })
+}
+
+test "run prints the outputs before a trap that it can't trace" with scenarios {
+  overflows = "y = mov u1 2\n".repeat(32)
+  routine = "one = mov u8 1\n{overflows}x = in u8\nx = div u16 1000, x\nout u16 x\n"
+  expect_result("run routine", routine, "10 256 5\n", CommandResult {
+    exit_code: 3,
+    stdout: "100 100\n",
+    stderr: """
+      Stopped at line 35 (x = div u16 1000, x) after 2 samples: division by zero.
+        An overflow caused it, which `profile` can trace.
+
+      """,
+  })
+}
+
+test "profile reports a wrapped index, and samples that ran out partway" with scenarios {
+  routine = """
+    array cells = 1, 2, 3
+    i = in u1
+    v = in u8
+    store u8 cells[i], v
+    x = load u8 cells[2]
+    out u8 x
+    """
+  expect_result("profile routine", routine, "2 9\n1\n", CommandResult {
+    exit_code: 1,
+    stdout: """
+      3 samples, 1 output, 1 wrong.
+      The samples ran out partway through the routine, at line 3 (v = in u8).
+
+      line  instruction           results  operands      bits  signed  unsigned  overflows  verdict
+         2  i = in u1                1..2                   x      s3        u2          1  damage
+         3  v = in u8                   9            00001001      s5        u4          0
+         4  store u8 cells[i], v        9            00001001      s5        u4          0
+         5  x = load u8 cells[2]        9            00001001      s5        u4          0
+         6  out u8 x                    9            00001001      s5        u4          0
+
+      1 wrong output at line 6 (out u8 x).
+        Output 1 is 3, and should be 9.
+        Its first overflow was at line 2 (i = in u1) after 1 sample.
+
+      bits: 0 always zero, 1 always one, s the sign or a copy of it, x varies
+      damage: it was the first overflow behind a wrong output or a trap
+
+      """,
+  })
+}
+
+const pinned_phase = "var p = 0\nx = in u8!\np = add u8! p, x\n"
+
+test "narrow explains a pinned phase, whose wider reader masks off the lost bits" with scenarios {
+  routine = "{pinned_phase}p = and s32 p, 0xff\nout u8 p\n"
+  expect_result("narrow routine --guard 2 --explain", routine, "200 180 190\n", CommandResult {
+    stdout: """
+      line 2: u8 -> u8, pinned
+      line 3: u8 -> u8, pinned
+      line 4: s32 -> s10, may wrap, set by line 5
+      line 5: u8 -> u10, full
+      total: 56 -> 36 bits
+
+      """,
+  })
+}
+
+test "narrow refuses a pinned phase if a mask keeps a bit that it lost" with scenarios {
+  routine = "{pinned_phase}p = and s32 p, 0x1ff\nout u16 p\n"
+  expect_result("narrow routine", routine, "200 180 190\n", CommandResult {
+    exit_code: 3,
+    stderr: "rangeprof: can't narrow line 3: its pinned format wraps, and a wider line reads it\n",
+  })
+}
+
+test "the raw samples before one that's cut short are run" with scenarios {
+  routine = "x = in s16\ny = add s16 x, x\nout s16 y\n"
+  expect_result("run routine --raw s16be", routine, "!#CDE", CommandResult {
+    ..refusal("samples: the last sample is cut short"),
+    stdout: "16966 16966\n-31096 34440\n",
+  })
+}
+
+test "a routine with CR LF line endings runs on the extremes of 64 bits" with scenarios {
+  routine = """
+    x = in u64
+    y = xor u64 x, 0xff
+    out u64 y
+    y = or u64 y, 1
+    z = le u64 y, x
+    out u1 z
+    w = in s64
+    q = div s64 w, -3
+    out s64 q
+    w = abs s64 w
+    z = eq s64 w, 7
+    out u1 z
+    out s64 w
+
+    """
+  input = "18446744073709551615 -9223372036854775808\n0 -7\n"
+  expect_result("run routine", routine.replace("\n", "\r\n"), input, CommandResult {
+    exit_code: 1,
+    stdout: """
+      18446744073709551360 18446744073709551360
+      1 1
+      3074457345618258602 3074457345618258602
+      0 0
+      -9223372036854775808 9223372036854775808
+      255 255
+      0 0
+      2 2
+      1 1
+      7 7
+
+      """,
+  })
+}
