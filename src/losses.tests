@@ -1,3 +1,30 @@
+import ./shadow { Value, compute, present_losses }
+
+const signed8 = Format { sign: :signed, width: 8 }
+const signed16 = Format { sign: :signed, width: 16 }
+
+fn at(line: Size) -> Overflow { Overflow { step: line, site: line, samples_read: 0 } }
+
+fn describe(value: Value) -> Text {
+  losses = present_losses(value).map(loss => "{loss.role} {loss.first.site}: {loss.amount}")
+  "{value.actual} {value.exact}: {losses.sorted().join(", ")}"
+}
+
+test "the example at the top of the module" {
+  a = Value.of(200).read_as(signed8, at(1))
+  b = Value.of(300).read_as(signed8, at(2))
+  c = compute(:move, signed8, a, a, at(3))
+  d = compute(:add, signed16, a, b, at(4))
+  e = compute(:divide, signed16, d, Value.of(5), at(5))
+  expect [a, b, c, d, e].map(describe) == [
+    "-56 200: carrier 1: -256, origin 1: -256",
+    "44 300: carrier 2: -256, origin 2: -256",
+    "-56 200: carrier 1: -256, carrier 3: -256, origin 1: -256",
+    "-12 500: carrier 1: -256, carrier 2: -256, origin 1: -256, origin 2: -256",
+    "-2 100: carrier 1: -102, carrier 2: -102, lead 1: -102, partner 2: -102",
+  ]
+}
+
 fn loss_at(step: Int, site: Size, amount: i128) -> Loss {
   Loss { first: Overflow { step, site, samples_read: 0 }, amount, role: :origin, format: none }
 }

@@ -15,6 +15,8 @@ fn damaged_at(step: Size) -> Value {
   compute(:shift_right, signed8, wrapped_at(step), Value.of(1), at(step + 1))
 }
 
+pub fn present_losses(value: Value) -> List<Loss> { value.copy_ledger().present.items }
+
 fn Value.blamed(self) -> Int? { @cause()?.first.step }
 
 test "wraparound cancels in a modular operation" {
