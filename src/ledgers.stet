@@ -152,12 +152,10 @@ fn Ledger.returns_undone_by(self, taken: Losses) -> List<Int> {
 }
 
 pub fn Ledger.used_whole(self) -> Ledger {
-  Ledger {
-    present: @present.used_whole(),
-    offset: @offset.used_whole(),
-    packed: @packed,
-    idle: @idle,
-  }
+  var present = @present.used_whole(), offset = @offset.used_whole()
+  present.unmeasure_carriers()
+  offset.unmeasure_carriers()
+  Ledger { present, offset, packed: @packed, idle: @idle }
 }
 
 // Canceled losses are shifted too, since part of the result may be taken away or added back.

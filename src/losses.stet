@@ -28,21 +28,32 @@ table Role | is_counted: Bool {
   carrier  | false  // it's too narrow for a wrong value, and would lose this much of the right one
 }
 
+// Which of its value's bits a loss can have changed.
+type Extent =
+  | wraparound(Format)  // only those above this format, so it can still come back into range
+  | used_whole          // any of them, since an instruction has needed the whole value
+
 // Amounts are kept modulo 2^128, since two that offset each other can be scaled without limit.
 pub type Loss {
   pub readonly first: Overflow,
   pub readonly amount: i128,
   role: Role,
-
-  // Wraparound loses only the bits above its format, so it can still come back into range. This is
-  // none once an instruction has used the value whole, since any bit may then be wrong.
-  format: Format?,
-  is_blurred: Bool = false,           // it was mixed, or used whole by more than a right shift
-  carried: Sites = Sites.new(),       // a carrier is blamed only along with one of these lines
+  extent: Extent,
   pub readonly returned_at: Int = 0,  // the step at which it last came back into range
+
+  // These two only matter to a carrier, and losses/carriers.stet has their rules.
+  carried: Sites = Sites.new(),  // the lines whose errors it carried
+  is_measured: Bool = true,      // whether its amount still tells which bits its line would lose
 }
   // Wraparound can be dropped without changing the error in its format's bits.
-  claim ends_in_zeros(if @role.is_counted { @amount } else { 0 }, @format?.width else 0)
+  claim ends_in_zeros(if @role.is_counted { @amount } else { 0 }, @extent.intact_bits())
+
+fn Extent.intact_bits(self) -> Int {
+  match self {
+    :wraparound(format) => format.width
+    :used_whole => 0
+  }
+}
 
 // Its part of its value's error.
 pub spec fn Loss.counted(self) -> Int {
@@ -50,19 +61,19 @@ pub spec fn Loss.counted(self) -> Int {
 }
 
 // How many of a value's low bits it's sure to have left alone.
-pub fn Loss.intact_bits(self) -> Int { @format?.width else 0 }
+pub fn Loss.intact_bits(self) -> Int { @extent.intact_bits() }
 
 pub fn Loss.is_carrier(self) -> Bool { @role == :carrier }
 
 // Whether the loss can have changed the bits that a format keeps.
 pub fn Loss.reaches(self, format: Format) -> Bool {
-  own = @format else return true
+  :wraparound(own) = @extent else return true
   own.width < format.width
 }
 
 // Whether it's wraparound that nothing has used or widened, by a line whose width holds `exact`.
 pub spec fn Loss.is_back_in_range(self, format: Format, exact: Int) -> Bool {
-  @format is some(own)
+  @extent is :wraparound(own)
     and own.width >= format.width
     and (fits(exact, own.sign, own.width) or fits(exact, format.sign, own.width))
 }
@@ -74,19 +85,19 @@ pub fn Loss.persists(self, format: Format, exact: i128) -> Bool {
   // A loss is only dropped if it changes none of the format's bits.
   claim result or not @reaches(format) or format.wrap(@amount) == 0
 
-  if @format is some(own) and not @reaches(format) {
+  if @extent is :wraparound(own) and not @reaches(format) {
     // Wraparound has canceled once the exact number no longer needs the bits that were lost.
     return not (own.holds(exact) or Format { ..own, sign: format.sign }.holds(exact))
   }
 
-  // A blurred carrier may have the sum of what it would lose of an operand and of a result. That
-  // doesn't say which bits it loses, so it stays as long as what it carries does.
-  if @is_carrier() and @format is none and @is_blurred { return true }
+  @is_unmeasured_carrier() or not @is_discarded_by(format, exact)
+}
 
-  // Any other error is gone if it's wholly above the bits of the format and of the exact number.
+// Whether its amount is wholly above the bits of the format and of the exact number.
+fn Loss.is_discarded_by(self, format: Format, exact: i128) -> Bool {
   lowest_bit = @amount & (0 -% @amount)
   limit = if format.sign is :signed { lowest_bit / 2 } else { lowest_bit }
-  format.wrap(@amount) != 0 or not -(lowest_bit / 2) <= exact < limit
+  format.wrap(@amount) == 0 and -(lowest_bit / 2) <= exact < limit
 }
 
 fn Loss.grow(edit self, added: i128) {
@@ -104,7 +115,7 @@ fn Loss.merge_history(edit self, other: Loss) {
   claim @first.step == min(old @first.step, other.first.step)
 
   if other.first.step < @first.step { @first = other.first }
-  @is_blurred = @is_blurred or other.is_blurred
-  @carried.add_all(other.carried)
   @returned_at = max(@returned_at, other.returned_at)
+  @carried.add_all(other.carried)
+  @is_measured = @is_measured and other.is_measured
 }

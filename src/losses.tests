@@ -26,7 +26,8 @@ test "the example at the top of the module" {
 }
 
 fn loss_at(step: Int, site: Size, amount: i128) -> Loss {
-  Loss { first: Overflow { step, site, samples_read: 0 }, amount, role: :origin, format: none }
+  first = Overflow { step, site, samples_read: 0 }
+  Loss { first, amount, role: :origin, extent: :used_whole }
 }
 
 test "a cause has the earliest overflow and every site" (events: List<(u8, u8)>) {

@@ -6,6 +6,19 @@ fn Loss.is_carrying(self, origins: Sites) -> Bool { @is_carrier() and @carried.h
 
 fn Loss.is_idle(self, origins: Sites) -> Bool { @is_carrier() and not @is_carrying(origins) }
 
+// Nothing shows that a format discards such a carrier, so it stays as long as what it carried does.
+fn Loss.is_unmeasured_carrier(self) -> Bool {
+  @is_carrier() and @extent is :used_whole and not @is_measured
+}
+
+// For a value that `min` or `max` has chosen. Using it whole merges a line's carriers, and so may
+// sum what the line would lose of an operand and of a result. `mix` unmeasures carriers too.
+pub fn Losses.unmeasure_carriers(edit self) {
+  claim @sum() == (old self).sum()
+
+  for edit loss in @items { loss.is_measured = false }
+}
+
 // For when losses have been taken away: the lines that only carried them go too.
 pub fn Losses.split_off_idle_carriers(edit self) -> Losses {
   claim @sum() == (old self).sum()
@@ -38,12 +51,12 @@ pub fn Losses.take_back_carriers(edit self, edit idle: Losses, format: Format) {
 // value, and is then blamed in their place.
 pub fn Losses.promote_idle_carriers(edit self, format: Format) {
   claim same_amount(@sum(), (old self).sum())
-  claim every kept in @items { kept.has_format_in(old @items) }
+  claim every kept in @items { kept.has_extent_in(old @items) }
 
   origins = @origins(_ => true)
   for loss in @split_off(each => each.is_idle(origins)).items {
     invariant same_amount(@sum(), (old self).sum())
-    invariant every kept in @items { kept.has_format_in(old @items) }
+    invariant every kept in @items { kept.has_extent_in(old @items) }
 
     if not loss.reaches(format) { @add(Loss { ..loss, role: :partner }) }
   }

@@ -3,7 +3,7 @@
 part of losses
 
 pub type Losses { pub readonly items: List<Loss> = [] }
-  // They're in order of site. A line has one loss at most for each role and format, however often
+  // They're in order of site. A line has one loss at most for each role and extent, however often
   // it has overflowed, so they don't pile up over a long recording.
   claim every later in 0..@items.size {
     every earlier in 0..later { @items[earlier].can_precede(@items[later]) }
@@ -11,7 +11,7 @@ pub type Losses { pub readonly items: List<Loss> = [] }
 
 spec fn Loss.can_precede(self, next: Loss) -> Bool {
   @first.site < next.first.site
-    or (@first.site == next.first.site and (@role != next.role or @format != next.format))
+    or (@first.site == next.first.site and (@role != next.role or @extent != next.extent))
 }
 
 pub fn Losses.new() -> Losses { Losses {} }
@@ -28,8 +28,8 @@ pub spec fn Losses.are_used_whole(self) -> Bool {
   every loss in @items { loss.intact_bits() == 0 }
 }
 
-pub spec fn Loss.has_format_in(self, losses: [Loss]) -> Bool {
-  any loss in losses { loss.format == @format }
+pub spec fn Loss.has_extent_in(self, losses: [Loss]) -> Bool {
+  any loss in losses { loss.extent == @extent }
 }
 
 // Whether `losses` still has the error of this line, dated no later than it was.
@@ -45,7 +45,7 @@ spec fn has_overflow(losses: [Loss], overflow: Overflow) -> Bool {
 
 pub fn Losses.add(edit self, loss: Loss) {
   claim same_amount(@sum(), (old self).sum() + loss.counted())
-  claim every kept in @items { kept.format == loss.format or kept.has_format_in(old @items) }
+  claim every kept in @items { kept.extent == loss.extent or kept.has_extent_in(old @items) }
 
   // No overflow is made up, and other lines' losses are left alone.
   claim every kept in @items {
@@ -57,10 +57,10 @@ pub fn Losses.add(edit self, loss: Loss) {
   // A loss that's wholly taken away is gone.
   claim every earlier in old @items {
     if earlier.is_like(loss)
-        and earlier.format == loss.format
+        and earlier.extent == loss.extent
         and loss.amount != 0
         and earlier.amount + loss.amount == 0 {
-      every kept in @items { not (kept.is_like(loss) and kept.format == loss.format) }
+      every kept in @items { not (kept.is_like(loss) and kept.extent == loss.extent) }
     }
   }
 
@@ -71,7 +71,7 @@ pub fn Losses.add(edit self, loss: Loss) {
 
   if loss.amount == 0 { return }
   start = @start_of(loss.first.site)
-  at = match @find_from(start, loss, each => each.format == loss.format) {
+  at = match @find_from(start, loss, each => each.extent == loss.extent) {
     some(same) => {
       @items[same].grow(loss.amount)
       @items[same].merge_history(loss)
@@ -87,7 +87,7 @@ pub fn Losses.add(edit self, loss: Loss) {
   amount = @items[at].amount
   if amount == 0 {
     _ = @items.remove(at)
-  } else if @find_from(start, loss, each => each.format != loss.format) is some(other)
+  } else if @find_from(start, loss, each => each.extent != loss.extent) is some(other)
       and @items[other].amount +% amount == 0 {
     _ = @items.remove(max(at, other))
     prove every each in old @items { each.first.site == loss.first.site or @items.has(each) }
@@ -203,7 +203,7 @@ pub inline fn Losses.total(self, is_included: fn(Loss) -> Bool) -> i128? {
 
 // The lines where some of the losses began.
 inline fn Losses.origins(self, is_included: fn(Loss) -> Bool) -> Sites {
-  @sites(loss => loss.role != :carrier and is_included(loss))
+  @sites(loss => not loss.is_carrier() and is_included(loss))
 }
 
 pub inline fn Losses.sites(self, is_included: fn(Loss) -> Bool) -> Sites {

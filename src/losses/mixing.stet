@@ -50,9 +50,9 @@ pub fn Losses.mix(take parts: List<Loss>, error: i128) -> Losses {
         and same.first.site == part.first.site
         and same.role == role {
       same.merge_history(part)
-      if part.intact_bits() < same.intact_bits() { same.format = part.format }
+      if part.intact_bits() < same.intact_bits() { same.extent = part.extent }
     } else {
-      items.push(Loss { ..part, amount: error, role, is_blurred: true })
+      items.push(Loss { ..part, amount: error, role, is_measured: false })
     }
   }
 
@@ -81,7 +81,7 @@ pub fn Losses.mix(take parts: List<Loss>, error: i128) -> Losses {
 fn Loss.can_account_for(self, error: i128) -> Bool {
   claim result == ends_in_zeros(error, @intact_bits())
 
-  own = @format else return true
+  :wraparound(own) = @extent else return true
   proof low_bits.wraps_alike(own, error, 0)
   own.wrap(error) == 0
 }

@@ -7,22 +7,25 @@ part of losses
 pub fn Losses.add_overflow(edit self, here: Overflow, format: Format, actual: i128, exact: i128) {
   proved require agree(@sum(), actual - exact, format.width)
   claim same_amount(@sum(), actual - exact)
-  claim every kept in @items { kept.format == format or kept.has_format_in(old @items) }
+  claim every kept in @items {
+    kept.extent == :wraparound(format) or kept.has_extent_in(old @items)
+  }
 
+  extent = Extent.wraparound(format)
   @remove_where(
-    loss => loss.first.site == here.site and loss.role == :carrier and loss.format == format
+    loss => loss.first.site == here.site and loss.is_carrier() and loss.extent == extent
   )
   amount = actual -% exact -% (@total(_ => true) else 0)
   prove same_amount(amount, actual - exact - @sum())
   proof low_bits.zeros_add_wrapping(0, @sum() - (actual - exact), amount, format.width)
-  @add(Loss { first: here, amount, role: :origin, format })
+  @add(Loss { first: here, amount, role: :origin, extent })
 
   // If the value's wraparound is just what the right one would lose, that's why the format is too
   // narrow, whatever else is wrong with it. Otherwise it would still lose bits with that gone.
   lost = format.wrap(exact) -% exact
   is_wrapped = @total(loss => not loss.reaches(format)) == lost
   carried = @origins(loss => not (is_wrapped and loss.reaches(format)))
-  @add(Loss { first: here, amount: lost, role: :carrier, format, carried })
+  @add(Loss { first: here, amount: lost, role: :carrier, extent, carried })
 }
 
 // Makes the losses add up to `error`, after they've pushed the machine's value out of a format that
@@ -31,7 +34,7 @@ pub fn Losses.absorb(edit self, error: i128) {
   proved require @sum() != 0 or error == 0
   proved require every loss in @items { agree(@sum(), error, loss.intact_bits()) }
   claim same_amount(@sum(), error) and @items.size == old @items.size
-  claim every kept in @items { kept.has_format_in(old @items) }
+  claim every kept in @items { kept.has_extent_in(old @items) }
 
   wrap = error -% (@total(_ => true) else 0)
   if wrap == 0 { return }
@@ -55,14 +58,15 @@ pub fn Losses.add_returned(edit self, take loss: Loss, step: Int) {
 
 // If `taken` takes away wraparound that has come back into range, returns the step when it did so.
 pub fn Losses.return_undone_by(self, taken: Loss) -> Int? {
-  if taken.role == :carrier { return none }
+  if taken.is_carrier() { return none }
   start = @start_of(taken.first.site)
-  returned = @items[try @find_from(start, taken, each => each.format == taken.format)]
+  returned = @items[try @find_from(start, taken, each => each.extent == taken.extent)]
   is_new = taken.first.step > returned.returned_at
   if is_new or taken.amount.sign() == returned.amount.sign() { none } else { returned.returned_at }
 }
 
-pub fn Losses.used_whole(self, blurs: Bool = true) -> Losses {
+// For a value that an instruction needs whole. Its wraparound can no longer come back into range.
+pub fn Losses.used_whole(self) -> Losses {
   claim same_amount(result.sum(), @sum())
   claim result.are_used_whole()
 
@@ -70,7 +74,7 @@ pub fn Losses.used_whole(self, blurs: Bool = true) -> Losses {
   for at, loss in @items {
     invariant same_amount(used.sum(), @items[..at].sum(each => each.counted()))
 
-    used.add(Loss { ..loss, format: none, is_blurred: loss.is_blurred or blurs })
+    used.add(Loss { ..loss, extent: :used_whole })
   }
 
   used
@@ -97,6 +101,6 @@ pub fn Losses.cause(self) -> Cause? {
     every site: Site { cause.sites.has(site) == has_line(@items, site) }
   }
 
-  earliest = try @items.min_by(loss => (loss.role == :carrier, loss.first.step))
+  earliest = try @items.min_by(loss => (loss.is_carrier(), loss.first.step))
   Cause { first: earliest.first, sites: @sites(_ => true) }
 }

@@ -24,7 +24,7 @@ pub fn Losses.shifted_right(self, count: ShiftCount, error: i128) -> Losses? {
   }
 
   if @items.is_empty() and error == 0 { return self }
-  var followed = @used_whole(blurs: false)
+  var followed = @used_whole()
   fractions = followed.split_off_fractions(count)
   for edit loss in followed.items {
     // A fraction that's still here only shares the blame. It's rounded to odd, so it can't vanish.
