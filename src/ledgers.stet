@@ -4,15 +4,11 @@ import ./causes { Overflow }
 import ./formats { Format }
 import ./losses { Loss, Losses, ShiftCount }
 import ./low_bits { agree, same_amount }
-import ./parcels { Parcels }
+import ./offsets { Offsets }
 
 pub type Ledger {
   pub readonly present: Losses,
-
-  // Errors from different lines that add up to nothing. They aren't blamed, but they're remembered,
-  // since taking one of them away brings back the others.
-  offset: Losses = Losses.new(),
-  packed: Parcels = Parcels.new(),  // more of them, from before a time when no value was wrong
+  offsets: Offsets = Offsets.new(),
 
   // Wraparound that has come back into range. It's remembered until the value is widened or used
   // whole, so that taking it away again doesn't look like an error.
@@ -23,7 +19,6 @@ pub type Ledger {
   idle: Losses = Losses.new(),
   format: Format? = none,  // the one that the value was last put in
 }
-  claim same_amount(@offset.sum(), 0) and not @packed.are_too_many()
 
 pub fn Ledger.new(take present: Losses = Losses.new()) -> Ledger { Ledger { present } }
 
@@ -42,15 +37,14 @@ pub spec fn Ledger.is_settled(self) -> Bool { @returned.spare(@format?.width els
 
 pub fn Ledger.is_empty(self) -> Bool {
   @present.items.is_empty()
-    and @offset.items.is_empty()
-    and @packed.is_empty()
+    and @offsets.is_empty()
     and @returned.items.is_empty()
     and @idle.items.is_empty()
 }
 
 // Those that have to be copied one by one, and so not the packed ones.
 pub fn Ledger.canceled_count(self) -> Int {
-  @offset.items.size + @returned.items.size + @idle.items.size
+  @offsets.copy_cost() + @returned.items.size + @idle.items.size
 }
 
 // Whether putting it in the format would change nothing.
@@ -71,8 +65,7 @@ pub fn Ledger.times(take self, factor: i128) -> Ledger {
   }
 
   @present.scale(factor)
-  @offset.scale(factor)
-  @packed.scale(factor)
+  @offsets.scale(factor)
   @returned.scale(factor)
   @idle.scale(factor)
   proof low_bits.amounts_agree(@present.sum(), (old self).present.sum() * factor)
@@ -87,29 +80,17 @@ pub fn Ledger.plus(take self, other: Ledger) -> Ledger {
   }
 
   if other.is_empty() { return self }
-  @offset.add_all(other.offset)
-  @packed.add_all(other.packed)
-
-  // Only a wrong value can upset offset losses, so until then they can stay packed.
-  is_wrong = not (@present.items.is_empty() and other.present.items.is_empty())
-  if not @packed.is_empty() and (is_wrong or @packed.are_too_many()) {
-    @offset.add_all(replace(edit @packed, Parcels.new()).unpack())
-  }
-
-  offset_sites = @offset.sites(_ => true)
-  is_upset = @present.items.any(loss => offset_sites.has(loss.first.site))
-    or other.present.items.any(loss => offset_sites.has(loss.first.site))
-
+  @offsets.add_all(other.offsets)
   @returned.add_all(other.returned)
-  undone = @returns_undone_by(@present) + @returns_undone_by(other.present)
-
-  // Losses that canceled together come back together.
-  if is_upset { @restore_offset() }
-  back = @returned.split_off(loss => undone.has(loss.returned_at))
-  @present.add_all(back)
-  @present.add_all(other.present)
   @idle.add_all(other.idle)
-  @idle.add_all(@present.split_off_idle_carriers())
+
+  // Losses that canceled together come back together, if this sum may take one of them away.
+  back = @take_undone_returns(other.present)
+  @offsets.restore_if_upset(edit @present, other.present)
+  @present.add_all(back)
+
+  @present.add_all(other.present)
+  @park_idle_carriers()
 
   spec expected = (old self).present.sum() + other.present.sum()
   prove same_amount(@present.sum() - expected, back.sum())
@@ -146,16 +127,30 @@ pub fn Ledger.plus_in(take self, other: Ledger, format: Format, here: Overflow) 
   sum
 }
 
+// Takes out the returned losses whose return is undone by a loss that's present or being added.
+fn Ledger.take_undone_returns(edit self, added: Losses) -> Losses {
+  claim @present == old @present
+  claim every bits: Int {
+    if (old @returned).spare(bits) { result.spare(bits) and @returned.spare(bits) }
+  }
+
+  if @returned.items.is_empty() { return Losses.new() }
+  undone = @returns_undone_by(@present) + @returns_undone_by(added)
+  @returned.split_off(loss => undone.has(loss.returned_at))
+}
+
 fn Ledger.returns_undone_by(self, taken: Losses) -> List<Int> {
-  if @returned.items.is_empty() { return [] }
   taken.items.filter_map(loss => @returned.return_undone_by(loss))
 }
 
+fn Ledger.park_idle_carriers(edit self) { @idle.add_all(@present.split_off_idle_carriers()) }
+
+// For the operand that `min` or `max` chooses. Its returned losses are forgotten. Its idle carriers
+// aren't in the value, so they aren't used.
 pub fn Ledger.used_whole(self) -> Ledger {
-  var present = @present.used_whole(), offset = @offset.used_whole()
+  var present = @present.used_whole()
   present.unmeasure_carriers()
-  offset.unmeasure_carriers()
-  Ledger { present, offset, packed: @packed, idle: @idle }
+  Ledger { present, offsets: @offsets.used_whole(), idle: @idle }
 }
 
 // Canceled losses are shifted too, since part of the result may be taken away or added back.
@@ -168,8 +163,7 @@ pub fn Ledger.shifted_right(self, count: ShiftCount, error: i128) -> Ledger? {
 
   Ledger {
     present: try @present.shifted_right(count, error),
-    offset: @offset.shifted_right(count, 0) else Losses.new(),
-    packed: @packed.shifted_right(count),
+    offsets: @offsets.shifted_right(count),
     idle: @idle.shifted_right(count, 0) else Losses.new(),
   }
 }
@@ -179,18 +173,11 @@ pub fn Ledger.shifted_right(self, count: ShiftCount, error: i128) -> Ledger? {
 pub fn Ledger.packed_as(take self, id: Int) -> Ledger {
   claim result.present == (old self).present and result.is_settled()
 
-  @offset.add_all(@packed.unpack())
-  Ledger { present: @present, packed: Parcels.pack(@offset, id), format: @format }
+  @offsets.pack(id)
+  Ledger { present: @present, offsets: @offsets, format: @format }
 }
 
-fn Ledger.restore_offset(edit self) {
-  claim same_amount(@present.sum(), (old @present).sum())
-
-  @present.add_all(replace(edit @offset, Losses.new()))
-}
-
-// Widening forgets the returned losses, and the idle ones that the last format discarded. Offset
-// ones come back if the format could cancel any.
+// Widening forgets the returned losses, and the idle ones that the last format discarded.
 inline fn Ledger.enter(edit self, format: Format, exact: i128) {
   if @format is some(last) and last.width < format.width {
     @returned = Losses.new()
@@ -198,8 +185,7 @@ inline fn Ledger.enter(edit self, format: Format, exact: i128) {
   }
 
   @format = format
-  if not @packed.is_empty() { @packed.remove_above(format) }
-  if not @offset.items.all(loss => loss.persists(format, exact)) { @restore_offset() }
+  @offsets.enter(format, exact, edit @present)
 }
 
 // For an operand that's read in `format`: cancels the wraparound that's back in range. Any other
@@ -268,7 +254,7 @@ fn Ledger.offset_corruption(edit self, format: Format) {
   proof low_bits.agree_through(offset.sum(), reaching, 0, format.width)
   proof losses.can_absorb(offset, format, 0)
   offset.absorb(0)
-  @offset.add_all(offset)
+  @offsets.add(offset)
 }
 
 inline fn Ledger.cancel(edit self, format: Format, here: Overflow, is_canceled: fn(Loss) -> Bool) {

@@ -6,13 +6,14 @@ part of losses
 
 pub type ShiftCount = Int where 0 <= it < max_width
 
-pub fn Loss.is_whole_after(self, count: ShiftCount) -> Bool {
-  u64.wrap(@amount) & ((u64(1) << count) - 1) == 0
+// Whether an amount is a multiple of 2^count.
+pub fn passes_whole(amount: i128, count: ShiftCount) -> Bool {
+  u64.wrap(amount) & ((u64(1) << count) - 1) == 0
 }
 
 // A lead counts its partners' errors, so it can't pass whole through a shift unless they do.
 fn Loss.is_fraction(self, count: ShiftCount, are_partners_whole: Bool) -> Bool {
-  not @is_whole_after(count) or (@role == :lead and not are_partners_whole)
+  not passes_whole(@amount, count) or (@role == :lead and not are_partners_whole)
 }
 
 // The losses of a value that's shifted right, and is then off by `error`. A multiple of 2^count
@@ -28,7 +29,7 @@ pub fn Losses.shifted_right(self, count: ShiftCount, error: i128) -> Losses? {
   fractions = followed.split_off_fractions(count)
   for edit loss in followed.items {
     // A fraction that's still here only shares the blame. It's rounded to odd, so it can't vanish.
-    loss.amount = (loss.amount >> count) | i128(Int(not loss.is_whole_after(count)))
+    loss.amount = (loss.amount >> count) | i128(Int(not passes_whole(loss.amount, count)))
   }
 
   rest = error -% (followed.total(_ => true) else 0)
@@ -43,7 +44,7 @@ pub fn Losses.shifted_right(self, count: ShiftCount, error: i128) -> Losses? {
 fn Losses.split_off_fractions(edit self, count: ShiftCount) -> Losses {
   claim if (old self).are_used_whole() { @are_used_whole() and result.are_used_whole() }
 
-  are_partners_whole = @items.all(loss => loss.role != :partner or loss.is_whole_after(count))
+  are_partners_whole = @items.all(loss => loss.role != :partner or passes_whole(loss.amount, count))
   if not @items.any(loss => loss.role.is_counted and loss.is_fraction(count, are_partners_whole)) {
     return Losses.new()
   }
