@@ -4,7 +4,7 @@ import ./causes { Overflow }
 import ./formats { Format }
 import ./losses { Loss, Losses, ShiftCount }
 import ./low_bits { agree, same_amount }
-import ./offsets { Offsets }
+import ./offsets { Offsets, ParcelIds }
 
 pub type Ledger {
   pub readonly present: Losses,
@@ -42,8 +42,8 @@ pub fn Ledger.is_empty(self) -> Bool {
     and @idle.items.is_empty()
 }
 
-// Those that have to be copied one by one, and so not the packed ones.
-pub fn Ledger.canceled_count(self) -> Int {
+// How many canceled losses a step has to copy one by one.
+pub fn Ledger.copy_cost(self) -> Int {
   @offsets.copy_cost() + @returned.items.size + @idle.items.size
 }
 
@@ -170,10 +170,10 @@ pub fn Ledger.shifted_right(self, count: ShiftCount, error: i128) -> Ledger? {
 
 // For when no value is wrong. Returned and idle losses were kept in case one was added or taken
 // away, so they go. Offset ones stay, since a new overflow on one line can bring back the others.
-pub fn Ledger.packed_as(take self, id: Int) -> Ledger {
+pub fn Ledger.packed(take self, edit ids: ParcelIds) -> Ledger {
   claim result.present == (old self).present and result.is_settled()
 
-  @offsets.pack(id)
+  @offsets.pack(edit ids)
   Ledger { present: @present, offsets: @offsets, format: @format }
 }
 

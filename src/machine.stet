@@ -4,19 +4,16 @@ import ./causes { Overflow, Site }
 import ./formats { Format }
 import ./losses { has_line, is_earliest }
 import ./operations { Operation }
+import ./packer { Packer }
 import ./profiles { Output, Profile }
 import ./routines { Action, Element, Loop, Register, Routine }
 import ./shadow { Trapped, Value }
-
-// Copying so many losses takes a few milliseconds.
-const least_patience = 65_536
 
 pub type Machine {
   registers: List<Value>,
   arrays: List<List<Value>>,
   max_traced_lines: Size,
-  patience: Int = least_patience,  // how many more canceled losses to copy before packing them
-  next_parcel: Int = 0,
+  packer: Packer = Packer.new(),
   steps: Int = 0,
   pub readonly site: Site = 0,  // the next instruction, or the one that trapped
   pub readonly samples_read: Int = 0,
@@ -83,7 +80,7 @@ pub inline fn Machine.run_pass(
 
     @advance(instruction.ends)
     @steps += 1
-    if @patience < 0 { @pack_if_all_right() }
+    if @packer.is_due() { @pack_if_all_right() }
   }
 
   @site = 0
@@ -91,36 +88,7 @@ pub inline fn Machine.run_pass(
   used
 }
 
-// A right value remembers its canceled losses, and a step that changes them has to copy them all.
-// Once every value is right, they can be forgotten or packed.
-fn Machine.pack_if_all_right(edit self) {
-  claim have_same_numbers(@registers, old @registers)
-  claim @arrays.size == old @arrays.size
-    and every at, array in @arrays { have_same_numbers(array, (old @arrays)[at]) }
-
-  // This reads every value, so the next try waits until the copies have cost more than that.
-  @patience = least_patience + @registers.size + @arrays.sum(array => array.size)
-  if not (are_right(@registers) and @arrays.all(array => are_right(array))) { return }
-  pack(edit @registers, edit @next_parcel)
-  for edit array in @arrays { pack(edit array, edit @next_parcel) }
-}
-
-fn are_right(values: [Value]) -> Bool { values.all(value => value.is_right()) }
-
-fn pack(edit values: [Value], edit next_id: Int) {
-  claim have_same_numbers(values, old values)
-
-  for edit value in values {
-    value.pack(next_id)
-    next_id += 1
-  }
-}
-
-spec fn have_same_numbers(values: [Value], others: [Value]) -> Bool {
-  values.size == others.size and every at, value in values {
-    value.actual == others[at].actual and value.exact == others[at].exact
-  }
-}
+fn Machine.pack_if_all_right(edit self) { @packer.pack_if_all_right(edit @registers, edit @arrays) }
 
 // What an instruction gives if nothing wraps, or none if it has no result.
 spec fn Machine.exact_result(self, action: Action, sample: i128) -> i128? {
@@ -248,7 +216,8 @@ inline fn Machine.compute(
   // A step overflows once at most. Its operands are counted first, since it may go on to trap.
   if not operands_fit { @profile.add_overflow(@site) }
   value = shadow.compute_as_is(operation, format, @registers[a], @registers[b]) else {
-    @patience -= @registers[a].canceled_count() + @registers[b].canceled_count()
+    @packer.charge(@registers[a])
+    @packer.charge(@registers[b])
     shadow.compute(operation, format, @registers[a], @registers[b], @here())
   }
 
@@ -317,7 +286,7 @@ inline fn Machine.convert(edit self, source: Value, format: Format) -> Value {
   } else if holds and source.passes_as_is(format) {
     source
   } else {
-    @patience -= source.canceled_count()
+    @packer.charge(source)
     source.read_as(format, @here())
   }
 

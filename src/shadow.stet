@@ -7,6 +7,7 @@ import ./formats { Format, fits }
 import ./ledgers { Ledger }
 import ./losses { Loss, Losses, ShiftCount, has_line, is_earliest }
 import ./low_bits { agree, ends_in_zeros, same_amount }
+import ./offsets { ParcelIds }
 import ./operations { Operation, Trap }
 
 part proofs/shadow
@@ -48,13 +49,15 @@ pub fn Value.passes_as_is(self, format: Format) -> Bool {
   @is_right() and ledger.is_unchanged_by(format)
 }
 
-pub fn Value.canceled_count(self) -> Int { @ledger?.canceled_count() else 0 }
+pub fn Value.copy_cost(self) -> Int { @ledger?.copy_cost() else 0 }
 
-// For when no value is wrong: makes its canceled losses cheap to keep, under an id that's new.
-pub fn Value.pack(edit self, id: Int) {
+// For when no value is wrong: makes its canceled losses cheap to keep.
+pub fn Value.pack(edit self, edit ids: ParcelIds) {
   claim @actual == old @actual and @exact == old @exact
 
-  if @canceled_count() > 0 { self = Value(@actual, @exact, @copy_ledger().packed_as(id)) }
+  if @copy_cost() > 0 {
+    self = Value(@actual, @exact, @copy_ledger().packed(edit ids))
+  }
 }
 
 // The losses that haven't canceled.
