@@ -32,6 +32,11 @@ pub spec fn Ledger.can_explain(self, error: Int, format: Format) -> Bool {
   agree(@present.sum(), error, format.width) and (@returned.spare(format.width) or @is_settled())
 }
 
+// Whether the losses add up to all of `error`, and none of them can come back into range.
+pub spec fn Ledger.explains_whole(self, error: Int) -> Bool {
+  same_amount(@present.sum(), error) and @present.are_used_whole() and @returned.items.is_empty()
+}
+
 // Whether the returned losses are all above the format that the value was last put in.
 pub spec fn Ledger.is_settled(self) -> Bool { @returned.spare(@format?.width else 128) }
 
@@ -155,11 +160,7 @@ pub fn Ledger.used_whole(self) -> Ledger {
 
 // Canceled losses are shifted too, since part of the result may be taken away or added back.
 pub fn Ledger.shifted_right(self, count: ShiftCount, error: i128) -> Ledger? {
-  claim if result is some(shifted) {
-    same_amount(shifted.present.sum(), error)
-      and shifted.present.are_used_whole()
-      and shifted.returned.items.is_empty()
-  }
+  claim if result is some(shifted) { shifted.explains_whole(error) }
 
   Ledger {
     present: try @present.shifted_right(count, error),
