@@ -52,11 +52,9 @@ pub fn Ledger.copy_cost(self) -> Int {
   @offsets.copy_cost() + @returned.items.size + @idle.items.size
 }
 
-// Whether putting it in the format would change nothing.
-pub fn Ledger.is_in(self, format: Format) -> Bool { @format == format or @is_empty() }
-
-// Whether a right value that fits the format would keep this very ledger there.
-pub fn Ledger.is_unchanged_by(self, format: Format) -> Bool {
+// For a right value that fits the format: whether it would keep this very ledger there. Widening
+// changes only the returned losses and the idle ones.
+pub fn Ledger.can_be_shared_in(self, format: Format) -> Bool {
   last = @format else return false
   last == format
     or (last.width <= format.width and @returned.items.is_empty() and @idle.items.is_empty())
@@ -191,10 +189,13 @@ inline fn Ledger.enter(edit self, format: Format, exact: i128) {
 
 // For an operand that's read in `format`: cancels the wraparound that's back in range. Any other
 // loss waits for the result, since the other operand may have its opposite.
-pub fn Ledger.read_in(edit self, format: Format, exact: i128, here: Overflow) {
+pub inline fn Ledger.read_in(edit self, format: Format, exact: i128, here: Overflow) {
   proved require @is_settled()
   claim @explains((old @present).sum(), format.width)
 
+  // There's nothing new to cancel in the format that the value was last put in.
+  proof low_bits.trivial_zeros(0, format.width)
+  if @format == format or @is_empty() { return }
   @enter(format, exact)
   spec entered = @present.sum()
   count = @present.items.size

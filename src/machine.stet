@@ -182,7 +182,7 @@ inline fn Machine.compute(
   a: Register,
   b: Register,
 ) {
-  // The shortcut for clean operands gives the same numbers as the whole calculation.
+  // The shortcuts give the same numbers as the whole calculation.
   claim if succeeds {
     value = @registers[to]
     shadow.is_outcome(
@@ -202,20 +202,16 @@ inline fn Machine.compute(
     operands_fit = @use_whole(first, format) & (operation.is_shift() or @use_whole(second, format))
   }
 
-  // Usually nothing is wrong, and one calculation does for both the machine and the shadow.
-  if operands_fit and @registers[a].is_clean() and @registers[b].is_clean() {
-    exact = operation.exact(first, second) catch trap { fail Trapped { trap } }
-    if format.holds(exact) {
-      proof operations.right_operands_give_exact_result(operation, format, first, second)
-      @profile.add_result(@site, exact)
-      @registers[to] = Value.of(exact)
-      return
-    }
+  if operands_fit
+      and shadow.compute_plainly(operation, format, @registers[a], @registers[b]) is some(exact) {
+    @profile.add_result(@site, exact)
+    @registers[to] = Value.of(exact)
+    return
   }
 
   // A step overflows once at most. Its operands are counted first, since it may go on to trap.
   if not operands_fit { @profile.add_overflow(@site) }
-  value = shadow.compute_as_is(operation, format, @registers[a], @registers[b]) else {
+  value = shadow.compute_sharing_losses(operation, format, @registers[a], @registers[b]) else {
     @packer.charge(@registers[a])
     @packer.charge(@registers[b])
     shadow.compute(operation, format, @registers[a], @registers[b], @here())
@@ -280,17 +276,14 @@ fn Machine.output(edit self, from: Register, format: Format) -> Output {
 
 // Reads a value in the format of an instruction that only moves it, and records that result.
 inline fn Machine.convert(edit self, source: Value, format: Format) -> Value {
-  holds = format.holds(source.exact)
-  value = if holds and source.is_clean() {
-    Value.of(source.exact)
-  } else if holds and source.passes_as_is(format) {
-    source
-  } else {
-    @packer.charge(source)
-    source.read_as(format, @here())
+  if source.read_quickly(format) is some(value) {
+    @profile.add_result(@site, value.exact)
+    return value
   }
 
-  @observe(value, format, overflowed: not holds)
+  @packer.charge(source)
+  value = source.read_as(format, @here())
+  @observe(value, format, overflowed: not format.holds(value.exact))
   value
 }
 

@@ -10,7 +10,7 @@ import ./low_bits { agree, ends_in_zeros, same_amount }
 import ./offsets { ParcelIds }
 import ./operations { Operation, Trap }
 
-part shadow/flows, shadow/choices, proofs/shadow
+part shadow/flows, shadow/choices, shadow/shortcuts, proofs/shadow
 
 pub type Value {
   pub readonly actual: i128,
@@ -34,21 +34,7 @@ pub inline fn Value.of(number: i128) -> Value {
 
 pub inline fn Value.is_right(self) -> Bool { @actual == @exact }
 
-// Whether it's right, and has no canceled losses to remember either.
-pub inline fn Value.is_clean(self) -> Bool {
-  claim if result { @actual == @exact }
-
-  @ledger is none
-}
-
-// Whether it's right, and any canceled losses that it remembers stay as they are in the format.
-pub fn Value.passes_as_is(self, format: Format) -> Bool {
-  claim if result { @actual == @exact }
-
-  ledger = @ledger else return true
-  @is_right() and ledger.is_unchanged_by(format)
-}
-
+// How many canceled losses `read_as` or `compute` would copy one by one.
 pub fn Value.copy_cost(self) -> Int { @ledger?.copy_cost() else 0 }
 
 // For when no value is wrong: makes its canceled losses cheap to keep.
@@ -153,27 +139,6 @@ pub spec fn is_outcome(
   y = if operation.is_shift() { b.actual } else { format.wrap(b.actual) }
   (operation.exact(a.exact, b.exact) catch _ { return false }) == exact
     and (operation.wrapped(format, format.wrap(a.actual), y) catch _ { return false }) == actual
-}
-
-// A shortcut for a result that's right, and only takes over one operand's canceled losses. They're
-// shared, so it makes no difference how many there are.
-pub fn compute_as_is(operation: Operation, format: Format, a: Value, b: Value) -> Value? {
-  claim if result is some(value) {
-    is_outcome(operation, format, a, b, value.actual, value.exact)
-  }
-
-  source = match operation {
-    :move => a
-    :add | :subtract if b.is_clean() => a
-    :add if a.is_clean() => b
-    else => return none
-  }
-
-  if not source.passes_as_is(format) { return none }
-  exact = operation.exact(a.exact, b.exact) catch _ { return none }
-  if not format.holds(exact) { return none }
-  proof operations.right_operands_give_exact_result(operation, format, a.exact, b.exact)
-  Value { ..source, actual: exact, exact }
 }
 
 // Runs an operation on the machine and in the shadow.

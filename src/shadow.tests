@@ -136,7 +136,7 @@ test "the shortcut for right values remembers what the whole calculation does" (
     (a, b) = if rng.chance(0.5) { (back, other) } else { (other, back) }
     next = if rng.chance(0.5) { format } else { random_format(edit rng) }
     for operation in Operation.all {
-      quick = compute_as_is(operation, next, a, b) else continue
+      quick = compute_sharing_losses(operation, next, a, b) else continue
       whole = compute(operation, next, a, b, at(98))
       for taken in values {
         last = random_format(edit rng)

@@ -138,7 +138,7 @@ fn Value.ledger_in(self, format: Format, here: Overflow) -> Ledger {
   var ledger = @copy_ledger()
   spec sum = ledger.present.sum()
   proof low_bits.amounts_agree(sum, @error())
-  if not ledger.is_in(format) { ledger.read_in(format, @exact, here) }
+  ledger.read_in(format, @exact, here)
   proof low_bits.agree_through(ledger.present.sum(), sum, @error(), format.width)
   ledger
 }
