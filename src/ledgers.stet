@@ -146,7 +146,7 @@ fn Ledger.returns_undone_by(self, taken: Losses) -> List<Int> {
   taken.items.filter_map(loss => @returned.return_undone_by(loss))
 }
 
-fn Ledger.park_idle_carriers(edit self) { @idle.add_all(@present.split_off_idle_carriers()) }
+inline fn Ledger.park_idle_carriers(edit self) { @idle.add_all(@present.split_off_idle_carriers()) }
 
 // For the operand that `min` or `max` chooses. Its returned losses are forgotten. Its idle carriers
 // aren't in the value, so they aren't used.
@@ -210,7 +210,7 @@ pub inline fn Ledger.read_in(edit self, format: Format, exact: i128, here: Overf
 }
 
 // Cancels the losses that don't matter now that `format` has `actual` in place of `exact`.
-fn Ledger.put_in(edit self, format: Format, actual: i128, exact: i128, here: Overflow) {
+inline fn Ledger.put_in(edit self, format: Format, actual: i128, exact: i128, here: Overflow) {
   proved require @can_explain(actual - exact, format)
   claim @explains(actual - exact, format.width) and @is_settled()
   claim every loss in @present.items { not loss.is_back_in_range(format, exact) }

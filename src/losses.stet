@@ -79,7 +79,7 @@ pub spec fn Loss.is_back_in_range(self, format: Format, exact: Int) -> Bool {
 }
 
 // Whether the loss still matters once its value is put in a format.
-pub fn Loss.persists(self, format: Format, exact: i128) -> Bool {
+pub inline fn Loss.persists(self, format: Format, exact: i128) -> Bool {
   claim if not @reaches(format) { result != @is_back_in_range(format, exact) }
 
   // A loss is only dropped if it changes none of the format's bits.

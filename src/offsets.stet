@@ -114,7 +114,7 @@ fn Offsets.loosen(edit self) {
 
 // For when `added` is about to join `present`. If either has an error from one of these lines, it
 // may be taking that away, so they all go back into `present`.
-pub fn Offsets.restore_if_upset(edit self, edit present: Losses, added: Losses) {
+pub inline fn Offsets.restore_if_upset(edit self, edit present: Losses, added: Losses) {
   claim same_amount(present.sum(), (old present).sum())
 
   // Only a wrong value can upset them, so until then they can stay packed.

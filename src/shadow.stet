@@ -117,6 +117,7 @@ pub fn Value.read_as(self, format: Format, here: Overflow) -> Value {
 
   claim result.has_no_canceled_wraparound(format)
 
+  if @has_no_ledger() and format.holds(@exact) { return self }
   actual = format.wrap(@actual)
   var ledger = @copy_ledger()
   proof can_be_read(self, ledger, format)

@@ -4,7 +4,13 @@ part of losses
 
 // Adds an instruction whose format doesn't hold its exact result. Whatever part of the error the
 // losses don't explain began there.
-pub fn Losses.add_overflow(edit self, here: Overflow, format: Format, actual: i128, exact: i128) {
+pub inline fn Losses.add_overflow(
+  edit self,
+  here: Overflow,
+  format: Format,
+  actual: i128,
+  exact: i128,
+) {
   proved require agree(@sum(), actual - exact, format.width)
   claim same_amount(@sum(), actual - exact)
   claim every kept in @items {

@@ -146,6 +146,7 @@ fn Value.ledger_in(self, format: Format, here: Overflow) -> Ledger {
 fn Value.scaled_ledger(self, factor: i128, format: Format, here: Overflow) -> Ledger {
   claim result.explains(@error() * factor, format.width)
 
+  if @has_no_ledger() { return Ledger() }
   ledger = @ledger_in(format, here)
   spec sum = ledger.present.sum()
   scaled = ledger.times(factor)
