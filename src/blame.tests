@@ -7,7 +7,7 @@ import ./runs { Run, run }
 // For each group of wrong outputs: how many there are, the number of the earliest, the line of its
 // first overflow, and how many samples had been read by then.
 fn Run.traced(self) -> List<(Int, Int, Int, Int)> {
-  @machine.profile.traces().map(each => {
+  @profile().traces().map(each => {
     line = @routine.instructions[each.overflow.site].line
     (each.count, each.output_number, line, each.overflow.samples_read)
   })
@@ -774,7 +774,7 @@ test "however a CIC filter is pruned, clipped samples are blamed on its input al
   source = random_pruned_filter(edit rng)
   level = pick(edit rng, [-120, 60, 120])
   var samples = List.filled_by(300, _ => i128(level + rng.between(-7, 7)))
-  expect run(source, samples).machine.profile.wrong_outputs == 0
+  expect run(source, samples).profile().wrong_outputs == 0
 
   for _ in 0..4 {
     samples[rng.below(samples.size)] = pick(edit rng, [-130, 130, 400])
@@ -815,7 +815,7 @@ test "of two narrow lines, giving the blamed ones their widths mends the output"
     var lines = chain(edit rng, 1, "mov neg abs add sub mul and or xor shl shr div rem min max lt")
     samples: List<i128> = [rng.between(-600, 600)]
     ran = run(model.source(lines), samples)
-    for site, tally in ran.machine.profile.tallies {
+    for site, tally in ran.machine.tallies() {
       if ran.blames(site) {
         lines[site].width = tally.suggested_width(:signed) else panic("it ran")
       }
@@ -904,7 +904,7 @@ test "a limit that isn't reached changes no verdict" (seed: u64) {
     ran = run(model.source(lines), samples)
 
     // It's the top of the narrowest format that holds both the machine's value and the exact one.
-    needed = ran.machine.profile.tallies[2].suggested_width(:signed) else panic("it ran")
+    needed = ran.machine.tallies()[2].suggested_width(:signed) else panic("it ran")
     width = max(needed, lines[1].width)
     lines.insert(2, signed("a", "min", width, "a", "{(1 << (width - 1)) - 1}"))
     expect run(model.source(lines), samples).verdicts() == ran.verdicts()

@@ -3,23 +3,40 @@
 import ./causes { Overflow, Site }
 import ./formats { Format }
 import ./losses { has_line, is_earliest }
-import ./operations { Operation }
+import ./operations { Operation, Trap }
 import ./packer { Packer }
-import ./profiles { Output, Profile }
+import ./profiles { Output, Profile, Tally }
 import ./routines { Action, Element, Loop, Register, Routine }
 import ./shadow { Trapped, Value }
+
+// A step costs time and memory for each line whose error is in its operands. A caller that needs no
+// verdicts can bound that, which changes no value, range or trap.
+pub type Tracing =
+  | every_line
+  | up_to(lines: Size)  // errors are told apart until more than so many lines have overflowed
+
+// Why a run ended early.
+pub data Stop { trap: Trap, culprit: Culprit }
+
+pub type Culprit =
+  | routine  // it would have trapped with no overflow at all
+  | overflow(first: Overflow)
+  | untraced_overflow  // too many lines had overflowed to tell which
 
 pub type Machine {
   registers: List<Value>,
   arrays: List<List<Value>>,
-  max_traced_lines: Size,
+  tracing: Tracing,
   packer: Packer = Packer.new(),
   steps: Int = 0,
   pub readonly site: Site = 0,  // the next instruction, or the one that trapped
   pub readonly samples_read: Int = 0,
   pub readonly is_mid_pass: Bool = false,
-  pub readonly trapped: Trapped? = none,
-  pub readonly profile: Profile,
+
+  // These two hold causes, which mean nothing once errors are pooled. So they're private, and only
+  // `stop` and `traced_profile` give them out.
+  trapped: Trapped? = none,
+  profile: Profile,
 }
   // However much has wrapped, nothing is blamed until an output is wrong or the run traps.
   claim if @profile.wrong_outputs == 0 and @trapped is none {
@@ -29,20 +46,40 @@ pub type Machine {
   // A value stays in its instruction's record for the rest of the run.
   claim every method { @profile.keeps(old @profile) }
 
-// A step costs time and memory for each line whose error is in its operands. A caller that needs no
-// verdicts can bound that by `max_traced_lines`, which changes no value, range or trap.
-pub fn Machine.new(routine: Routine, max_traced_lines: Size? = none) -> Machine {
+pub fn Machine.new(routine: Routine, tracing: Tracing) -> Machine {
   Machine {
     registers: routine.registers.map(number => Value.of(number)),
     arrays: routine.arrays.map(array => array.map(number => Value.of(number))),
-    max_traced_lines: max_traced_lines else routine.instructions.size,
+    tracing,
     profile: Profile.new(routine.instructions.size),
   }
 }
 
-// Once too many lines have overflowed, all new errors are put down to the first instruction, so
-// that they merge. From then on, causes and verdicts name the wrong lines.
-pub fn Machine.is_tracing(self) -> Bool { @profile.overflowed_lines <= @max_traced_lines }
+pub fn Machine.tallies(self) -> [Tally] { @profile.tallies }
+
+pub fn Machine.has_wrong_output(self) -> Bool { @profile.wrong_outputs > 0 }
+
+// The profile with its verdicts and traces, or none if the run has passed its limit on tracing.
+pub fn Machine.traced_profile(self) -> read Profile? {
+  claim if @tracing is :every_line { result is not none }
+
+  if @are_errors_pooled() { none } else { @profile }
+}
+
+pub fn Machine.stop(self) -> Stop? {
+  trapped = try @trapped
+  culprit: Culprit = match trapped.cause {
+    none => :routine
+    some(_) if @are_errors_pooled() => :untraced_overflow
+    some(cause) => :overflow(cause.first)
+  }
+
+  Stop { trap: trapped.trap, culprit }
+}
+
+fn Machine.are_errors_pooled(self) -> Bool {
+  @tracing is :up_to(lines) and @profile.overflowed_lines > lines
+}
 
 // Runs the routine over and over until the samples are used up. The next call carries on from
 // there, so it makes no difference how the samples are divided among calls.
@@ -74,7 +111,7 @@ pub inline fn Machine.run_pass(
     }
 
     @execute(instruction.action, instruction.format, sample, emit) catch trapped {
-      @stop(trapped)
+      @halt(trapped)
       return used
     }
 
@@ -293,15 +330,15 @@ inline fn Machine.observe(edit self, value: Value, format: Format, overflowed: B
   if not value.is_right() { @profile.add_corruption(value.corrupted_by(format)) }
 }
 
+// Pooled errors are all filed under one site, so that they merge. It stands for no instruction.
+const pool: Site = 0
+
 fn Machine.here(self) -> Overflow {
-  Overflow {
-    step: @steps,
-    site: if @is_tracing() { @site } else { 0 },
-    samples_read: @samples_read,
-  }
+  site = if @are_errors_pooled() { pool } else { @site }
+  Overflow { step: @steps, site, samples_read: @samples_read }
 }
 
-fn Machine.stop(edit self, take trapped: Trapped) {
+fn Machine.halt(edit self, take trapped: Trapped) {
   claim @profile.adds_blame(old trapped.cause, old @profile)
 
   if trapped.cause is some(cause) { @profile.blame(cause) }

@@ -148,7 +148,7 @@ test "nested loops count from zero on every pass" {
 
 test "it makes no difference how the samples are divided" (batches: List<List<i16>>) {
   whole = run(nested_loops, batches.flat_map(batch => batch.map(sample => i128(sample))))
-  var machine = Machine.new(whole.routine), outputs = List<Output>()
+  var machine = Machine.new(whole.routine, :every_line), outputs = List<Output>()
   for batch in batches {
     machine.feed(whole.routine, batch.map(sample => i128(sample)), output => outputs.push(output))
   }
@@ -252,14 +252,27 @@ test "a limit on tracing changes no output, record or trap" (seed: u64) {
   var rng = random.new(seed)
   source = model.source(model.random_lines(edit rng))
   samples = model.random_samples(edit rng)
-  (whole, limited) = (run(source, samples), run(source, samples, max_traced_lines: rng.below(4)))
-  expect whole.machine.is_tracing()
+  (whole, limited) = (run(source, samples), run(source, samples, :up_to(rng.below(4))))
+  expect whole.machine.traced_profile() is not none
   expect limited.outputs == whole.outputs
   expect limited.machine.profile.tallies == whole.machine.profile.tallies
   expect limited.machine.site == whole.machine.site
   expect limited.machine.trapped?.trap == whole.machine.trapped?.trap
   expect (limited.machine.trapped?.cause is none) == (whole.machine.trapped?.cause is none)
-  if limited.machine.is_tracing() { expect limited.verdicts() == whole.verdicts() }
+  if limited.machine.traced_profile() is not none { expect limited.verdicts() == whole.verdicts() }
+  if limited.machine.stop()?.culprit is some(:overflow(_)) {
+    expect limited.machine.stop() == whole.machine.stop()
+  }
+}
+
+test "past the limit on tracing, no line is named" {
+  source = "one = mov u8 1\ny = mov u1 2\nx = in u8\nx = div u16 1000, x"
+  within = run(source, [256], :up_to(2)).machine
+  expect within.stop()?.culprit is some(:overflow(first)) and first.site == 2
+
+  past = run(source, [256], :up_to(1)).machine
+  expect past.stop()?.culprit == :untraced_overflow and past.traced_profile() is none
+  expect run(source, [0], :up_to(0)).machine.stop()?.culprit == :routine
 }
 
 // Runs as if the machine's patience ran out after every sample.

@@ -2,7 +2,7 @@ import cli
 import io
 import system
 import ./assembler { Mistake, NoInstructions }
-import ./machine { Machine }
+import ./machine { Machine, Tracing }
 import ./narrow
 import ./profiles { Output }
 import ./reasons
@@ -17,7 +17,7 @@ const exit_incomplete: u8 = 3
 
 // A command that prints no verdicts only follows errors to say what caused a trap. Following
 // thousands of lines' errors would take it minutes and gigabytes.
-const lines_traced_for_a_trap = 32
+const trap_tracing = Tracing.up_to(32)
 
 // Runs an integer routine on samples, to find the bits it needs and the overflows that matter.
 type Command =
@@ -72,35 +72,40 @@ fn main() -> u8 {
 
 fn perform(command: Command, source: Str) -> u8 {
   // Only the command that prints verdicts pays for following every line's error.
-  claim before Machine.new(_, limit) { command is :profile(_) or limit == 32 }
+  claim before Machine.new(_, tracing) {
+    if command is :profile(_) { tracing is :every_line } else { tracing is :up_to(32) }
+  }
 
   routine = assembler.assemble(source)
   match command {
     :profile(job) => {
-      machine = execute(routine, job, _ => {}, max_traced_lines: routine.instructions.size)
+      machine = execute(routine, job, :every_line, _ => {})
       io.with_stdout(add => add(report.render(routine, machine)))
       exit_code(machine)
     }
     :run(job) => {
-      machine = execute(routine, job, output => Console.print("{output.actual} {output.exact}"))
+      machine = execute(routine, job, trap_tracing, output => {
+        Console.print("{output.actual} {output.exact}")
+      })
+
       flush_prints()
       if report.describe_trap(routine, machine) is some(trap) { io.print_error(trap) }
       exit_code(machine)
     }
     :resize(job, headroom) => {
-      machine = execute(routine, job, _ => {})
+      machine = execute(routine, job, trap_tracing, _ => {})
       print_sized("resize", routine, machine, () => {
         resize.rewrite(
           source,
           routine,
-          resize.full_formats(routine, machine.profile, headroom.guard),
+          resize.full_formats(routine, machine.tallies(), headroom.guard),
         )
       })
     }
     :narrow(job, headroom, narrowing) => {
-      machine = execute(routine, job, _ => {})
+      machine = execute(routine, job, trap_tracing, _ => {})
       print_sized("narrow", routine, machine, () => {
-        plan = narrow.plan(routine, machine.profile, headroom.guard)
+        plan = narrow.plan(routine, machine.tallies(), headroom.guard)
         if narrowing.explain {
           reasons.render(routine, plan)
         } else {
@@ -132,13 +137,8 @@ fn print_sized(
   0
 }
 
-fn execute(
-  routine: Routine,
-  job: Job,
-  emit: fn(Output),
-  max_traced_lines: Size = lines_traced_for_a_trap,
-) -> Machine {
-  var machine = Machine.new(routine, max_traced_lines)
+fn execute(routine: Routine, job: Job, tracing: Tracing, emit: fn(Output)) -> Machine {
+  var machine = Machine.new(routine, tracing)
   if not routine.has_input() {
     if job.samples is not none { fail Mismatch.no_input }
     _ = machine.run_pass(routine, [], emit)
@@ -153,12 +153,12 @@ fn execute(
     decoder.decode(piece, edit decoded) catch e { problem = e }
     machine.feed(routine, decoded, emit)
     flush_prints()
-    if machine.trapped is not none { return machine }
+    if machine.stop() is not none { return machine }
     if problem is some(bad) { fail bad }
   }
 
   machine.feed(routine, decoder.finish(), emit)
-  if machine.samples_read == 0 and machine.trapped is none { fail Mismatch.no_samples }
+  if machine.samples_read == 0 and machine.stop() is none { fail Mismatch.no_samples }
   machine
 }
 
@@ -173,6 +173,6 @@ fn skip_byte_order_mark(edit input: io.Reader) {
 }
 
 fn exit_code(machine: Machine) -> u8 {
-  if machine.trapped is not none { return exit_incomplete }
-  if machine.profile.wrong_outputs > 0 { exit_wrong_output } else { 0 }
+  if machine.stop() is not none { return exit_incomplete }
+  if machine.has_wrong_output() { exit_wrong_output } else { 0 }
 }

@@ -1,7 +1,7 @@
 // Chooses formats that let a line wrap wherever nothing needs the bits that it loses.
 
 import ./formats { Format, Width, max_width }
-import ./profiles { Profile, Tally }
+import ./profiles { Tally }
 import ./readers { Node }
 import ./resize { Guard, Unsized }
 import ./routines { Action, Instruction, Routine }
@@ -19,7 +19,7 @@ pub fn Plan.formats(self) -> List<Format> { @choices.map(choice => choice.format
 // How far a node's readers can change its width.
 data Bounds { least: Width = 1, most: Width = max_width } where least <= most
 
-pub fn plan(routine: Routine, profile: Profile, guard: Guard) -> Plan fails Unsized {
+pub fn plan(routine: Routine, tallies: [Tally], guard: Guard) -> Plan fails Unsized {
   claim if succeeds { result.choices.size == routine.instructions.size }
 
   claim if succeeds { resize.keeps_pins(routine, result.formats()) }
@@ -27,7 +27,7 @@ pub fn plan(routine: Routine, profile: Profile, guard: Guard) -> Plan fails Unsi
   // No line is wider than `resize` makes it, and one that's called full has just that format.
   claim if succeeds {
     every site, choice in result.choices {
-      match resize.full_format(routine.instructions[site], profile.tallies[site], guard) {
+      match resize.full_format(routine.instructions[site], tallies[site], guard) {
         some(full) =>
           choice.format.width <= full.width and choice.is_full == (choice.format == full)
         none => not choice.is_full
@@ -63,7 +63,7 @@ pub fn plan(routine: Routine, profile: Profile, guard: Guard) -> Plan fails Unsi
 
   reads = readers.find(routine)
   var bounds = List.filled_by(routine.instructions.size, site => {
-    find_bounds(routine.instructions[site], profile.tallies[site], guard, reads.steers[site])
+    find_bounds(routine.instructions[site], tallies[site], guard, reads.steers[site])
   })
 
   bounds.grow_by(routine.arrays.size, Bounds {})
@@ -83,7 +83,7 @@ pub fn plan(routine: Routine, profile: Profile, guard: Guard) -> Plan fails Unsi
         }
     }
 
-    full = resize.full_format(instruction, profile.tallies[site], guard)
+    full = resize.full_format(instruction, tallies[site], guard)
     if full is none and must_be_full(instruction.action, reads.steers[site]) {
       fail resize.no_full_format(instruction)
     }

@@ -5,7 +5,7 @@ import ./unrolled { Uses }
 
 fn narrowed(source: Str, samples: [i128], guard: Guard = 0) -> Text {
   ran = run(source, samples)
-  resize.rewrite(source, ran.routine, plan(ran.routine, ran.machine.profile, guard).formats())
+  resize.rewrite(source, ran.routine, plan(ran.routine, ran.machine.tallies(), guard).formats())
 }
 
 pub const cic = """
@@ -263,10 +263,12 @@ pub fn random_trials(seed: u64) -> List<Trial> {
     }
   })
 
-  trials.filter(trial => trial.ran.machine.trapped is none)
+  trials.filter(trial => trial.ran.machine.stop() is none)
 }
 
-fn Trial.choices(self) -> List<Choice> { plan(@ran.routine, @ran.machine.profile, @guard).choices }
+fn Trial.choices(self) -> List<Choice> {
+  plan(@ran.routine, @ran.machine.tallies(), @guard).choices
+}
 
 test "a narrowed routine is exact and harmless, and no wider than a resized one" (seed: u64) {
   for trial in random_trials(seed) {
@@ -274,13 +276,13 @@ test "a narrowed routine is exact and harmless, and no wider than a resized one"
     formats = (trial.choices() catch _ { continue }).map(choice => choice.format)
     source = resize.rewrite(trial.source, before.routine, formats)
     after = run(source, trial.samples)
-    expect after.machine.trapped is none and after.actual() == before.exact()
+    expect after.machine.stop() is none and after.actual() == before.exact()
     expect after.verdicts().all(((_, verdict)) => verdict is :harmless)
     expect narrowed(source, trial.samples, trial.guard) == source
     expect source.lines().filter(line => line.has('!'))
       == trial.source.lines().filter(line => line.has('!'))
 
-    resized = resize.full_formats(before.routine, before.machine.profile, trial.guard) catch _ {
+    resized = resize.full_formats(before.routine, before.machine.tallies(), trial.guard) catch _ {
       continue
     }
 
@@ -302,7 +304,7 @@ fn Trial.sees_past(self, reader: Int, bits: Int) -> Bool {
 
 // The tickets' rules, applied to every line again and again until nothing changes.
 fn Trial.plain_choices(self) -> List<Choice> {
-  tallies = @ran.machine.profile.tallies
+  tallies = @ran.machine.tallies()
   var fulls = List<Format?>(), is_fixed = List<Bool>()
   for site, instruction in @ran.routine.instructions {
     fulls.push(resize.full_format(instruction, tallies[site], @guard) catch _ { none })

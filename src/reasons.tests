@@ -6,7 +6,7 @@ import ./unrolled { Uses }
 
 fn explained(source: Str, samples: [i128], guard: Guard = 0) -> Text {
   ran = run(source, samples)
-  render(ran.routine, narrow.plan(ran.routine, ran.machine.profile, guard))
+  render(ran.routine, narrow.plan(ran.routine, ran.machine.tallies(), guard))
 }
 
 test "the search for a reason stops at the nearest full line" {
@@ -162,7 +162,7 @@ fn plain_setter(start: Int, choices: [Choice], lines: [Line], uses: [Uses]) -> I
 
 test "each reason is the one that a plain search finds" (seed: u64) {
   for trial in random_trials(seed) {
-    plan = narrow.plan(trial.ran.routine, trial.ran.machine.profile, trial.guard) catch _ {
+    plan = narrow.plan(trial.ran.routine, trial.ran.machine.tallies(), trial.guard) catch _ {
       continue
     }
 

@@ -8,19 +8,20 @@ import ./profiles { Profile, Tally, Trace, Verdict }
 import ./routines { Routine }
 
 pub fn render(routine: Routine, machine: Machine) -> Text {
-  require machine.is_tracing()
-
-  profile = machine.profile
-  var paragraphs: List<Text> = [summary(routine, machine), instruction_table(routine, profile)]
+  profile = machine.traced_profile() else panic("a report is only made of a run that was traced")
+  var paragraphs: List<Text> = [
+    summary(routine, machine, profile),
+    instruction_table(routine, profile),
+  ]
   for each in profile.traces() { paragraphs.push(describe_trace(routine, each)) }
   paragraphs.push(key(profile))
   paragraphs.join("\n")
 }
 
-fn summary(routine: Routine, machine: Machine) -> Text {
+fn summary(routine: Routine, machine: Machine, profile: Profile) -> Text {
   samples = machine.samples_read.with_noun("sample")
-  outputs = machine.profile.outputs.with_noun("output")
-  counts = "{samples}, {outputs}, {machine.profile.wrong_outputs} wrong.\n"
+  outputs = profile.outputs.with_noun("output")
+  counts = "{samples}, {outputs}, {profile.wrong_outputs} wrong.\n"
   if describe_trap(routine, machine) is some(trap) { return "{counts}{trap}\n" }
   if machine.is_mid_pass {
     "{counts}The samples ran out partway through the routine, at {place(routine, machine.site)}.\n"
@@ -30,15 +31,14 @@ fn summary(routine: Routine, machine: Machine) -> Text {
 }
 
 pub fn describe_trap(routine: Routine, machine: Machine) -> Text? {
-  trapped = try machine.trapped
+  stop = try machine.stop()
   samples = machine.samples_read.with_noun("sample")
-  stop = "Stopped at {place(routine, machine.site)} after {samples}: {trapped.trap.message}."
-  cause = trapped.cause else return stop
-  if not machine.is_tracing() {
-    return "{stop}\n  An overflow caused it, which `profile` can trace."
+  stopped = "Stopped at {place(routine, machine.site)} after {samples}: {stop.trap.message}."
+  match stop.culprit {
+    :routine => stopped
+    :overflow(first) => "{stopped}\n  {describe_overflow(routine, first)}"
+    :untraced_overflow => "{stopped}\n  An overflow caused it, which `profile` can trace."
   }
-
-  "{stop}\n  {describe_overflow(routine, cause.first)}"
 }
 
 fn instruction_table(routine: Routine, profile: Profile) -> Text {

@@ -2,7 +2,7 @@
 
 import ./formats { Format, Sign, Width, fits, max_width }
 import ./observed { Range }
-import ./profiles { Profile, Tally }
+import ./profiles { Tally }
 import ./routines { Instruction, Routine }
 
 pub table Obstacle | message: LogLine {
@@ -23,11 +23,11 @@ pub spec fn keeps_pins(routine: Routine, formats: [Format]) -> Bool {
   }
 }
 
-pub fn full_formats(routine: Routine, profile: Profile, guard: Guard) -> List<Format>
+pub fn full_formats(routine: Routine, tallies: [Tally], guard: Guard) -> List<Format>
     fails Unsized {
   claim if succeeds {
     result.size == routine.instructions.size and every site, format in result {
-      full_format(routine.instructions[site], profile.tallies[site], guard) == format
+      full_format(routine.instructions[site], tallies[site], guard) == format
     }
   }
 
@@ -36,7 +36,7 @@ pub fn full_formats(routine: Routine, profile: Profile, guard: Guard) -> List<Fo
   var formats = List<Format>()
   for site, instruction in routine.instructions {
     formats.push(
-      full_format(instruction, profile.tallies[site], guard) else fail no_full_format(instruction)
+      full_format(instruction, tallies[site], guard) else fail no_full_format(instruction)
     )
   }
 

@@ -4,7 +4,7 @@ import ./runs { run }
 
 fn resized(source: Str, samples: [i128], guard: Guard = 0) -> Text {
   ran = run(source, samples)
-  rewrite(source, ran.routine, full_formats(ran.routine, ran.machine.profile, guard))
+  rewrite(source, ran.routine, full_formats(ran.routine, ran.machine.tallies(), guard))
 }
 
 test "only the formats change" {
@@ -50,7 +50,7 @@ test "a resized routine gives exact outputs, with no overflow and no bit to spar
   source = model.source(model.random_lines(edit rng))
   samples = model.random_samples(edit rng)
   before = run(source, samples)
-  if before.machine.trapped is not none { return }
+  if before.machine.stop() is not none { return }
   new_source = resized(source, samples) catch Unsized { obstacle: :too_wide, .. } { return }
 
   after = run(new_source, samples)
@@ -129,7 +129,7 @@ test "with pins, a resized routine has no overflow, or the first pin with one is
   source = model.source(model.with_random_pins(edit rng, lines))
   samples = model.random_samples(edit rng)
   before = run(source, samples)
-  if before.machine.trapped is not none { return }
+  if before.machine.stop() is not none { return }
   unpinned = resized(model.source(lines), samples) catch Unsized { obstacle: :too_wide, .. } {
     return
   }
