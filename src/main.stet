@@ -3,13 +3,15 @@ import io
 import system
 import ./assembler { Mistake, NoInstructions }
 import ./machine { Machine, Tracing }
-import ./narrow
+import ./narrow { ReadPastPin }
 import ./profiles { Output }
 import ./reasons
 import ./report
-import ./resize { Guard, Unsized }
+import ./resize
+import ./rewrite
 import ./routines { Routine }
 import ./samples { BadSamples, Decoder, Raw }
+import ./sizing { Guard, Unsized }
 
 const exit_wrong_output: u8 = 1
 const exit_bad_input: u8 = 2
@@ -95,11 +97,8 @@ fn perform(command: Command, source: Str) -> u8 {
     :resize(job, headroom) => {
       machine = execute(routine, job, trap_tracing, _ => {})
       print_sized("resize", routine, machine, () => {
-        resize.rewrite(
-          source,
-          routine,
-          resize.full_formats(routine, machine.tallies(), headroom.guard),
-        )
+        formats = resize.full_formats(routine, machine.tallies(), headroom.guard)
+        rewrite.with_formats(source, routine, formats)
       })
     }
     :narrow(job, headroom, narrowing) => {
@@ -109,7 +108,7 @@ fn perform(command: Command, source: Str) -> u8 {
         if narrowing.explain {
           reasons.render(routine, plan)
         } else {
-          resize.rewrite(source, routine, plan.formats())
+          rewrite.with_formats(source, routine, plan.formats())
         }
       })
     }
@@ -121,7 +120,7 @@ fn print_sized(
   verb: LogLine,
   routine: Routine,
   machine: Machine,
-  render: fn() -> Text fails Unsized,
+  render: fn() -> Text fails Unsized | ReadPastPin,
 ) -> u8 {
   // Widths from a run that stopped early might not hold the rest of the data.
   if report.describe_trap(routine, machine) is some(trap) {
@@ -129,8 +128,8 @@ fn print_sized(
     return exit_incomplete
   }
 
-  text = render() catch Unsized { line, obstacle } {
-    return io.report(exit_incomplete, "rangeprof: can't {verb} line {line}: {obstacle.message}")
+  text = render() catch refusal {
+    return io.report(exit_incomplete, "rangeprof: can't {verb} {refusal}")
   }
 
   io.with_stdout(add => add(text))

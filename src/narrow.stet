@@ -3,8 +3,8 @@
 import ./formats { Format, Width, max_width }
 import ./profiles { Tally }
 import ./readers { Node }
-import ./resize { Guard, Unsized }
 import ./routines { Action, Instruction, Routine }
+import ./sizing { Fit, Guard, Unsized }
 
 pub data Choice { format: Format, is_full: Bool }
 
@@ -16,21 +16,30 @@ pub data Plan {
 
 pub fn Plan.formats(self) -> List<Format> { @choices.map(choice => choice.format) }
 
+// A pinned line that's refused, because a reader would take bits that it has lost.
+pub data ReadPastPin { line: Int }
+
+pub ReadPastPin is Shown {
+  fn text(self) -> LogLine {
+    "line {@line}: its pinned format wraps, and a wider line reads it"
+  }
+}
+
 // How far a node's readers can change its width.
 data Bounds { least: Width = 1, most: Width = max_width } where least <= most
 
-pub fn plan(routine: Routine, tallies: [Tally], guard: Guard) -> Plan fails Unsized {
+pub fn plan(routine: Routine, tallies: [Tally], guard: Guard) -> Plan fails Unsized | ReadPastPin {
   claim if succeeds { result.choices.size == routine.instructions.size }
 
-  claim if succeeds { resize.keeps_pins(routine, result.formats()) }
+  claim if succeeds { sizing.keeps_pins(routine, result.formats()) }
 
   // No line is wider than `resize` makes it, and one that's called full has just that format.
   claim if succeeds {
     every site, choice in result.choices {
-      match resize.full_format(routine.instructions[site], tallies[site], guard) {
-        some(full) =>
+      match sizing.fit(routine.instructions[site], tallies[site], guard) {
+        :full(full) =>
           choice.format.width <= full.width and choice.is_full == (choice.format == full)
-        none => not choice.is_full
+        :blocked(obstacle) => not choice.is_full and obstacle != :never_ran
       }
     }
   }
@@ -62,8 +71,12 @@ pub fn plan(routine: Routine, tallies: [Tally], guard: Guard) -> Plan fails Unsi
   }
 
   reads = readers.find(routine)
+  fits = List.filled_by(routine.instructions.size, site => {
+    sizing.fit(routine.instructions[site], tallies[site], guard)
+  })
+
   var bounds = List.filled_by(routine.instructions.size, site => {
-    find_bounds(routine.instructions[site], tallies[site], guard, reads.steers[site])
+    find_bounds(routine.instructions[site], fits[site], reads.steers[site])
   })
 
   bounds.grow_by(routine.arrays.size, Bounds {})
@@ -83,17 +96,18 @@ pub fn plan(routine: Routine, tallies: [Tally], guard: Guard) -> Plan fails Unsi
         }
     }
 
-    full = resize.full_format(instruction, tallies[site], guard)
-    if full is none and must_be_full(instruction.action, reads.steers[site]) {
-      fail resize.no_full_format(instruction)
-    }
+    if fits[site] is :blocked(obstacle) {
+      if obstacle is :never_ran or must_be_full(instruction.action, reads.steers[site]) {
+        fail Unsized { line: instruction.line, obstacle }
+      }
 
-    if full is none and instruction.is_pinned and taken[site] > widths[site] {
-      fail Unsized { line: instruction.line, obstacle: :read_past_pin }
+      if obstacle is :outgrows_pin and taken[site] > widths[site] {
+        fail ReadPastPin { line: instruction.line }
+      }
     }
 
     choices.push(
-      if full is some(format) and format.width == widths[site] {
+      if fits[site] is :full(format) and format.width == widths[site] {
         Choice { format, is_full: true }
       } else {
         Choice { format: Format { ..instruction.format, width: widths[site] }, is_full: false }
@@ -104,14 +118,17 @@ pub fn plan(routine: Routine, tallies: [Tally], guard: Guard) -> Plan fails Unsi
   Plan { choices, widths, sources: reads.sources }
 }
 
-fn find_bounds(instruction: Instruction, tally: Tally, guard: Guard, steers: Bool) -> Bounds {
+fn find_bounds(instruction: Instruction, fit: Fit, steers: Bool) -> Bounds {
   if instruction.is_pinned {
     return Bounds { least: instruction.format.width, most: instruction.format.width }
   }
 
-  // A line that never ran is going to be refused, and asks nothing of those that it reads.
-  full = resize.full_format(instruction, tally, guard) catch _ { return Bounds { most: 1 } }
-  most = full?.width else max_width
+  most: Width = match fit {
+    :full(format) => format.width
+    :blocked(:never_ran) => 1  // It's going to be refused, and asks nothing of those that it reads.
+    :blocked(:too_wide | :outgrows_pin) => max_width
+  }
+
   Bounds { least: if must_be_full(instruction.action, steers) { most } else { 1 }, most }
 }
 

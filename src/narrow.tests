@@ -1,11 +1,17 @@
 import random { Rng }
 import ./model { Line }
+import ./resize
+import ./rewrite
 import ./runs { Run, run }
 import ./unrolled { Uses }
 
 fn narrowed(source: Str, samples: [i128], guard: Guard = 0) -> Text {
   ran = run(source, samples)
-  resize.rewrite(source, ran.routine, plan(ran.routine, ran.machine.tallies(), guard).formats())
+  rewrite.with_formats(
+    source,
+    ran.routine,
+    plan(ran.routine, ran.machine.tallies(), guard).formats(),
+  )
 }
 
 pub const cic = """
@@ -173,18 +179,12 @@ test "a pinned line may wrap, in either sign, if no reader is wider" {
 
 test "a pinned line that wraps is refused if a reader is wider, even by its guard" {
   (pin, guard) = each(("u7", 0), ("u8", 1))
-  expect narrowed(running_sum(pin), [200, 180, 190], guard) fails Unsized {
-    line: 4,
-    obstacle: :read_past_pin,
-  }
+  expect narrowed(running_sum(pin), [200, 180, 190], guard) fails ReadPastPin { line: 4 }
 }
 
 test "a pinned line that wraps is refused if a pinned reader or a load is wider" {
   lines = each("x = mov u8! x\ny = mov u9! x", "store u8! t[0], x\ny = load u16 t[0]\nout u16 y")
-  expect narrowed("array t[1]\nx = in u16\n{lines}", [256]) fails Unsized {
-    line: 3,
-    obstacle: :read_past_pin,
-  }
+  expect narrowed("array t[1]\nx = in u16\n{lines}", [256]) fails ReadPastPin { line: 3 }
 }
 
 test "a wider line may read a pinned phase, if it masks off the lost bits" {
@@ -193,10 +193,7 @@ test "a wider line may read a pinned phase, if it masks off the lost bits" {
   source = narrowed("{phase}p = and s32 p, 0xff\nout u8 p", samples, guard: 2)
   expect source == "{phase}p = and s10 p, 0xff\nout u10 p"
   expect run(source, samples).actual() == [200, 124, 58]
-  expect narrowed("{phase}p = and s32 p, 0x1ff\nout u16 p", samples) fails Unsized {
-    line: 3,
-    obstacle: :read_past_pin,
-  }
+  expect narrowed("{phase}p = and s32 p, 0x1ff\nout u16 p", samples) fails ReadPastPin { line: 3 }
 }
 
 test "a pinned line that has to be full is refused unless it holds its values" {
@@ -207,10 +204,7 @@ test "a pinned line that has to be full is refused unless it holds its values" {
 }
 
 test "a pinned line is refused in its turn, and even if it never ran" {
-  expect narrowed("x = in u8!\nout u8 x\ny = in u8", [256]) fails Unsized {
-    line: 1,
-    obstacle: :read_past_pin,
-  }
+  expect narrowed("x = in u8!\nout u8 x\ny = in u8", [256]) fails ReadPastPin { line: 1 }
 
   expect narrowed("x = in u8!\nout u8! x", [256]) fails Unsized { line: 2, obstacle: :outgrows_pin }
   expect narrowed("x = in u8!\ny = in u8!\nout u16 x", [256]) fails Unsized {
@@ -274,7 +268,7 @@ test "a narrowed routine is exact and harmless, and no wider than a resized one"
   for trial in random_trials(seed) {
     before = trial.ran
     formats = (trial.choices() catch _ { continue }).map(choice => choice.format)
-    source = resize.rewrite(trial.source, before.routine, formats)
+    source = rewrite.with_formats(trial.source, before.routine, formats)
     after = run(source, trial.samples)
     expect after.machine.stop() is none and after.actual() == before.exact()
     expect after.verdicts().all(((_, verdict)) => verdict is :harmless)
@@ -302,12 +296,14 @@ fn Trial.sees_past(self, reader: Int, bits: Int) -> Bool {
   line.mnemonic != "and" or masks.all(mask => not 0 <= mask < i128(1) << bits)
 }
 
-// The tickets' rules, applied to every line again and again until nothing changes.
+// The rules in README.md's Narrowing and Pinning, applied to every line again and again until
+// nothing changes.
 fn Trial.plain_choices(self) -> List<Choice> {
   tallies = @ran.machine.tallies()
   var fulls = List<Format?>(), is_fixed = List<Bool>()
   for site, instruction in @ran.routine.instructions {
-    fulls.push(resize.full_format(instruction, tallies[site], @guard) catch _ { none })
+    fit = sizing.fit(instruction, tallies[site], @guard)
+    fulls.push(if fit is :full(format) { format } else { none })
     is_fixed.push(
       "out abs min max shr div rem lt le eq".words().has(@lines[site].mnemonic)
         or not @uses[site].as_steering.is_empty()
@@ -352,7 +348,7 @@ fn Trial.plain_choices(self) -> List<Choice> {
     if written.is_pinned and @uses[site].as_number.any(reader => {
       choices[reader].format.width > written.width and @sees_past(reader, written.width)
     }) {
-      fail Unsized { line, obstacle: :read_past_pin }
+      fail ReadPastPin { line }
     }
   }
 
@@ -361,9 +357,12 @@ fn Trial.plain_choices(self) -> List<Choice> {
 
 test "the formats and refusals are those of the rules, applied plainly" (seed: u64) {
   for trial in random_trials(seed) {
-    expected = trial.plain_choices() catch Unsized(refusal) {
-      expect trial.choices() fails Unsized { line, obstacle }
-        and Unsized { line, obstacle } == refusal
+    expected = trial.plain_choices() catch refusal {
+      match refusal {
+        Unsized(unsized) => expect trial.choices() fails Unsized(given) and given == unsized
+        ReadPastPin(pin) => expect trial.choices() fails ReadPastPin(given) and given == pin
+      }
+
       continue
     }
 

@@ -3,6 +3,7 @@
 import graph { Graph }
 import ./causes { Site }
 import ./narrow { Plan }
+import ./readers { Node }
 import ./routines { Routine }
 
 pub fn render(routine: Routine, plan: Plan) -> Text {
@@ -25,19 +26,22 @@ pub fn render(routine: Routine, plan: Plan) -> Text {
   "{text}total: {before} -> {after} bits\n"
 }
 
-// For each node, the first full line that it reaches through readers of its own width. A full line
-// reaches only itself, and a pinned line counts as a full one.
-fn find_setters(routine: Routine, plan: Plan) -> List<Site?> {
-  is_full = List.filled_by(plan.widths.size, node => {
-    plan.choices.get(node)?.is_full == true or routine.instructions.get(node)?.is_pinned == true
-  })
+// Whether a node's width is its own, and so can set the widths of those that it reads.
+fn is_full_or_pinned(routine: Routine, plan: Plan, node: Node) -> Bool {
+  instruction = routine.instructions.get(node) else return false
+  plan.choices[node].is_full or instruction.is_pinned
+}
 
-  full_sites = List.filled_by(is_full.size, node => node).filter(node => is_full[node])
-  readers = Graph.of(plan.sources, (edges, sources) => edges.add_all(sources)).reversed()
-  followed = readers.filter_edges(
-    (node, reader) => not is_full[node] and plan.widths[node] == plan.widths[reader.target]
+// For each node, the first full or pinned line that it reaches through readers of its own width.
+// Such a line reaches only itself.
+fn find_setters(routine: Routine, plan: Plan) -> List<Site?> {
+  is_setter = List.filled_by(plan.widths.size, node => is_full_or_pinned(routine, plan, node))
+  setters = List.filled_by(is_setter.size, node => node).filter(node => is_setter[node])
+  read_by = Graph.of(plan.sources, (edges, sources) => edges.add_all(sources)).reversed()
+  followed = read_by.filter_edges(
+    (node, reader) => not is_setter[node] and plan.widths[node] == plan.widths[reader.target]
   )
 
-  // allow(slow-guard): it's one look at each full line, once in a run.
-  followed.first_goal(full_sites).map(goal => goal.map(at => full_sites[at]))
+  // allow(slow-guard): it's one look at each setter, once in a run.
+  followed.first_goal(setters).map(goal => goal.map(at => setters[at]))
 }

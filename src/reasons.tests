@@ -1,7 +1,7 @@
 import ./model { Line }
 import ./narrow { Choice, cic, cic_samples, random_trials }
-import ./resize { Guard }
 import ./runs { run }
+import ./sizing { Guard }
 import ./unrolled { Uses }
 
 fn explained(source: Str, samples: [i128], guard: Guard = 0) -> Text {
@@ -146,7 +146,7 @@ test "the search for a reason stops at a pinned line, even one that wraps" {
     """
 }
 
-// The tickets' rule, with a search of its own for each line.
+// README.md's rule for what sets a width, with a search of its own for each line.
 fn plain_setter(start: Int, choices: [Choice], lines: [Line], uses: [Uses]) -> Int? {
   var reached: List<Int> = [start], done = 0
   while reached.get(done) is some(site) {

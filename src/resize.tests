@@ -1,10 +1,11 @@
 import random
 import ./model
+import ./rewrite
 import ./runs { run }
 
 fn resized(source: Str, samples: [i128], guard: Guard = 0) -> Text {
   ran = run(source, samples)
-  rewrite(source, ran.routine, full_formats(ran.routine, ran.machine.tallies(), guard))
+  rewrite.with_formats(source, ran.routine, full_formats(ran.routine, ran.machine.tallies(), guard))
 }
 
 test "only the formats change" {
