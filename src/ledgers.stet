@@ -4,7 +4,7 @@ import ./causes { Overflow }
 import ./formats { Format }
 import ./losses { Loss, Losses, ShiftCount }
 import ./low_bits { agree, same_amount }
-import ./offsets { Offsets, ParcelIds }
+import ./offsets { Offsets }
 
 pub type Ledger {
   pub readonly present: Losses,
@@ -169,10 +169,10 @@ pub fn Ledger.shifted_right(self, count: ShiftCount, error: i128) -> Ledger? {
 
 // For when no value is wrong. Returned and idle losses were kept in case one was added or taken
 // away, so they go. Offset ones stay, since a new overflow on one line can bring back the others.
-pub fn Ledger.packed(take self, edit ids: ParcelIds) -> Ledger {
+pub fn Ledger.packed(take self, id: Int) -> Ledger {
   claim result.present == (old self).present and result.is_settled()
 
-  @offsets.pack(edit ids)
+  @offsets.pack(id)
   Ledger { present: @present, offsets: @offsets, format: @format }
 }
 
@@ -194,7 +194,6 @@ pub inline fn Ledger.read_in(edit self, format: Format, exact: i128, here: Overf
   claim @explains((old @present).sum(), format.width)
 
   // There's nothing new to cancel in the format that the value was last put in.
-  proof low_bits.trivial_zeros(0, format.width)
   if @format == format or @is_empty() { return }
   @enter(format, exact)
   spec entered = @present.sum()

@@ -16,16 +16,6 @@ const max_parcels = 8
 type Parcel { id: Int, losses: Frozen<Losses>, factor: i128 }
   claim same_amount(@losses.sum(), 0)
 
-// Parcels with the same id are multiples of the same losses, so a run has just one of these.
-pub type ParcelIds { used: Int = 0 }
-
-pub fn ParcelIds.new() -> ParcelIds { ParcelIds {} }
-
-fn ParcelIds.next(edit self) -> Int {
-  @used += 1
-  @used
-}
-
 fn Parcel.pack(take loose: Losses, id: Int) -> Parcel {
   proved require same_amount(loose.sum(), 0)
 
@@ -101,11 +91,11 @@ pub fn Offsets.shifted_right(self, count: ShiftCount) -> Offsets {
   Offsets { loose: @loose.shifted_right(count, 0) else Losses.new(), parcels }
 }
 
-// Makes one parcel of them all.
-pub fn Offsets.pack(edit self, edit ids: ParcelIds) {
+// Makes one parcel of them all. No other parcel may have this id, which the packer sees to.
+pub fn Offsets.pack(edit self, id: Int) {
   @loosen()
   if @loose.items.is_empty() { return }
-  @parcels = [Parcel.pack(replace(edit @loose, Losses.new()), ids.next())]
+  @parcels = [Parcel.pack(replace(edit @loose, Losses.new()), id)]
 }
 
 fn Offsets.loosen(edit self) {

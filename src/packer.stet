@@ -1,7 +1,6 @@
 // A right value remembers its canceled losses, and a step that changes them has to copy them all.
 // Once every value is right, they can be forgotten or packed. This decides when to look.
 
-import ./offsets { ParcelIds }
 import ./shadow { Value }
 
 // Copying so many losses takes a few milliseconds.
@@ -9,7 +8,7 @@ const least_patience = 65_536
 
 pub type Packer {
   patience: Int = least_patience,  // how many more canceled losses to copy before the next look
-  ids: ParcelIds = ParcelIds.new(),
+  next_id: Int = 0,                // for a parcel
 }
 
 pub fn Packer.new() -> Packer { Packer {} }
@@ -36,7 +35,10 @@ fn are_right(values: [Value]) -> Bool { values.all(value => value.is_right()) }
 fn Packer.pack(edit self, edit values: [Value]) {
   claim have_same_numbers(values, old values)
 
-  for edit value in values { value.pack(edit @ids) }
+  for edit value in values {
+    value.pack(@next_id)
+    @next_id += 1
+  }
 }
 
 spec fn have_same_numbers(values: [Value], others: [Value]) -> Bool {

@@ -7,7 +7,6 @@ import ./formats { Format, fits }
 import ./ledgers { Ledger }
 import ./losses { Loss, Losses, ShiftCount, has_line, is_earliest }
 import ./low_bits { agree, ends_in_zeros, same_amount }
-import ./offsets { ParcelIds }
 import ./operations { Operation, Trap }
 
 part shadow/flows, shadow/choices, shadow/shortcuts, proofs/shadow
@@ -37,13 +36,11 @@ pub inline fn Value.is_right(self) -> Bool { @actual == @exact }
 // How many canceled losses `read_as` or `compute` would copy one by one.
 pub fn Value.copy_cost(self) -> Int { @ledger?.copy_cost() else 0 }
 
-// For when no value is wrong: makes its canceled losses cheap to keep.
-pub fn Value.pack(edit self, edit ids: ParcelIds) {
+// For when no value is wrong: makes its canceled losses cheap to keep, under an id that's new.
+pub fn Value.pack(edit self, id: Int) {
   claim @actual == old @actual and @exact == old @exact
 
-  if @copy_cost() > 0 {
-    self = Value(@actual, @exact, @copy_ledger().packed(edit ids))
-  }
+  if @copy_cost() > 0 { self = Value(@actual, @exact, @copy_ledger().packed(id)) }
 }
 
 // The losses that haven't canceled.

@@ -16,10 +16,15 @@ pub inline fn Value.read_quickly(self, format: Format) -> Value? {
   if @can_share_ledger(format) { self } else { none }
 }
 
+// Whether the format holds the operands that are used whole.
+spec fn do_operands_fit(operation: Operation, format: Format, a: Value, b: Value) -> Bool {
+  operation.is_modular
+    or (format.holds(a.exact) and (operation.is_shift() or format.holds(b.exact)))
+}
+
 // It returns just the number, since this is the machine's inner loop, and a whole value is slower.
 pub inline fn compute_plainly(operation: Operation, format: Format, a: Value, b: Value) -> i128? {
-  proved require operation.is_modular
-    or (format.holds(a.exact) and (operation.is_shift() or format.holds(b.exact)))
+  proved require do_operands_fit(operation, format, a, b)
   claim if result is some(exact) { is_outcome(operation, format, a, b, exact, exact) }
 
   if a.has_no_ledger() and b.has_no_ledger() {
@@ -50,6 +55,8 @@ pub fn compute_sharing_losses(operation: Operation, format: Format, a: Value, b:
 
 // A trap gives none too, so that `compute` reports it.
 inline fn fitting_result(operation: Operation, format: Format, a: Value, b: Value) -> i128? {
+  proved require do_operands_fit(operation, format, a, b)
+
   exact = operation.exact(a.exact, b.exact) catch _ { return none }
   if not format.holds(exact) { return none }
   proof operations.right_operands_give_exact_result(operation, format, a.exact, b.exact)
