@@ -2,16 +2,7 @@
 
 import random { Rng }
 import ./model { Line, pick }
-import ./runs { Run, run }
-
-// For each group of wrong outputs: how many there are, the number of the earliest, the line of its
-// first overflow, and how many samples had been read by then.
-fn Run.traced(self) -> List<(Int, Int, Int, Int)> {
-  @profile().traces().map(each => {
-    line = @routine.instructions[each.overflow.site].line
-    (each.count, each.output_number, line, each.overflow.samples_read)
-  })
-}
+import ./runs { Run, Traced, run }
 
 // Given 100, lines 2 and 3 each lose 256.
 const two_wraps = "x = in s8\na = add s8 x, 100\nb = mul s8 x, 3\n"
@@ -19,7 +10,7 @@ const two_wraps = "x = in s8\na = add s8 x, 100\nb = mul s8 x, 3\n"
 test "wraparound that's added to another line's and taken away again is harmless" {
   ran = run("{two_wraps}c = add s8 a, b\nd = sub s8 c, a\nout s16 d", [100])
   expect ran.verdicts() == [(2, :harmless), (3, :damage), (4, :contributes), (5, :contributes)]
-  expect ran.traced() == [(1, 1, 3, 1)]
+  expect ran.traced() == [Traced { count: 1, from_output: 1, line: 3, after_samples: 1 }]
 }
 
 test "wraparound that's taken away is harmless, even if the sum was in range meanwhile" {
@@ -45,7 +36,8 @@ test "wraparound that came back into range isn't blamed for a later overflow" {
     out s8 sum
     """
   ran = run(source, [200, -200, each(200, -200), 0])
-  expect ran.traced() == [(1, 2, 2, 3)] and not ran.blames(1)
+  expect ran.traced() == [Traced { count: 1, from_output: 2, line: 2, after_samples: 3 }]
+  expect not ran.blames(3)
 }
 
 test "an error cancels through a product, a left shift and a negation" {
@@ -58,12 +50,14 @@ test "an error cancels through a product, a left shift and a negation" {
     out s16 g
     """
   ran = run(two_wraps + rest, [100])
-  expect ran.verdicts() == [(2, :masked), (3, :damage)] and ran.traced() == [(1, 1, 3, 1)]
+  expect ran.verdicts() == [(2, :masked), (3, :damage)]
+  expect ran.traced() == [Traced { count: 1, from_output: 1, line: 3, after_samples: 1 }]
 }
 
 test "an error that has only partly canceled is still blamed" {
   ran = run("{two_wraps}c = add s16 a, b\nc = add s16 c, a\nd = sub s16 c, a\nout s16 d", [100])
-  expect ran.verdicts() == [(2, :damage), (3, :contributes)] and ran.traced() == [(1, 1, 2, 1)]
+  expect ran.verdicts() == [(2, :damage), (3, :contributes)]
+  expect ran.traced() == [Traced { count: 1, from_output: 1, line: 2, after_samples: 1 }]
 }
 
 const integrator = """
@@ -85,12 +79,16 @@ const integrator = """
 test "an old burst in an integrator isn't blamed for a later one" {
   ran = run(integrator, [120, 1, 2, 3, 4, 5, 6, 7, 1, 100, 2, 3, 3, 2, 1, 90])
   expect ran.verdicts() == [(6, :damage), (7, :damage)]
-  expect ran.traced() == [(1, 1, 6, 2), (2, 3, 7, 10)]
+  expect ran.traced() == [
+    Traced { count: 1, from_output: 1, line: 6, after_samples: 2 },
+    Traced { count: 2, from_output: 3, line: 7, after_samples: 10 },
+  ]
 }
 
 test "two bursts in one output share the blame, and the earlier is first" {
   ran = run(integrator, [120, 1, 2, 100, 4, 5, 6, 7])
-  expect ran.verdicts() == [(6, :damage), (7, :contributes)] and ran.traced() == [(1, 1, 6, 2)]
+  expect ran.verdicts() == [(6, :damage), (7, :contributes)]
+  expect ran.traced() == [Traced { count: 1, from_output: 1, line: 6, after_samples: 2 }]
 }
 
 const moving_sum = """
@@ -113,7 +111,10 @@ const moving_sum = """
 test "a burst is blamed only while it's in a moving sum's window" {
   ran = run(moving_sum, [120, 1, 2, 3, 1, 100, 4, 5, 1, 1, 2, 2, 3, 3, 4, 4])
   expect ran.verdicts() == [(6, :damage), (7, :damage)]
-  expect ran.traced() == [(4, 1, 6, 2), (2, 5, 7, 6)]
+  expect ran.traced() == [
+    Traced { count: 4, from_output: 1, line: 6, after_samples: 2 },
+    Traced { count: 2, from_output: 5, line: 7, after_samples: 6 },
+  ]
 }
 
 test "an error that was squared can still be taken away" {
@@ -132,13 +133,20 @@ test "an error that was squared can still be taken away" {
     out s32 y
     """
   ran = run(source, [120, 3, 2, 100])
-  expect ran.verdicts() == [(3, :masked), (8, :damage)] and ran.traced() == [(1, 2, 8, 4)]
+  expect ran.verdicts() == [(3, :masked), (8, :damage)]
+  expect ran.traced() == [Traced { count: 1, from_output: 2, line: 8, after_samples: 4 }]
 }
 
 test "when one of two bursts that offset each other leaves, the other is blamed" {
   ran = run(moving_sum, [120, 1, 2, 3, 1, -100, 4, 5, 1, 1, 2, 2, 3, 3, 4, 4])
-  expect ran.traced() == [(2, 1, 6, 2), (2, 5, 7, 6)]
-  expect run(integrator, [120, 1, 2, 3, 1, -100, 2, 3]).traced() == [(1, 1, 6, 2), (1, 2, 7, 6)]
+  expect ran.traced() == [
+    Traced { count: 2, from_output: 1, line: 6, after_samples: 2 },
+    Traced { count: 2, from_output: 5, line: 7, after_samples: 6 },
+  ]
+  expect run(integrator, [120, 1, 2, 3, 1, -100, 2, 3]).traced() == [
+    Traced { count: 1, from_output: 1, line: 6, after_samples: 2 },
+    Traced { count: 1, from_output: 2, line: 7, after_samples: 6 },
+  ]
 }
 
 test "errors that offset each other aren't blamed for a later one" {
@@ -175,7 +183,8 @@ test "wraparound that came back into range is remembered while any value is stil
     out s16 d
     """
   ran = run(source, [200, -200])
-  expect ran.traced() == [(1, 1, 3, 2)] and not ran.blames(0)
+  expect ran.traced() == [Traced { count: 1, from_output: 1, line: 3, after_samples: 2 }]
+  expect not ran.blames(2)
 }
 
 test "a new overflow can take away one of two offset errors, however long ago they canceled" {
@@ -193,7 +202,8 @@ test "a new overflow can take away one of two offset errors, however long ago th
     end
     out s16 c
     """
-  expect run(source, [200, -200, -200, 0]).traced() == [(1, 2, 3, 2)]
+  expect run(source, [200, -200, -200, 0]).traced()
+    == [Traced { count: 1, from_output: 2, line: 3, after_samples: 2 }]
 }
 
 test "wraparound passes through every modular operation, and is damage only if it's used" {
@@ -223,7 +233,7 @@ test "a mask that discards its operand's error answers for its own overflow" {
 test "a line that undoes its own wraparound is blamed when it wraps again" {
   // Each pass leaves t at -255, because line 3 reads 255 as -1.
   ran = run("var t = 0\nx = in s8\ne = add s8 255, t\nt = sub s8 t, e\nout s8 t", [0, 0])
-  expect ran.traced() == [(2, 1, 3, 1)]
+  expect ran.traced() == [Traced { count: 2, from_output: 1, line: 3, after_samples: 1 }]
 }
 
 test "wraparound that came back twice is blamed once it's all that's left" {
@@ -239,7 +249,8 @@ test "wraparound that came back twice is blamed once it's all that's left" {
     out s8 e
     """
   ran = run(source, [300, -200])
-  expect ran.traced() == [(1, 1, 1, 1)] and not ran.blames(1)
+  expect ran.traced() == [Traced { count: 1, from_output: 1, line: 1, after_samples: 1 }]
+  expect not ran.blames(2)
 }
 
 test "a line that carried two errors contributes while either is left" {
@@ -263,7 +274,8 @@ test "a line that carried two errors contributes while either is left" {
 test "an error cancels against its own copy, however that was made" {
   copied = each("mov s8 a", "mov s16 a", "max s16 a, -999", "div s16 a, 1", "select s8 1, a, b")
   ran = run("{two_wraps}e = {copied}\nc = add s16 e, b\nd = sub s16 c, a\nout s16 d", [100])
-  expect not ran.blames(1) and not ran.blames(3) and ran.traced() == [(1, 1, 3, 1)]
+  expect not ran.blames(2) and not ran.blames(4)
+  expect ran.traced() == [Traced { count: 1, from_output: 1, line: 3, after_samples: 1 }]
 }
 
 test "a widened error that's taken away in a narrower format isn't blamed" {
@@ -291,7 +303,7 @@ test "an error that's taken away isn't blamed, whatever the widths" (seed: u64) 
       out s16 d
       """
     ran = run(source, [rng.between(-300, 300), 4])
-    expect not ran.blames(0) and ran.blames(1)
+    expect not ran.blames(1) and ran.blames(2)
   }
 }
 
@@ -348,7 +360,7 @@ test "a copy that has canceled isn't blamed when its original is added again" {
   )
 
   ran = run("{wrapped_copy}{steps}\nd = add s16 c, a\nout s16 d", [280])
-  expect ran.blames(0) and not ran.blames(1)
+  expect ran.blames(1) and not ran.blames(2)
 }
 
 test "a copy cancels, whatever linear steps come before it's added back" {
@@ -362,7 +374,7 @@ test "a copy cancels, whatever linear steps come before it's added back" {
 
   source = "{wrapped_copy}array t[1]\nc = sub s16 a, b\n{steps}\nd = add s32 c, b\nout s32 d"
   ran = run(source, [280, 300])
-  expect ran.blames(0) and not ran.blames(1)
+  expect ran.blames(1) and not ran.blames(2)
 }
 
 test "a copy cancels when it's shifted right and added back" {
@@ -414,7 +426,8 @@ test "an overflow isn't harmless because the next line would have lost the same 
   )
 
   ran = run("{source}\nout s16 b", [sample])
-  expect ran.verdicts() == [(1, :damage), (2, :contributes)] and ran.traced() == [(1, 1, 1, 1)]
+  expect ran.verdicts() == [(1, :damage), (2, :contributes)]
+  expect ran.traced() == [Traced { count: 1, from_output: 1, line: 1, after_samples: 1 }]
 }
 
 test "wraparound that's used without changing the result's bits can still cancel" {
@@ -452,7 +465,8 @@ test "a tie in max or min doesn't hide a line that would mend the output" {
   (first, mnemonic, sample): (Str, Str, i128) = each(("s8", "max", 200), ("u8", "min", -10))
   source = "a = in {first}\nb = in u7\nm = {mnemonic} s16 {each("a, b", "b, a")}\nout s16 m"
   ran = run(source, [sample, sample])
-  expect ran.verdicts() == [(1, :damage), (2, :contributes)] and ran.traced() == [(1, 1, 1, 1)]
+  expect ran.verdicts() == [(1, :damage), (2, :contributes)]
+  expect ran.traced() == [Traced { count: 1, from_output: 1, line: 1, after_samples: 1 }]
 }
 
 test "an operand that couldn't mend a max is still passed over" {
@@ -465,7 +479,8 @@ test "an operand that couldn't mend a max is still passed over" {
 test "a limit that isn't reached doesn't mix the errors that pass it" {
   sum = "{two_wraps}c = {each("add", "sub")} s16 a, b\n"
   ran = run("{sum}c = min s16 c, 999\nd = sub s16 c, a\nout s16 d", [100])
-  expect not ran.blames(1) and ran.traced() == [(1, 1, 3, 1)]
+  expect not ran.blames(2)
+  expect ran.traced() == [Traced { count: 1, from_output: 1, line: 3, after_samples: 1 }]
 }
 
 test "a narrow shift still contributes after a limit that isn't reached" {
@@ -492,8 +507,14 @@ test "mixed errors share the blame, and cancel together" {
     """
   ran = run(source, [200, 200, 0, 0, 200, 200])
   expect ran.verdicts() == [(3, :damage), (4, :damage), (5, :contributes)]
-  expect ran.traced() == [(1, 1, 3, 1), (1, 2, 4, date)]
-  expect run(source, [200, 200, 0, 0, 0, each(200, -400)]).traced() == [(1, 1, 3, 1), (1, 2, 5, 6)]
+  expect ran.traced() == [
+    Traced { count: 1, from_output: 1, line: 3, after_samples: 1 },
+    Traced { count: 1, from_output: 2, line: 4, after_samples: date },
+  ]
+  expect run(source, [200, 200, 0, 0, 0, each(200, -400)]).traced() == [
+    Traced { count: 1, from_output: 1, line: 3, after_samples: 1 },
+    Traced { count: 1, from_output: 2, line: 5, after_samples: 6 },
+  ]
 }
 
 test "taking away one of two mixed errors doesn't clear it" {
@@ -526,7 +547,7 @@ test "a pruned integrator isn't blamed for a clipped sample" {
   var samples = List.filled(320, i128(120))
   samples[299] = 130
   ran = run(pruned_filter, samples)
-  expect ran.traced() == [(2, 19, 6, 300)]
+  expect ran.traced() == [Traced { count: 2, from_output: 19, line: 6, after_samples: 300 }]
   expect ran.verdicts() == [
     (6, :damage),
     (7, :masked),
@@ -544,13 +565,13 @@ const shifted_sum = "a = in s16\nb = in s8\nsum = add s16 a, b\ny = shr s16 sum,
 test "an error that passes whole through a shift isn't blamed if it's then discarded" {
   ran = run("{shifted_sum}z = sub s7 y, 128\nout s7 z", [66_000, 130])
   expect ran.verdicts() == [(1, :masked), (2, :damage), (3, :masked), (4, :masked)]
-  expect ran.traced() == [(1, 1, 2, 2)]
+  expect ran.traced() == [Traced { count: 1, from_output: 1, line: 2, after_samples: 2 }]
 }
 
 test "an error that passes whole through a shift is blamed if it reaches the output" {
   ran = run("{shifted_sum}z = sub s8 y, 128\nout s8 z", [66_000, 130])
   expect ran.verdicts() == [(1, :damage), (2, :contributes), (3, :contributes), (4, :contributes)]
-  expect ran.traced() == [(1, 1, 1, 1)]
+  expect ran.traced() == [Traced { count: 1, from_output: 1, line: 1, after_samples: 1 }]
 }
 
 test "an error that's shifted out isn't blamed for one that passes whole" {
@@ -587,14 +608,14 @@ test "a narrow line contributes after a shift, whatever bits it would lose" {
   // Line 4 would lose 65,792, which isn't a multiple of 2^9 as line 1's error is.
   source = "a = in s16\nb = in s8\nc = add s16 a, b\nc = mov s8 c\nc = shr s32 c, 9\nout s32 c"
   ran = run(source, [65_536, 200])
-  expect ran.blames(0) and ran.blames(3)
+  expect ran.blames(1) and ran.blames(4)
 }
 
 test "errors that have outgrown 128 bits can be shifted" {
   growth = "c = sub s64 a, b\nc = add s64 c, 100\nrepeat 200\nc = mul s64 c, 3\nend\n"
   steps = "c = add s64 c, a\nc = shr s64 c, {each(1, 8, 63)}"
   ran = run("{two_wraps}{growth}{steps}\nout s64 c", [100])
-  expect ran.actual() != ran.exact() and ran.blames(1)
+  expect ran.actual() != ran.exact() and ran.blames(2)
 }
 
 test "a line whose wrap offsets its operand's still contributes when the sum is doubled" {
@@ -630,7 +651,8 @@ test "a wrong choice is blamed just when it changes the machine's value" {
 test "a select that's too narrow for a wrong choice contributes" {
   choice = "a = in s8\nd = lt s8 255, a\nb = select"
   ran = run("{choice} s4 d, 255, a\nout s8 b", [59])
-  expect ran.verdicts() == [(2, :damage), (3, :contributes)] and ran.traced() == [(1, 1, 2, 1)]
+  expect ran.verdicts() == [(2, :damage), (3, :contributes)]
+  expect ran.traced() == [Traced { count: 1, from_output: 1, line: 2, after_samples: 1 }]
   expect run("{choice} s1 d, 255, a\nout s6 b", [59]).verdicts()
     == [(2, :damage), (3, :contributes), (4, :contributes)]
 }
@@ -695,7 +717,7 @@ fn output_last(passes: Int) -> List<Line> {
 fn expect_worth_widening(take lines: List<Line>, narrow_sites: [Size], samples: [i128]) {
   ran = run(model.source(lines), samples)
   for site in narrow_sites {
-    if ran.blames(site) {
+    if ran.blames(model.line_number(site)) {
       expect error_from(site, lines, samples) != 0
       lines[site].width = 64
     }
@@ -781,7 +803,7 @@ test "however a CIC filter is pruned, clipped samples are blamed on its input al
   }
 
   ran = run(source, samples)
-  for site in 0..ran.routine.instructions.size { expect ran.blames(site) == (site == 0) }
+  expect ran.blamed_lines() == [1]
 }
 
 test "where every sum wraps, a line is blamed only if it alone would spoil the output" (seed: u64) {
@@ -794,7 +816,8 @@ test "where every sum wraps, a line is blamed only if it alone would spoil the o
     for site in 0..inputs.size {
       var alone = lines.map(line => Line { ..line, width: 64 })
       alone[site] = lines[site]
-      expect not ran.blames(site) or last_output(alone, samples) != ran.exact().last()
+      expect not ran.blames(model.line_number(site))
+        or last_output(alone, samples) != ran.exact().last()
     }
   }
 }
@@ -816,7 +839,7 @@ test "of two narrow lines, giving the blamed ones their widths mends the output"
     samples: List<i128> = [rng.between(-600, 600)]
     ran = run(model.source(lines), samples)
     for site, tally in ran.machine.tallies() {
-      if ran.blames(site) {
+      if ran.blames(model.line_number(site)) {
         lines[site].width = tally.suggested_width(:signed) else panic("it ran")
       }
     }
@@ -849,9 +872,9 @@ test "after a wrong choice and a narrow line, widening the blamed lines mends th
 
     samples: List<i128> = [rng.between(0, 120)]
     ran = run(model.source(lines), samples)
-    if not ran.blames(1) { continue }
+    if not ran.blames(model.line_number(1)) { continue }
     for site, edit line in lines {
-      if ran.blames(site) { line.width = 64 }
+      if ran.blames(model.line_number(site)) { line.width = 64 }
     }
 
     expect last_output(lines, samples) == ran.exact().last()
@@ -891,7 +914,8 @@ test "of two operands that are about equal, one that alone mends the output is b
     for site in 0..2 {
       var widened = copy lines
       widened[site] = signed(lines[site].to, "in", 64, "0")
-      expect ran.blames(site) or run(model.source(widened), samples).actual() != ran.exact()
+      expect ran.blames(model.line_number(site))
+        or run(model.source(widened), samples).actual() != ran.exact()
     }
   }
 }
@@ -941,9 +965,13 @@ test "subtracting a value and adding it back whole blames no other line" (seed: 
     for site in 0..names.size {
       // A line may be let off only if its error wouldn't show until another is widened, or if g's
       // and h's canceled and left c right.
-      has_canceled = site > 0 and is_c_right and not (ran.blames(1) or ran.blames(2))
-      is_excused = not ran.blames(site) and (error_from(site, lines, samples) == 0 or has_canceled)
-      expect ran.blames(site) == direct.blames(site) or is_excused
+      has_canceled = site > 0
+        and is_c_right
+        and not (ran.blames(model.line_number(1)) or ran.blames(model.line_number(2)))
+      is_excused = not ran.blames(model.line_number(site))
+        and (error_from(site, lines, samples) == 0 or has_canceled)
+      expect ran.blames(model.line_number(site)) == direct.blames(model.line_number(site))
+        or is_excused
     }
   }
 }
@@ -960,7 +988,9 @@ test "among copies of a sample, subtracting one and adding it back changes nobod
     direct = run(model.source(copies + [signed("d", "out", 16, x)]), [sample])
     for steps in round_trips(16, x, y) {
       ran = run(model.source(copies + steps + [signed("d", "out", 16, "d")]), [sample])
-      for site in 0..copies.size { expect ran.blames(site) == direct.blames(site) }
+      for site in 0..copies.size {
+        expect ran.blames(model.line_number(site)) == direct.blames(model.line_number(site))
+      }
     }
   }
 }
@@ -973,6 +1003,6 @@ test "where every sum wraps, a value that's subtracted and added back isn't blam
     lines = [signed("a", "in", 8, "0"), made]
       + pick(edit rng, round_trips(8, "a", "b"))
       + [signed("d", "out", 16, "d")]
-    expect not run(model.source(lines), [rng.between(-600, 600)]).blames(1)
+    expect not run(model.source(lines), [rng.between(-600, 600)]).blames(model.line_number(1))
   }
 }

@@ -3,7 +3,7 @@ import random
 import ./model { pick }
 import ./observed { Range }
 import ./profiles { Tally, Verdict }
-import ./runs { Run, run }
+import ./runs { Run, Traced, run }
 
 test "a sum that wraps and comes back is harmless" {
   ran = run("x = in s8\nx = add s8 x, 100\nx = sub s8 x, 90\nout s8 x", [100, -3])
@@ -18,8 +18,7 @@ test "a sum that's halved while wrapped is damage" {
   expect ran.actual() == [50, -28, -23] and ran.exact() == [50, 100, 105]
   expect ran.verdicts() == [(2, :damage), (3, :contributes)]
   expect ran.machine.profile.tallies[2].needed() == Range { low: 50, high: 210 }
-  expect ran.machine.profile.traces() is [only]
-    and (only.count, only.output_number, only.overflow.samples_read) == (2, 2, 2)
+  expect ran.traced() == [Traced { count: 2, from_output: 2, line: 2, after_samples: 2 }]
 }
 
 test "a signed and an unsigned use of one value get their own verdicts" {
@@ -37,8 +36,7 @@ test "an accumulator is traced to the overflow that didn't cancel" {
   source = "var sum = 0\nx = in s8\nsum = add s8 sum, x\nx = in s8\nsum = add s8 sum, x\nout s8 sum"
   ran = run(source, [100, 0, 100, -100, 0, 50, 1, 1])
   expect ran.exact() == [100, 100, 150, 152]
-  expect ran.machine.profile.traces() is [only]
-    and (only.count, only.overflow.site, only.overflow.samples_read) == (2, 3, 6)
+  expect ran.traced() == [Traced { count: 2, from_output: 3, line: 5, after_samples: 6 }]
 }
 
 test "damage that a later instruction discards is masked" {
@@ -313,7 +311,5 @@ test "packing errors that offset each other doesn't change which lines are blame
   source.add("out s64 {pick(edit rng, ["c", "d"])}")
   samples += [pick(edit rng, [200, -200]), 0]
   (whole, packed) = (run(source, samples), run_packing(source, samples))
-  for site in 0..whole.routine.instructions.size {
-    expect packed.blames(site) == whole.blames(site)
-  }
+  expect packed.blamed_lines() == whole.blamed_lines()
 }

@@ -66,6 +66,9 @@ pub fn source(lines: [Line]) -> Text {
   "{header}{lines.map(line => line.source()).join("\n")}\nend\n"
 }
 
+// Where one of the lines comes in that source.
+pub fn line_number(index: Size) -> Int { header.count("\n") + index + 1 }
+
 pub fn Line.source(self) -> Text {
   format = "{if @is_signed { "s" } else { "u" }}{@width}{if @is_pinned { "!" } else { "" }}"
   match @mnemonic {

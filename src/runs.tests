@@ -1,4 +1,4 @@
-// A helper for tests that run a routine.
+// A helper for tests that run a routine. It names instructions by their lines, as the report does.
 
 import ./assembler
 import ./machine { Machine, Tracing }
@@ -32,6 +32,25 @@ pub fn Run.verdicts(self) -> List<(Int, Verdict)> {
   verdicts
 }
 
-pub fn Run.blames(self, site: Size) -> Bool {
+// Whether the instruction on a line fed a wrong output or a trap.
+pub fn Run.blames(self, line: Int) -> Bool {
+  site = @routine.instructions.find_where(each => each.line == line)
+    else panic("the line has an instruction")
   @profile().verdict(site) is some(:damage | :contributes)
+}
+
+pub fn Run.blamed_lines(self) -> List<Int> {
+  @routine.instructions.map(each => each.line).filter(line => @blames(line))
+}
+
+// A group of wrong outputs, and their first overflow.
+pub data Traced { count: Int, from_output: Int, line: Int, after_samples: Int }
+
+pub fn Run.traced(self) -> List<Traced> {
+  @profile().traces().map(each => Traced {
+    count: each.count,
+    from_output: each.output_number,
+    line: @routine.instructions[each.overflow.site].line,
+    after_samples: each.overflow.samples_read,
+  })
 }
