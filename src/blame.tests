@@ -1,6 +1,8 @@
 // Which lines are blamed for a wrong output, when several have overflowed.
 
 import random { Rng }
+import ./blame/drawn { chain, gains, linear_lines, output_last, signed }
+import ./blame/widening { Experiment }
 import ./model { Line, pick }
 import ./runs { Run, Traced, run }
 
@@ -665,73 +667,11 @@ test "errors that offset each other can be scaled past 128 bits" {
   expect ran.actual() == [0] and ran.verdicts() == [(2, :harmless), (3, :harmless)]
 }
 
-fn signed(to: Str, mnemonic: Str, width: Size, x: Str, y: Str = "0") -> Line {
-  Line { to, mnemonic, is_signed: true, width, x, y, z: "i" }
-}
-
-const gains: List<Text> = ["g", "h", "k"]
-
-// Random steps that an error can cancel through, on the gains and on two running values. The last
-// one leaves its result in a.
-fn linear_lines(edit rng: Rng, width: Size) -> List<Line> {
-  mnemonics = "add add add sub sub sub neg mov mul shl select load store".words().list()
-  names = gains + ["a", "a", "b", "b"]
-  lines = List.filled_by(rng.between(3, 8), _ => {
-    mnemonic = pick(edit rng, mnemonics)
-    y: Text = match mnemonic {
-      "mul" => "{rng.between(-2, 2)}"
-      "shl" | "load" | "store" => "i"
-      else => pick(edit rng, names)
-    }
-
-    signed(if rng.chance(0.5) { "a" } else { "b" }, mnemonic, width, pick(edit rng, names), y)
-  })
-
-  lines + [signed("a", "sub", width, "a", pick(edit rng, gains + ["b"]))]
-}
-
-// The model's last result, which is the output of the last pass.
-fn last_output(lines: [Line], samples: [i128]) -> i128 {
-  steps = model.run(lines, samples, is_wrapping: true)
-  steps[steps.size - 1].result
-}
-
-// How much the last output changes when one line is widened.
-fn error_from(site: Size, take lines: List<Line>, samples: [i128]) -> i128 {
-  narrow = last_output(lines, samples)
-  lines[site].width = 64
-  narrow - last_output(lines, samples)
-}
-
-// Makes a the output of the last pass. The other passes output 0, so that the verdicts are about
-// just that one.
-fn output_last(passes: Int) -> List<Line> {
-  [
-    signed("c", "eq", 64, "d", "{passes}"),
-    signed("d", "add", 64, "d", "1"),
-    Line { ..signed("c", "select", 64, "a"), z: "c" },
-    signed("c", "out", 64, "c"),
-  ]
-}
-
-fn expect_worth_widening(take lines: List<Line>, narrow_sites: [Size], samples: [i128]) {
-  ran = run(model.source(lines), samples)
-  for site in narrow_sites {
-    if ran.blames(model.line_number(site)) {
-      expect error_from(site, lines, samples) != 0
-      lines[site].width = 64
-    }
-  }
-
-  // Nothing that matters was called harmless or masked.
-  expect last_output(lines, samples) == ran.exact().last()
-}
-
 test "the lines that are blamed are those that are worth widening" (seed: u64) {
-  var rng = random.new(seed), lines = List<Line>(), narrow_sites = List<Size>()
+  var rng = random.new(seed), lines = List<Line>(), suspects = List<Size>()
   for gain in gains {
     lines.push(signed(gain, "in", 8, "0"))
-    narrow_sites.push(lines.size)
+    suspects.push(lines.size)
     lines.push(signed(gain, "mul", rng.between(8, 9), gain, "5"))
     use = pick(edit rng, "mov mov mov mul shr abs xor".words().list())
     lines.push(signed(gain, use, 64, gain, if use == "mul" { gain } else { "1" }))
@@ -740,7 +680,7 @@ test "the lines that are blamed are those that are worth widening" (seed: u64) {
   passes = each(1..=4)
   lines += linear_lines(edit rng, 64) + output_last(passes)
   samples = List.filled_by(gains.size * passes, _ => i128(rng.between(-128, 127)))
-  expect_worth_widening(lines, narrow_sites, samples)
+  Experiment(lines, samples).expect_worth_widening(suspects)
 }
 
 // Drops some low bits of a name, and scales it back so that its errors can cancel their originals.
@@ -750,12 +690,12 @@ fn truncation(edit rng: Rng, name: Str) -> List<Line> {
 }
 
 test "the lines that are blamed after right shifts are those that are worth widening" (seed: u64) {
-  var rng = random.new(seed), lines = List<Line>(), narrow_sites = List<Size>()
+  var rng = random.new(seed), lines = List<Line>(), suspects = List<Size>()
 
   // Two of the gains are off by multiples of 256, which pass whole. The last may be off by 2.
   for gain in gains {
     lines.push(signed(gain, "in", 8, "0"))
-    narrow_sites.push(lines.size)
+    suspects.push(lines.size)
     lines.push(signed(gain, "mul", rng.between(8, 9), gain, "5"))
   }
 
@@ -769,7 +709,7 @@ test "the lines that are blamed after right shifts are those that are worth wide
   passes = each(1..=3)
   lines += [signed("a", "sub", 64, "a", pick(edit rng, gains))] + output_last(passes)
   samples = List.filled_by(gains.size * passes, _ => i128(rng.between(-128, 127)))
-  expect_worth_widening(lines, narrow_sites, samples)
+  Experiment(lines, samples).expect_worth_widening(suspects)
 }
 
 // A CIC filter at the full rate, which drops low bits after some of its integrators.
@@ -811,40 +751,20 @@ test "where every sum wraps, a line is blamed only if it alone would spoil the o
   inputs = gains.map(gain => signed(gain, "in", 8, "0"))
   lines = inputs + linear_lines(edit rng, 8) + output_last(1)
   for _ in 0..10 {
-    samples = gains.map(_ => i128(rng.between(-300, 300)))
-    ran = run(model.source(lines), samples)
-    for site in 0..inputs.size {
-      var alone = lines.map(line => Line { ..line, width: 64 })
-      alone[site] = lines[site]
-      expect not ran.blames(model.line_number(site))
-        or last_output(alone, samples) != ran.exact().last()
+    tried = Experiment(lines, gains.map(_ => i128(rng.between(-300, 300))))
+    for index in 0..inputs.size {
+      others = tried.indexes().filter(other => other != index)
+      expect not tried.is_blamed(index) or not tried.is_mended_by(others)
     }
   }
-}
-
-// A sample that goes through narrow lines, one after another, to a wide output.
-fn chain(edit rng: Rng, length: Size, mnemonics: Str) -> List<Line> {
-  steps = List.filled_by(length, _ => {
-    mnemonic = pick(edit rng, mnemonics.words().list())
-    signed("a", mnemonic, rng.between(5, 10), "a", "{rng.between(1, 4)}")
-  })
-
-  [signed("a", "in", rng.between(5, 10), "0")] + steps + [signed("a", "out", 64, "a")]
 }
 
 test "of two narrow lines, giving the blamed ones their widths mends the output" (seed: u64) {
   var rng = random.new(seed)
   for _ in 0..20 {
-    var lines = chain(edit rng, 1, "mov neg abs add sub mul and or xor shl shr div rem min max lt")
-    samples: List<i128> = [rng.between(-600, 600)]
-    ran = run(model.source(lines), samples)
-    for site, tally in ran.machine.tallies() {
-      if ran.blames(model.line_number(site)) {
-        lines[site].width = tally.suggested_width(:signed) else panic("it ran")
-      }
-    }
-
-    expect last_output(lines, samples) == ran.exact().last()
+    lines = chain(edit rng, 1, "mov neg abs add sub mul and or xor shl shr div rem min max lt")
+    tried = Experiment(lines, [rng.between(-600, 600)])
+    expect tried.is_mended_by_suggestions(tried.blamed())
   }
 }
 
@@ -870,14 +790,8 @@ test "after a wrong choice and a narrow line, widening the blamed lines mends th
       lines[3] = signed("b", mnemonic, width, "b", "{rng.between(1, 2)}")
     }
 
-    samples: List<i128> = [rng.between(0, 120)]
-    ran = run(model.source(lines), samples)
-    if not ran.blames(model.line_number(1)) { continue }
-    for site, edit line in lines {
-      if ran.blames(model.line_number(site)) { line.width = 64 }
-    }
-
-    expect last_output(lines, samples) == ran.exact().last()
+    tried = Experiment(lines, [rng.between(0, 120)])
+    if tried.is_blamed(1) { expect tried.is_mended_by(tried.blamed()) }
   }
 }
 
@@ -908,14 +822,10 @@ test "of two operands that are about equal, one that alone mends the output is b
     ]
 
     sample: i128 = rng.between(-600, 600)
-    samples = [sample, sample + rng.between(-1, 1)]
-    ran = run(model.source(lines), samples)
-    if ran.actual() == ran.exact() { continue }
-    for site in 0..2 {
-      var widened = copy lines
-      widened[site] = signed(lines[site].to, "in", 64, "0")
-      expect ran.blames(model.line_number(site))
-        or run(model.source(widened), samples).actual() != ran.exact()
+    tried = Experiment(lines, [sample, sample + rng.between(-1, 1)])
+    if tried.ran.actual() == tried.ran.exact() { continue }
+    for index in 0..2 {
+      expect tried.is_blamed(index) or not tried.is_mended_by([index])
     }
   }
 }
@@ -957,21 +867,17 @@ test "subtracting a value and adding it back whole blames no other line" (seed: 
 
     (x, y) = (pick(edit rng, names), pick(edit rng, names))
     samples: List<i128> = [rng.between(-600, 600)]
-    direct = run(model.source(lines + [signed("d", "out", 32, x)]), samples)
+    direct = Experiment(lines + [signed("d", "out", 32, x)], samples)
     lines += pick(edit rng, round_trips(32, x, y)) + [signed("d", "out", 32, "d")]
-    ran = run(model.source(lines), samples)
+    tried = Experiment(lines, samples)
     halfway = run(model.source(lines + [signed("c", "out", 32, "c")]), samples)
     is_c_right = halfway.actual().last() == halfway.exact().last()
-    for site in 0..names.size {
+    for index in 0..names.size {
       // A line may be let off only if its error wouldn't show until another is widened, or if g's
       // and h's canceled and left c right.
-      has_canceled = site > 0
-        and is_c_right
-        and not (ran.blames(model.line_number(1)) or ran.blames(model.line_number(2)))
-      is_excused = not ran.blames(model.line_number(site))
-        and (error_from(site, lines, samples) == 0 or has_canceled)
-      expect ran.blames(model.line_number(site)) == direct.blames(model.line_number(site))
-        or is_excused
+      has_canceled = index > 0 and is_c_right and not (tried.is_blamed(1) or tried.is_blamed(2))
+      is_excused = not tried.is_blamed(index) and (has_canceled or not tried.is_changed_by(index))
+      expect tried.is_blamed(index) == direct.is_blamed(index) or is_excused
     }
   }
 }
@@ -985,12 +891,10 @@ test "among copies of a sample, subtracting one and adding it back changes nobod
 
   (x, y) = (each("a", "g", "h"), each("a", "g", "h"))
   for sample in -600..=600 by 3 {
-    direct = run(model.source(copies + [signed("d", "out", 16, x)]), [sample])
+    direct = Experiment(copies + [signed("d", "out", 16, x)], [sample])
     for steps in round_trips(16, x, y) {
-      ran = run(model.source(copies + steps + [signed("d", "out", 16, "d")]), [sample])
-      for site in 0..copies.size {
-        expect ran.blames(model.line_number(site)) == direct.blames(model.line_number(site))
-      }
+      tried = Experiment(copies + steps + [signed("d", "out", 16, "d")], [sample])
+      for index in 0..copies.size { expect tried.is_blamed(index) == direct.is_blamed(index) }
     }
   }
 }
@@ -1003,6 +907,6 @@ test "where every sum wraps, a value that's subtracted and added back isn't blam
     lines = [signed("a", "in", 8, "0"), made]
       + pick(edit rng, round_trips(8, "a", "b"))
       + [signed("d", "out", 16, "d")]
-    expect not run(model.source(lines), [rng.between(-600, 600)]).blames(model.line_number(1))
+    expect not Experiment(lines, [rng.between(-600, 600)]).is_blamed(1)
   }
 }
