@@ -1,123 +1,11 @@
 // Which lines are blamed for a wrong output, when several have overflowed.
 
 import random { Rng }
+import ./model { Line, pick }
+import ./runs { Traced, run }
 import ./blame/drawn { chain, gains, linear_lines, output_last, signed }
 import ./blame/widening { Experiment }
-import ./model { Line, pick }
-import ./runs { Run, Traced, run }
-
-// Given 100, lines 2 and 3 each lose 256.
-const two_wraps = "x = in s8\na = add s8 x, 100\nb = mul s8 x, 3\n"
-
-test "wraparound that's added to another line's and taken away again is harmless" {
-  ran = run("{two_wraps}c = add s8 a, b\nd = sub s8 c, a\nout s16 d", [100])
-  expect ran.verdicts() == [(2, :harmless), (3, :damage), (4, :contributes), (5, :contributes)]
-  expect ran.traced() == [Traced { count: 1, from_output: 1, line: 3, after_samples: 1 }]
-}
-
-test "wraparound that's taken away is harmless, even if the sum was in range meanwhile" {
-  wraps = "x = in s8\na = add s8 x, 100\nb = mul s8 x, -3\n"
-  ran = run("{wraps}c = add s8 a, b\nd = sub s8 c, a\nout s16 d", [100])
-  expect ran.verdicts() == [(2, :harmless), (3, :damage), (5, :contributes)]
-
-  later = run("{wraps}c = sub s8 a, 100\nc = add s8 c, b\nd = sub s8 c, a\nout s16 d", [100])
-  expect later.verdicts() == [(2, :harmless), (3, :damage), (5, :contributes), (6, :contributes)]
-
-  // Here the sum is widened while it's right, so the only error is a's.
-  widened = run("{wraps}c = add s8 a, b\nd = sub s16 c, a\nout s16 d", [100])
-  expect widened.verdicts() == [(2, :damage), (3, :harmless)]
-}
-
-test "wraparound that came back into range isn't blamed for a later overflow" {
-  source = """
-    var sum = 0
-    a = in s8
-    b = in s8
-    sum = add s8 sum, a
-    sum = add s8 sum, b
-    out s8 sum
-    """
-  ran = run(source, [200, -200, each(200, -200), 0])
-  expect ran.traced() == [Traced { count: 1, from_output: 2, line: 2, after_samples: 3 }]
-  expect not ran.blames(3)
-}
-
-test "an error cancels through a product, a left shift and a negation" {
-  rest = """
-    c = add s16 a, b
-    d = mul s16 c, 4
-    e = shl s16 a, 2
-    f = neg s16 e
-    g = add s16 d, f
-    out s16 g
-    """
-  ran = run(two_wraps + rest, [100])
-  expect ran.verdicts() == [(2, :masked), (3, :damage)]
-  expect ran.traced() == [Traced { count: 1, from_output: 1, line: 3, after_samples: 1 }]
-}
-
-test "an error that has only partly canceled is still blamed" {
-  ran = run("{two_wraps}c = add s16 a, b\nc = add s16 c, a\nd = sub s16 c, a\nout s16 d", [100])
-  expect ran.verdicts() == [(2, :damage), (3, :contributes)]
-  expect ran.traced() == [Traced { count: 1, from_output: 1, line: 2, after_samples: 1 }]
-}
-
-const integrator = """
-  var acc = 0
-  var last = 0
-  repeat 2
-    a = in s8
-    b = in s8
-    ga = mul s10 a, 5
-    gb = mul s10 b, 6
-    s = add s16 ga, gb
-    acc = add s16 acc, s
-  end
-  y = sub s16 acc, last
-  last = mov s16 acc
-  out s16 y
-  """
-
-test "an old burst in an integrator isn't blamed for a later one" {
-  ran = run(integrator, [120, 1, 2, 3, 4, 5, 6, 7, 1, 100, 2, 3, 3, 2, 1, 90])
-  expect ran.verdicts() == [(6, :damage), (7, :damage)]
-  expect ran.traced() == [
-    Traced { count: 1, from_output: 1, line: 6, after_samples: 2 },
-    Traced { count: 2, from_output: 3, line: 7, after_samples: 10 },
-  ]
-}
-
-test "two bursts in one output share the blame, and the earlier is first" {
-  ran = run(integrator, [120, 1, 2, 100, 4, 5, 6, 7])
-  expect ran.verdicts() == [(6, :damage), (7, :contributes)]
-  expect ran.traced() == [Traced { count: 1, from_output: 1, line: 6, after_samples: 2 }]
-}
-
-const moving_sum = """
-  array past[4]
-  var sum = 0
-  repeat 4 as i
-    a = in s8
-    b = in s8
-    ga = mul s10 a, 5
-    gb = mul s10 b, 6
-    s = add s16 ga, gb
-    gone = load s16 past[i]
-    store s16 past[i], s
-    sum = add s16 sum, s
-    sum = sub s16 sum, gone
-    out s16 sum
-  end
-  """
-
-test "a burst is blamed only while it's in a moving sum's window" {
-  ran = run(moving_sum, [120, 1, 2, 3, 1, 100, 4, 5, 1, 1, 2, 2, 3, 3, 4, 4])
-  expect ran.verdicts() == [(6, :damage), (7, :damage)]
-  expect ran.traced() == [
-    Traced { count: 4, from_output: 1, line: 6, after_samples: 2 },
-    Traced { count: 2, from_output: 5, line: 7, after_samples: 6 },
-  ]
-}
+import ./blame/worked { two_wraps }
 
 test "an error that was squared can still be taken away" {
   source = """
@@ -139,122 +27,6 @@ test "an error that was squared can still be taken away" {
   expect ran.traced() == [Traced { count: 1, from_output: 2, line: 8, after_samples: 4 }]
 }
 
-test "when one of two bursts that offset each other leaves, the other is blamed" {
-  ran = run(moving_sum, [120, 1, 2, 3, 1, -100, 4, 5, 1, 1, 2, 2, 3, 3, 4, 4])
-  expect ran.traced() == [
-    Traced { count: 2, from_output: 1, line: 6, after_samples: 2 },
-    Traced { count: 2, from_output: 5, line: 7, after_samples: 6 },
-  ]
-  expect run(integrator, [120, 1, 2, 3, 1, -100, 2, 3]).traced() == [
-    Traced { count: 1, from_output: 1, line: 6, after_samples: 2 },
-    Traced { count: 1, from_output: 2, line: 7, after_samples: 6 },
-  ]
-}
-
-test "errors that offset each other aren't blamed for a later one" {
-  ran = run("{two_wraps}c = sub s16 a, b\ne = mul s8 x, 5\nd = add s16 c, e\nout s16 d", [100])
-  expect ran.verdicts() == [(2, :harmless), (3, :harmless), (5, :damage)]
-}
-
-test "of two errors that offset each other, one that's added again is blamed alone" {
-  source = "a = in s8\nb = in s8\nc = add s10 a, b\nd = add s8 c, a\nout s16 d"
-  expect run(source, [-200, 200]).verdicts() == [(1, :damage), (2, :harmless), (4, :contributes)]
-}
-
-test "an offset error comes back whichever operand takes its opposite away" {
-  sum = each("c, b", "b, c")
-  ran = run("{two_wraps}c = sub s16 a, b\nd = add s16 {sum}\nout s16 d", [100])
-  expect ran.verdicts() == [(2, :damage), (3, :harmless)]
-}
-
-test "wraparound that came back into range is remembered while any value is still wrong" {
-  (saved, restored) = each(("e = mov s8 a", ""), ("store s8 t[0], a", "e = load s8 t[0]"))
-  source = """
-    array t[1]
-    a = in s8
-    b = in s8
-    c = add s8 a, b
-    {saved}
-    a = mov s8 0
-    b = mov s8 0
-    repeat 100000
-      c = neg s8 c
-    end
-    {restored}
-    d = sub s8 c, e
-    out s16 d
-    """
-  ran = run(source, [200, -200])
-  expect ran.traced() == [Traced { count: 1, from_output: 1, line: 3, after_samples: 2 }]
-  expect not ran.blames(2)
-}
-
-test "a new overflow can take away one of two offset errors, however long ago they canceled" {
-  step = each("add s16 c, a", "neg s16 c", "max s16 c, -999", "shl s16 c, 1\nc = shr s16 c, 1")
-  source = """
-    var c = 0
-    a = in s8
-    b = in s8
-    c = add s16 c, a
-    c = add s16 c, b
-    a = mov s8 0
-    b = mov s8 0
-    repeat 100000
-      c = {step}
-    end
-    out s16 c
-    """
-  expect run(source, [200, -200, -200, 0]).traced()
-    == [Traced { count: 1, from_output: 2, line: 3, after_samples: 2 }]
-}
-
-test "wraparound passes through every modular operation, and is damage only if it's used" {
-  (operation, exact): (Str, Int) = each(
-    ("mov s8 a", 200),
-    ("neg s8 a", -200),
-    ("shl s8 a, 1", 400),
-    ("and s8 a, -16", 192),
-    ("and s8 -16, a", 192),
-    ("or s8 a, 1", 201),
-    ("or s8 1, a", 201),
-    ("xor s8 a, 9", 193),
-    ("xor s8 9, a", 193),
-  )
-
-  source = "a = in s8\nb = {operation}\n"
-  canceled = run("{source}c = sub s8 b, {exact - 7}\nout s16 c", [200])
-  expect canceled.actual() == [7] and canceled.verdicts() == [(1, :harmless), (2, :harmless)]
-  expect run("{source}out s16 b", [200]).verdicts() == [(1, :damage), (2, :contributes)]
-}
-
-test "a mask that discards its operand's error answers for its own overflow" {
-  ran = run("a = in s8\nb = and s8 a, 0xff\nout s16 b", [200])
-  expect ran.verdicts() == [(1, :harmless), (2, :damage)]
-}
-
-test "a line that undoes its own wraparound is blamed when it wraps again" {
-  // Each pass leaves t at -255, because line 3 reads 255 as -1.
-  ran = run("var t = 0\nx = in s8\ne = add s8 255, t\nt = sub s8 t, e\nout s8 t", [0, 0])
-  expect ran.traced() == [Traced { count: 2, from_output: 1, line: 3, after_samples: 1 }]
-}
-
-test "wraparound that came back twice is blamed once it's all that's left" {
-  // The output is a - 100.
-  source = """
-    a = in s8
-    b = in s8
-    c = add s8 a, b
-    c = add s8 c, c
-    d = sub s8 c, a
-    d = add u8 d, 100
-    e = sub s8 c, d
-    out s8 e
-    """
-  ran = run(source, [300, -200])
-  expect ran.traced() == [Traced { count: 1, from_output: 1, line: 1, after_samples: 1 }]
-  expect not ran.blames(2)
-}
-
 test "a line that carried two errors contributes while either is left" {
   source = """
     array t[2]
@@ -271,42 +43,6 @@ test "a line that carried two errors contributes while either is left" {
     out s16 y
     """
   expect run(source, [300, 300]).verdicts().last() == (8, :contributes)
-}
-
-test "an error cancels against its own copy, however that was made" {
-  copied = each("mov s8 a", "mov s16 a", "max s16 a, -999", "div s16 a, 1", "select s8 1, a, b")
-  ran = run("{two_wraps}e = {copied}\nc = add s16 e, b\nd = sub s16 c, a\nout s16 d", [100])
-  expect not ran.blames(2) and not ran.blames(4)
-  expect ran.traced() == [Traced { count: 1, from_output: 1, line: 3, after_samples: 1 }]
-}
-
-test "a widened error that's taken away in a narrower format isn't blamed" {
-  // The output is 220 + b, whatever a is.
-  source = """
-    a = in s6
-    b = in s2
-    wide = sub s16 a, 220
-    c = add s16 a, b
-    d = sub s8 c, wide
-    out s16 d
-    """
-  expect run(source, [240, 4]).verdicts() == [(1, :masked), (2, :damage), (5, :contributes)]
-}
-
-test "an error that's taken away isn't blamed, whatever the widths" (seed: u64) {
-  var rng = random.new(seed)
-  for _ in 0..20 {
-    source = """
-      a = in s{rng.between(4, 8)}
-      b = in s2
-      wide = sub s16 a, {rng.between(-300, 300)}
-      c = add s16 a, b
-      d = sub s{rng.between(4, 10)} {if rng.chance(0.5) { "c, wide" } else { "wide, c" }}
-      out s16 d
-      """
-    ran = run(source, [rng.between(-300, 300), 4])
-    expect not ran.blames(1) and ran.blames(2)
-  }
 }
 
 test "a narrow copy that's taken away again isn't blamed along with the original" {
@@ -430,16 +166,6 @@ test "an overflow isn't harmless because the next line would have lost the same 
   ran = run("{source}\nout s16 b", [sample])
   expect ran.verdicts() == [(1, :damage), (2, :contributes)]
   expect ran.traced() == [Traced { count: 1, from_output: 1, line: 1, after_samples: 1 }]
-}
-
-test "wraparound that's used without changing the result's bits can still cancel" {
-  ran = run("a = in s8\nb = abs s8 a\nc = sub s8 b, 200\nout s16 c", [280])
-  expect ran.actual() == [80] and ran.verdicts() == [(1, :harmless), (2, :harmless)]
-}
-
-test "widened errors that offset each other aren't blamed for their sum's own overflow" {
-  ran = run("a = in s8\nb = in s8\nc = add s16 a, 300\nd = sub s9 c, b\nout s16 d", [200, 200])
-  expect ran.verdicts() == [(1, :masked), (2, :harmless), (4, :damage)]
 }
 
 test "a line that's too narrow stays blamed when the error that it carried is discarded" {
@@ -625,13 +351,6 @@ test "a line whose wrap offsets its operand's still contributes when the sum is 
   expect ran.verdicts() == [(1, :damage), (2, :contributes), (3, :contributes), (4, :contributes)]
 }
 
-test "a line that only carries an error doesn't bring back wraparound that has canceled" {
-  // The second output is twice the first sample.
-  source = "var b = 0\nx = in s8\na = shl s8 x, 1\nb = add s8 a, b\na = sub s8 b, a\nout s16 a"
-  expect run(source, [150, -210]).verdicts()
-    == [(2, :damage), (3, :contributes), (4, :harmless), (5, :contributes)]
-}
-
 test "a wrong choice isn't blamed on the value that the machine never read" {
   choice = each("select s16 c, 5, a", "load s16 cells[c]")
   source = "{two_wraps}array cells = 0, 5\nstore s16 cells[0], a\nc = lt s16 b, 99\n"
@@ -657,30 +376,6 @@ test "a select that's too narrow for a wrong choice contributes" {
   expect ran.traced() == [Traced { count: 1, from_output: 1, line: 2, after_samples: 1 }]
   expect run("{choice} s1 d, 255, a\nout s6 b", [59]).verdicts()
     == [(2, :damage), (3, :contributes), (4, :contributes)]
-}
-
-test "errors that offset each other can be scaled past 128 bits" {
-  ran = run(
-    "{two_wraps}c = sub s16 a, b\nc = add s16 c, 100\nrepeat 200\nc = mul s16 c, 3\nend\nout s16 c",
-    [100],
-  )
-  expect ran.actual() == [0] and ran.verdicts() == [(2, :harmless), (3, :harmless)]
-}
-
-test "the lines that are blamed are those that are worth widening" (seed: u64) {
-  var rng = random.new(seed), lines = List<Line>(), suspects = List<Size>()
-  for gain in gains {
-    lines.push(signed(gain, "in", 8, "0"))
-    suspects.push(lines.size)
-    lines.push(signed(gain, "mul", rng.between(8, 9), gain, "5"))
-    use = pick(edit rng, "mov mov mov mul shr abs xor".words().list())
-    lines.push(signed(gain, use, 64, gain, if use == "mul" { gain } else { "1" }))
-  }
-
-  passes = each(1..=4)
-  lines += linear_lines(edit rng, 64) + output_last(passes)
-  samples = List.filled_by(gains.size * passes, _ => i128(rng.between(-128, 127)))
-  Experiment(lines, samples).expect_worth_widening(suspects)
 }
 
 // Drops some low bits of a name, and scales it back so that its errors can cancel their originals.
@@ -744,19 +439,6 @@ test "however a CIC filter is pruned, clipped samples are blamed on its input al
 
   ran = run(source, samples)
   expect ran.blamed_lines() == [1]
-}
-
-test "where every sum wraps, a line is blamed only if it alone would spoil the output" (seed: u64) {
-  var rng = random.new(seed)
-  inputs = gains.map(gain => signed(gain, "in", 8, "0"))
-  lines = inputs + linear_lines(edit rng, 8) + output_last(1)
-  for _ in 0..10 {
-    tried = Experiment(lines, gains.map(_ => i128(rng.between(-300, 300))))
-    for index in 0..inputs.size {
-      others = tried.indexes().filter(other => other != index)
-      expect not tried.is_blamed(index) or not tried.is_mended_by(others)
-    }
-  }
 }
 
 test "of two narrow lines, giving the blamed ones their widths mends the output" (seed: u64) {
