@@ -2,19 +2,7 @@
 set -e
 # Runs the built program, $PROGRAM, on the example routines and a million samples of noise.
 examples=$(dirname "$0")/../examples
-
-# Runs the program, saves what it prints in the file out, and checks its exit code.
-expect_exit() {
-  expected=$1
-  shift
-  code=0
-  "$PROGRAM" "$@" > out || code=$?
-  [ "$code" = "$expected" ] || { echo "$*: exited with $code, and not $expected"; exit 1; }
-}
-
-expect_text() {
-  grep -qF -- "$1" out || { echo "expected '$1' in:"; cat out; exit 1; }
-}
+. "$(dirname "$0")/helpers.sh"
 
 awk 'BEGIN {
   state = 1
@@ -120,19 +108,6 @@ out s8 x
 END
 echo 7 | expect_exit 0 run largest.fx
 expect_text '7 7'
-
-# Ten thousand lines overflow into one sum. Following each one's error would take many minutes.
-awk 'BEGIN {
-  print "var sum = 0\nx = in s8"
-  for (i = 0; i < 10000; i++) print "sum = add s8 sum, x"
-  print "low = and u8 sum, 31\nout u8 low"
-}' > long.fx
-seq 1 50 | timeout 60 "$PROGRAM" narrow long.fx --explain > out
-[ "$(grep -c ' -> s5, may wrap, set by line 10003$' out)" = 10001 ]
-expect_text 'total: 80024 -> 50015 bits'
-sed 's/add s8/&!/' long.fx > long_pinned.fx
-seq 1 50 | timeout 60 "$PROGRAM" narrow long_pinned.fx --explain > out
-[ "$(grep -c ': s8 -> s8, pinned$' out)" = 10000 ]
 
 # Lost output has its own exit code, so that it isn't taken for a finding.
 if [ -w /dev/full ]; then

@@ -2,17 +2,8 @@
 set -e
 # Runs the built program, $PROGRAM, on routines where following errors could take minutes. Each run
 # needs about a tenth of its time limit, or less.
+. "$(dirname "$0")/helpers.sh"
 seconds=20
-
-# Runs the program with a time limit, saves what it prints in the file out, and checks its exit code.
-expect_quick() {
-  expected=$1
-  shift
-  code=0
-  timeout "$seconds" "$PROGRAM" "$@" > out || code=$?
-  [ "$code" != 124 ] || { echo "$*: timed out"; exit 1; }
-  [ "$code" = "$expected" ] || { echo "$*: exited with $code, and not $expected"; exit 1; }
-}
 
 # Given 500, this sum wraps on its first turn only, and is right again by that turn's end.
 awk 'BEGIN {
@@ -21,7 +12,7 @@ awk 'BEGIN {
   print "x = mov s16 1\nend\nout s16 sum"
 }' > burst.fx
 echo 500 > loud
-expect_quick 0 profile burst.fx loud
+expect_exit 0 profile burst.fx loud
 [ "$(grep -c ' harmless$' out)" = 125 ]
 
 # Writes a routine in which 512 copies of some lines overflow into a sum, and leave it at 0. They add
@@ -59,16 +50,16 @@ do
   do
     printf '%s, and then %s\n' "$burst" "$use"
     write_burst "$burst" "$use"
-    expect_quick 0 profile burst.fx loud
+    expect_exit 0 profile burst.fx loud
   done
 
   write_burst "$burst" 't = add s32 t, sum'
-  for command in run resize narrow; do expect_quick 0 $command burst.fx loud; done
+  for command in run resize narrow; do expect_exit 0 $command burst.fx loud; done
 done
 
 # A plain running sum is quick even while some other value stays wrapped.
 write_burst 'sum = OP s16 sum, x\nunused = mov s8 x' 'sum = add s16 sum, y\nsum = sub s16 sum, y'
-expect_quick 0 profile burst.fx loud
+expect_exit 0 profile burst.fx loud
 
 # Writes an FIR filter whose adders are too narrow, given how many taps and samples it has.
 write_filter() {
@@ -87,12 +78,27 @@ seconds=20
 write_filter 1024 6000
 sed 's/add s16/add s32/' filter.fx > wide.fx
 "$PROGRAM" resize wide.fx signal > resized.fx
-expect_quick 0 resize filter.fx signal
+expect_exit 0 resize filter.fx signal
 cmp out resized.fx
 "$PROGRAM" run wide.fx signal | cut -d ' ' -f 1 > exact
-expect_quick 1 run filter.fx signal
+expect_exit 1 run filter.fx signal
 cut -d ' ' -f 2 out | cmp - exact
 
 write_filter 5000 500
-for command in resize narrow; do expect_quick 0 $command filter.fx signal; done
-expect_quick 1 run filter.fx signal
+for command in resize narrow; do expect_exit 0 $command filter.fx signal; done
+expect_exit 1 run filter.fx signal
+
+# Ten thousand lines overflow into one sum. Following each one's error would take many minutes.
+seconds=60
+awk 'BEGIN {
+  print "var sum = 0\nx = in s8"
+  for (i = 0; i < 10000; i++) print "sum = add s8 sum, x"
+  print "low = and u8 sum, 31\nout u8 low"
+}' > long.fx
+seq 1 50 > ramp
+expect_exit 0 narrow long.fx ramp --explain
+[ "$(grep -c ' -> s5, may wrap, set by line 10003$' out)" = 10001 ]
+expect_text 'total: 80024 -> 50015 bits'
+sed 's/add s8/&!/' long.fx > long_pinned.fx
+expect_exit 0 narrow long_pinned.fx ramp --explain
+[ "$(grep -c ': s8 -> s8, pinned$' out)" = 10000 ]
