@@ -1,13 +1,24 @@
 # rangeprof
 
-A fixed-point range profiler. It runs an integer signal routine on an invented machine, with an
-exact 128-bit shadow beside every value. It reports the bits that each instruction really uses,
-tells harmless wraparound from damage, and traces wrong outputs to their first overflow.
+rangeprof is a command for engineers who want narrower integer arithmetic without corrupting their
+signals. You give it a small routine, such as a filter, and a recording of samples. It runs the
+routine on an invented machine, and keeps an exact 128-bit *shadow* beside every value. It then tells
+you how many bits each line really uses, which overflows were harmless, and which made an output
+wrong. It can also rewrite the routine with widths that suit the recording.
+
+## From a profile to a narrower routine
+
+Build the program from the top of this project:
 
     stet build -o tmp/rangeprof
-    tmp/rangeprof profile examples/mean.fx examples/pairs.txt
 
-```text
+The routine `examples/mean.fx` takes a baseline from the sum of each pair of samples, and also finds
+their mean. Each line has a *format*, such as `s8` for a signed number of 8 bits.
+
+**First, profile the routine** on the three pairs in `examples/pairs.txt`.
+
+```console
+$ tmp/rangeprof profile examples/mean.fx examples/pairs.txt
 6 samples, 6 outputs, 1 wrong.
 
 line  instruction              results  operands              bits  signed  unsigned  overflows  verdict
@@ -30,14 +41,65 @@ contributes: it fed a wrong output or a trap, along with an earlier overflow
 damage: it was the first overflow behind a wrong output or a trap
 ```
 
-Lines 4 and 7 overflow in the same way. The first comes back into range, but the second is halved
-while it's wrapped.
+Lines 4 and 7 overflow in the same way, because 90 + 70 doesn't fit in `s8`. The first comes back
+into range on the next line, so it's harmless. The second is halved while it's wrapped, so it spoils
+an output. [The report](#the-report) explains each column.
 
-- **results** and **bits** describe the exact values: what the routine computes if nothing wraps.
-- **operands** is the range of the operands that an instruction needs whole, as `shr` does.
-- **signed** and **unsigned** are the narrowest formats that hold both ranges. They hold the data
-  that you gave, and other data may need more.
-- **overflows** counts the times that the instruction's own format didn't hold an exact value.
+**Next, narrow it.** Each line gets only the bits that the outputs need. Lines 7 and 8 gain the bit
+that they lacked, line 9 loses eight, and line 4 is left to wrap.
+
+```console
+$ tmp/rangeprof narrow examples/mean.fx examples/pairs.txt > tmp/narrowed.fx
+$ cat tmp/narrowed.fx
+# Removes a baseline from each pair of samples, and takes their mean.
+a = in s8
+b = in s8
+sum = add s8 a, b
+level = sub s8 sum, 100
+out s8 level
+both = add s9 a, b
+mean = shr s9 both, 1
+out s8 mean
+```
+
+**Then check the result.** `run` prints each output beside the exact one, and now they all agree.
+
+```console
+$ tmp/rangeprof run tmp/narrowed.fx examples/pairs.txt
+-70 -70
+15 15
+60 60
+80 80
+-96 -96
+2 2
+$ tmp/rangeprof profile tmp/narrowed.fx examples/pairs.txt | grep wrong
+6 samples, 6 outputs, 0 wrong.
+```
+
+The new widths are for the samples that you gave. A louder recording may need more bits, and
+`--guard N` adds some.
+
+## What is proved, and what is only tested
+
+These things are proved, for every routine and every recording:
+- A suggested width holds every value that was recorded at its line.
+- An output is counted as wrong exactly when it differs from the shadow. Every wrong value has an
+  overflow to blame, and no right one has.
+- No line is blamed in a run that has no wrong output and doesn't stop at a trap, such as a division
+  by zero.
+- With the same guard, `narrow` never chooses a wider format than `resize`, the command that lets no
+  result wrap. Neither chooses a new format for a line that you have [pinned](#pinning).
+
+These things are only tested, mostly on random routines and against a separate, slow model:
+- The machine computes what this page says it does.
+- The lines that are blamed for a wrong output are the ones that are worth widening, within
+  [four limits](#who-is-blamed).
+- A resized or narrowed routine gives exact outputs on the same samples.
+- Routines and samples are read correctly, and the results are printed correctly.
+
+The [last section](#the-proofs-and-tests-in-full) has the whole list. To check it all, run
+`stet prove --thorough`, and then `stet test --thorough --scripts`. The rest of this page gives the
+fine points.
 
 ## Commands
 
@@ -46,20 +108,14 @@ while it's wrapped.
     rangeprof resize ROUTINE [SAMPLES]    # prints the routine with the suggested widths
     rangeprof narrow ROUTINE [SAMPLES]    # prints it as narrow as harmless wraparound allows
 
-Samples are integers, with white space or commas between them and comments after `#`. They come
-from standard input if there's no file. A comma must follow a sample on its own line. Any other, as
-in `1,,2` or `,101`, marks an empty field, which is a bad sample. One comma may follow a line's last
-sample, so **a line's missing last field goes unnoticed**, and shifts interleaved channels.
+`resize` makes every line hold its own results, so it also widens integrators whose wraparound is
+harmless. `resize` and `narrow` take `--guard N`, from 0 to 63, as headroom for a louder recording.
+It adds N bits to each format that the samples need, stopping at 64. Neither changes a
+[pinned](#pinning) line.
 
-For a binary recording, add `--raw` and one of `s8`, `u8`, `s16le`, `s16be`, `u16le`, `u16be`,
-`s32le`, `s32be`, `u32le` and `u32be`:
-
-    head -c 65536 /dev/urandom | tmp/rangeprof profile examples/cic.fx --raw s8
-    head -c 65536 /dev/urandom | tmp/rangeprof resize examples/power.fx --raw s8
-
-`resize` leaves no overflow at all, so it also widens integrators whose wraparound is harmless.
-`resize` and `narrow` take `--guard N`, from 0 to 63, as headroom for a louder recording. It adds N
-bits to each format that the samples need, stopping at 64. Neither changes a [pinned](#pinning) line.
+**Both commands assume hardware that wraps, and not hardware that saturates.** On `1000 997`, `resize`
+turns `d = sub s16 a, b` into `sub s3`. That's exact only because its operands wrap into `s3`. If they
+saturated, the result would be 0 and not 3.
 
 | Exit code | Meaning |
 |-|-|
@@ -69,15 +125,35 @@ bits to each format that the samples need, stopping at 64. Neither changes a [pi
 | 3 | A trap stopped the run, or `resize` or `narrow` couldn't size an instruction |
 | 141 | Whatever was reading the output closed it, as `head` does |
 
-Samples are streamed, so memory doesn't grow with a recording. Expect some 50 to 80 million
-instructions a second, or about 5 million when nearly every value is wrapped. A value with errors
-from many lines is slower still for `profile`: a sum that 128 lines keep overflowing into ran at
-250,000. The other commands stop telling lines' errors apart once more than 32 have overflowed.
+## Samples
 
-Once nothing is wrapped or wrong, a run goes at about its quiet speed again. But two lines' errors
-that were widened and then offset each other are still remembered. An instruction that scales or
-combines such values, rather than adding to one or copying it, stays at about 5 million a second, or
-less if it draws on more than eight of them.
+Samples are integers, with white space or commas between them and comments after `#`. They come
+from standard input if there's no file. A comma must follow a sample on its own line. Any other, as
+in `1,,2` or `,101`, marks an empty field, which is a bad sample. One comma may follow a line's last
+sample.
+
+For a binary recording, add `--raw` and one of `s8`, `u8`, `s16le`, `s16be`, `u16le`, `u16be`,
+`s32le`, `s32be`, `u32le` and `u32be`:
+
+    head -c 65536 /dev/urandom | tmp/rangeprof profile examples/cic.fx --raw s8
+    head -c 65536 /dev/urandom | tmp/rangeprof resize examples/power.fx --raw s8
+
+**Some mistakes in a recording go unnoticed:**
+- A spreadsheet's `#N/A` starts a comment, so the rest of its row is lost. An empty field between tabs
+  is skipped, and so is a line's missing last field. Each of those shifts interleaved channels.
+- The one sign of such a shift may be that the samples ran out partway through the routine. Only
+  `profile` says so, so run it before you resize or narrow.
+- `1,234` is two samples, 1 and 234.
+- `--raw` reads every byte as data, so a WAV file's header becomes samples.
+
+## The report
+
+- The **results** and **bits** describe the exact values, which the routine computes if nothing wraps.
+- The **operands** are the range of those that an instruction needs whole, as `shr` does.
+- The **signed** and **unsigned** columns give the narrowest formats that hold both ranges. They hold
+  the data that you gave, and other data may need more.
+- The **overflows** are how many times the instruction's own format didn't hold an exact value.
+- The **verdict** says what came of those overflows, by the rules in [Who is blamed](#who-is-blamed).
 
 ## Narrowing
 
@@ -134,13 +210,10 @@ line that never ran, a line that has to be full but needs more than 64 bits, and
 narrow. A value that may wrap still has to fit the 128-bit shadow, so mask one that keeps
 multiplying, such as a hash.
 
-**Prefer `resize`** if your hardware saturates or flags an overflow, if something outside the routine
-reads its intermediate values, or if you're still editing it. A narrowed line keeps only the bits
-that its present readers need, and an unused one keeps just one. Either way, the widths are for the
-samples that you gave, and a louder recording can outgrow the full lines.
-
-A routine of 10,000 lines is narrowed on 100 samples in under 0.1 s. If nearly every line overflows,
-expect about 1 s, or 6 s if they do so in dozens of different formats.
+**Prefer `resize`** if something outside the routine reads its intermediate values, or if you're
+still editing it. A narrowed line keeps only the bits that its present readers need, and an unused
+one keeps just one. Either way, the widths are for the samples that you gave, and a louder recording
+can outgrow the full lines.
 
 ## Pinning
 
@@ -187,8 +260,7 @@ values from one pass to the next, and `#` starts a comment.
 | `x = div F a, b`, and `rem` | Division, which rounds toward zero |
 | `x = lt F a, b`, and `le`, `eq` | 1 if a < b, a ≤ b or a = b, and otherwise 0 |
 
-All of a routine's arrays together, in either form, may have up to 16,777,216 elements. That many
-take about 640 MB.
+All of a routine's arrays together, in either form, may have up to 16,777,216 elements.
 
 Wraparound can still cancel after `mov`, `neg`, `add`, `sub`, `mul`, `and`, `or`, `xor`, `shl`,
 `select`, `load` and `store`. A wrapped value is *used* when it's widened, when it's an index, a
@@ -216,7 +288,7 @@ The errors that remain share the blame, and the earliest is first. A line that's
 wrong value that passes through it contributes. A line whose overflows reach no wrong output and no
 trap is `harmless`, or `masked` if it corrupted a value on the way.
 
-There are three limits:
+There are four limits:
 - Errors from two lines that any other step mixes may go on sharing the blame, as after a division of
   their sum, or a right shift that neither passes whole. Taking away the whole result clears them, but
   taking away one of them doesn't.
@@ -224,13 +296,37 @@ There are three limits:
   by the earliest of those.
 - A value isn't subtracted whole by a line that's too narrow for its error. Its own line may then
   still be blamed, mostly when it's added back in a wider format or in a sum that overflows.
+- An error that came back into range or was taken away is remembered, in case a wrong copy is added or
+  subtracted later. A long quiet stretch, in which every value is right, may forget such canceled
+  errors. That can change how a later burst is judged or dated. Two lines' errors that offset each
+  other are remembered all the same.
 
 Verdicts are about the routine as it's written. Widening one line can uncover an error that it had
 discarded or offset, so profile again after a change.
 
-## How far it's checked
+## Speed and memory
 
-Proved, for every input:
+Expect some 50 to 80 million instructions a second, or about 5 million when nearly every value is
+wrapped. A value with errors from many lines is slower still for `profile`: a sum that 128 lines keep
+overflowing into ran at 250,000. The other commands stop telling lines' errors apart once more than
+32 have overflowed.
+
+Once nothing is wrapped or wrong, a run goes at about its quiet speed again. But two lines' errors
+that were widened and then offset each other are still remembered. An instruction that scales or
+combines such values, rather than adding to one or copying it, stays at about 5 million a second, or
+less if it draws on more than eight of them.
+
+A routine of 10,000 lines is narrowed on 100 samples in under 0.1 s. If nearly every line overflows,
+expect about 1 s, or 6 s if they do so in dozens of different formats.
+
+Samples are streamed, so memory doesn't grow with a recording. An array's element takes about 40
+bytes, so the most that a routine may have take about 640 MB. That holds only while no element is
+wrapped, since an element takes a few hundred bytes more for each line whose error it holds. A million
+wrapped elements took 400 MB.
+
+## The proofs and tests in full
+
+These rules are proved, for every input:
 - **Records.** Each instruction has a record of the values that it has seen. Its exact results go in
   it, along with the operands that it needs whole. It changes no other's record, and no later step
   loses a value from one. A bit is recorded as always zero or always one just as long as every result
@@ -268,7 +364,7 @@ Proved, for every input:
 The proofs about narrowing and pins take a line's readers and masks as given. They leave out a
 `store`'s readers, and a result that's read as an index, a shift count or a condition.
 
-Only tested:
+The tests are the only check on the following:
 - That each operation computes what the table says, that registers and arrays hold what was put in
   them, and that instructions run in order, on the right samples. Random routines are compared with a
   separate model on big integers. That also checks the counts of overflows, that records hold nothing
@@ -284,7 +380,7 @@ Only tested:
   lines in the same way, and randomly pruned CIC filters have to blame only their clipped input.
 - That a line is blamed if widening it alone mends an output. That's tried on operands that tie, or
   nearly do, for each operation on two values.
-- Which overflow is blamed for a trap.
+- Which overflow is blamed for a trap, and that none is named once errors are no longer told apart.
 - That a run is quick again after a burst, and that errors that offset each other are still
   remembered then.
 - That a resized or narrowed routine gives exact outputs on the same data, and that a narrowed one
@@ -301,7 +397,7 @@ Only tested:
   for commas is tried on every text of up to six digits, separators and `#`, read in pieces of every
   size.
 
-Checked as it runs: that the assembler names only registers and arrays that exist, and that no count
-outgrows 64 bits.
+The program checks as it runs that the assembler names only registers and arrays that exist, and
+that no count outgrows 64 bits.
 
 That the whole program's memory doesn't grow with a recording was only measured by hand.

@@ -280,6 +280,18 @@ test "a comma may end a line, and commas in comments don't count" with scenarios
   })
 }
 
+test "a field that's skipped shifts the channels, and only profile shows a sign of it"
+    with scenarios {
+  input = each("1,#N/A\n2,102\n", "1\t\t\n2\t102\n", "1,\n2,102\n")
+  with_tool(() => {
+    expect run_command("run pair", input: input) == CommandResult { stdout: "1 1\n2 2\n" }
+    expect run_command("profile pair", input: input).stdout.contains("ran out partway")
+    (command, format) = each(("resize", "s8"), ("narrow", "s2"))
+    expect run_command("{command} pair", input: input)
+      == CommandResult { stdout: "a = in {format}\nb = in s3\nout s2 a\nout s3 b\n" }
+  })
+}
+
 test "every command refuses a routine that has no instructions" with scenarios {
   (command, file) = (each("profile", "run", "resize", "narrow"), each("empty", "declarations"))
   with_tool(() => {

@@ -26,6 +26,11 @@ test "in any layout, resizing changes the formats and nothing else" {
     == "{start}x=in{gap}s11{between}out{gap}u10 x{end}"
 }
 
+test "a difference is sized for its results, though its operands then wrap" {
+  expect resized("a = in s16\nb = in s16\nd = sub s16 a, b", [1000, 997])
+    == "a = in s11\nb = in s11\nd = sub s3 a, b"
+}
+
 test "a sign changes only if it has to" {
   expect resized("x = in u8", [3]) == "x = in u2"
   expect resized("x = in s8", [3]) == "x = in s3"
