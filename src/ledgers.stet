@@ -95,6 +95,7 @@ pub fn Ledger.plus(take self, other: Ledger) -> Ledger {
   @present.add_all(other.present)
   @park_idle_carriers()
 
+  // Only what came back can change the total, and that's all above the format's bits.
   spec expected = (old self).present.sum() + other.present.sum()
   prove same_amount(@present.sum() - expected, back.sum())
   prove every bits in 0..=128 {
@@ -249,10 +250,7 @@ fn Ledger.offset_corruption(edit self, format: Format) {
 
   var offset = @present.split_off(loss => loss.reaches(format))
   proof losses.sum_spares(@present, format.width)
-  proof low_bits.zeros_add((old @present).sum(), @present.sum(), format.width)
-  spec reaching = offset.sum()
   offset.remove_above(format)
-  proof low_bits.agree_through(offset.sum(), reaching, 0, format.width)
   proof losses.can_absorb(offset, format, 0)
   offset.absorb(0)
   @offsets.add(offset)
@@ -289,7 +287,6 @@ pub fn Ledger.settle(edit self, format: Format, actual: i128, exact: i128, here:
     // Any wraparound is back in range, so a right value has no losses left. A wrong one is wrong in
     // the format's bits, and the losses add up to that, so there's one to absorb the rest.
     prove every loss in @present.items { loss.reaches(format) }
-    proof low_bits.wraps_alike(format, exact, actual)
     proof losses.can_absorb(@present, format, actual - exact)
     @present.absorb(actual -% exact)
   } else {

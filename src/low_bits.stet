@@ -93,6 +93,8 @@ pub proof fn wrap_agrees(format: Format, number: i128) {
   (word, low, width) = (u64.wrap(number), low_part(u64.wrap(number), format.width), format.width)
   prove low == word % (1 << width) by bits
   prove format.wrap(number) == low or format.wrap(number) == low - (1 << width)
+
+  // The wrapped number agrees with its low bits, those with the word, and that with the number.
   prove agree(format.wrap(number), low, width)
   prove agree(low, word, width)
   fewer_zeros(word - number, 64, width)

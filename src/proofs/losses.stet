@@ -61,9 +61,5 @@ proof fn sum_scales(items: [Loss], scaled: [Loss], factor: i128) {
     last = items.size - 1
     sum_scales(items[..last], scaled[..last], factor)
     prove same_amount(scaled[last].counted(), items[last].counted() * factor)
-    prove items.sum(loss => loss.counted())
-      == items[..last].sum(loss => loss.counted()) + items[last].counted()
-    prove scaled.sum(loss => loss.counted())
-      == scaled[..last].sum(loss => loss.counted()) + scaled[last].counted()
   }
 }

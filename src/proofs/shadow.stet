@@ -190,7 +190,6 @@ proof fn corruption_has_an_origin(
 
   spared = spared_bits(parts, format.width)
   if spared > 0 {
-    prove operation.is_modular
     operations.low_bits_stay_right(operation, format, spared, a.exact, b.exact, a.actual, b.actual)
   }
 

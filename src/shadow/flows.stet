@@ -147,11 +147,7 @@ fn Value.scaled_ledger(self, factor: i128, format: Format, here: Overflow) -> Le
   claim result.explains(@error() * factor, format.width)
 
   if @has_no_ledger() { return Ledger() }
-  ledger = @ledger_in(format, here)
-  spec sum = ledger.present.sum()
-  scaled = ledger.times(factor)
-  proof low_bits.agree_through(scaled.present.sum(), sum * factor, @error() * factor, format.width)
-  scaled
+  @ledger_in(format, here).times(factor)
 }
 
 fn Value.used_ledger(self) -> Ledger {
